@@ -6,6 +6,8 @@ import ./recording { Link, Problem, Recording, Span }
 
 pub data Interval { start: Duration, end: Duration } where start <= end
 
+pub fn Interval.is_instant(self) -> Bool { @start == @end }
+
 // A link between two indexes.
 pub data Edge { cause: Size, effect: Size }
 
