@@ -29,6 +29,11 @@ fn add_event(edit out: Text, event: Event, spans: [Span]) {
       add_args(edit out, spans[span])
     }
     :end(span) => open_event(edit out, "E", spans[span].name, event)
+    :tail(link) => open_arrow(edit out, "s", link, event)
+    :head(link) => {
+      open_arrow(edit out, "f", link, event)
+      out.add(`,"bp":"e"`)  // This attaches it to the enclosing span, and not to the next one.
+    }
   }
 
   out.push('}')
@@ -40,6 +45,12 @@ fn open_event(edit out: Text, phase: Str, name: Str, event: Event) {
   out.add("\{\"ph\":\"{phase}\",\"ts\":{event.time.micros()},\"pid\":1,\"tid\":{event.track + 1}")
   out.add(`,"name":`)
   json.quote_into(edit out, name)
+}
+
+// A viewer pairs an arrow's two events by their name, category and id.
+fn open_arrow(edit out: Text, phase: Str, link: Size, event: Event) {
+  open_event(edit out, phase, "link", event)
+  out.add(",\"cat\":\"link\",\"id\":{link + 1}")
 }
 
 // Counters have an object of their own, so that none can pass for the id or the unfinished mark.

@@ -6,7 +6,17 @@ import json { Json }
 data Trace { trace_events: List<Event> }
 Trace is Json { casing = :camel }
 
-data Event { ph: Text, ts: Int, pid: Int, tid: Int, name: Text, args: Args? = none }
+data Event {
+  ph: Text,
+  ts: Int,
+  pid: Int,
+  tid: Int,
+  name: Text,
+  args: Args? = none,
+  cat: Text? = none,
+  id: Int? = none,
+  bp: Text? = none,
+}
 
 pub data Args {
   id: Int,
@@ -18,7 +28,15 @@ pub data Args {
 // A span as it's drawn. `inside` is the id of the one that it's directly nested in.
 pub data Bar { name: Text, track: Int, start: Int, end: Int?, inside: Int?, args: Args }
 
-pub data Picture { bars: Map<Int, Bar> = Map() }
+// The span that one end of an arrow is attached to, and when.
+pub data Point { span: Int, time: Int }
+
+// Bars are keyed by their spans' ids, and tails and heads by their arrows' ids.
+pub data Picture {
+  bars: Map<Int, Bar> = Map(),
+  tails: Map<Int, Point> = Map(),
+  heads: Map<Int, Point> = Map(),
+}
 
 pub fn view(text: Str) -> Picture {
   events = json.decode_strict<Trace>(text).trace_events
@@ -30,11 +48,13 @@ pub fn view(text: Str) -> Picture {
     match event.ph {
       "B" => picture.begin(event, edit stack)
       "E" => picture.end(event, edit stack)
+      "s" | "f" => picture.attach(event, stack)
       else => panic("unknown phase")
     }
   }
 
   expect stacks.all((_, stack) => stack.is_empty())
+  expect picture.tails.size == picture.heads.size
   picture
 }
 
@@ -59,4 +79,17 @@ fn Picture.end(edit self, event: Event, edit stack: List<Int>) {
   edit bar = @bars.get(id) else panic("an open span has a bar")
   expect bar.name == event.name
   bar.end = event.ts
+}
+
+fn Picture.attach(edit self, event: Event, stack: [Int]) {
+  expect event.name == "link" and event.cat == "link"
+  id = event.id else panic("an arrow has no id")
+  span = stack.last() else panic("an arrow has nothing to attach to")
+  if event.ph == "s" {
+    expect not @tails.has(id)
+    @tails[id] = Point { span, time: event.ts }
+  } else {
+    expect @tails.has(id) and not @heads.has(id) and event.bp == "e"
+    @heads[id] = Point { span, time: event.ts }
+  }
 }
