@@ -11,9 +11,35 @@ pub data Place { track: Size, inside: Size? }
 type Tracks { innermost: List<Size?> = [], idle: Heap<Size> = Heap() }
 
 pub fn assign(order: Order, parents: [Size?]) -> List<Place> {
+  require parents.size == order.extents.size
+  claim result.size == order.extents.size
+  claim is_stacked(order.extents, result, order.marks.size)
+
+  // No span ends while one that began later on its track is still open.
+  claim every outer, a in order.extents {
+    every inner, b in order.extents {
+      not (result[outer].track == result[inner].track and a.begin < b.begin < a.end < b.end)
+    }
+  }
+
+  // A span is only ever directly inside its own parent.
+  claim every span, place in result { place.inside is none or place.inside == parents[span] }
+
+  claim keeps_children(order.extents, parents, result, order.marks.size)
+
   extents = order.extents
   var places = List.filled(extents.size, Place { track: 0, inside: none }), tracks = Tracks {}
-  for mark in order.marks {
+  for position, mark in order.marks {
+    invariant places.size == extents.size
+    invariant every i, given in places { given.inside is none or given.inside == parents[i] }
+    invariant every i, extent in extents {
+      if extent.begin < position { places[i].track < tracks.innermost.size }
+    }
+
+    invariant every track, top in tracks.innermost { is_top(top, track, position, extents, places) }
+    invariant is_stacked(extents, places, position)
+    invariant keeps_children(extents, parents, places, position)
+
     span = mark.span
     match mark.side {
       :begin => {
@@ -62,3 +88,58 @@ fn Tracks.leave(edit self, place: Place) {
 }
 
 fn is_lower(a: Size, b: Size) -> Bool { a < b }
+
+// Whether a span is open once this many marks have passed.
+pub spec fn is_open(extent: Extent, passed: Int) -> Bool { extent.begin < passed <= extent.end }
+
+// Whether a span is open, and lies within all the others that are open on its track.
+pub spec fn is_innermost(span: Int, passed: Int, extents: [Extent], places: [Place]) -> Bool {
+  0 <= span < extents.size
+    and extents.size == places.size
+    and is_open(extents[span], passed)
+    and every other, extent in extents {
+      if places[other].track == places[span].track and is_open(extent, passed) {
+        extent.begin <= extents[span].begin and extents[span].end <= extent.end
+      }
+    }
+}
+
+// Whether `top` is the innermost span on a track, or is none because the track is idle.
+pub spec fn is_top(
+  top: Size?,
+  track: Int,
+  passed: Int,
+  extents: [Extent],
+  places: [Place],
+) -> Bool {
+  if top is some(span) {
+    is_innermost(span, passed, extents, places) and places[span].track == track
+  } else {
+    extents.size == places.size and every other, extent in extents {
+      places[other].track != track or not is_open(extent, passed)
+    }
+  }
+}
+
+// Whether each span that has begun knows what it's directly inside, and ends before that does.
+pub spec fn is_stacked(extents: [Extent], places: [Place], passed: Int) -> Bool {
+  extents.size == places.size and every span, extent in extents {
+    if extent.begin < passed {
+      is_top(places[span].inside, places[span].track, extent.begin, extents, places)
+        and if places[span].inside is some(outer) { extent.end < extents[outer].end }
+    }
+  }
+}
+
+// Whether each child that has begun, and fits in its parent, is inside it unless another span had
+// already taken that place.
+spec fn keeps_children(extents: [Extent], parents: [Size?], places: [Place], passed: Int) -> Bool {
+  extents.size == parents.size == places.size and every child, extent in extents {
+    if extent.begin < passed
+        and parents[child] is some(parent)
+        and is_innermost(parent, extent.begin, extents, places)
+        and extent.end < extents[parent].end {
+      places[child].inside == parent
+    }
+  }
+}
