@@ -1,13 +1,13 @@
 // Lays out a recording as the events that a viewer reads, in the order that it has to read them.
 
-import ./arrows { Anchor }
+import ./arrows { Anchor, mark_slot }
 import ./forest { Forest }
 import ./order { Order }
 import ./tracks
 
 pub type Kind = begin(span: Size) | end(span: Size) | tail(link: Size) | head(link: Size)
 
-// Events are sorted by slot. Each mark has three: its own, and one on each side for arrows.
+// Events are sorted by slot.
 pub data Event { kind: Kind, track: Size, time: Duration, slot: Int }
 
 pub fn lay_out(forest: Forest) -> List<Event> {
@@ -20,7 +20,7 @@ pub fn lay_out(forest: Forest) -> List<Event> {
       kind: if mark.side is :begin { :begin(mark.span) } else { :end(mark.span) },
       track: places[mark.span].track,
       time: mark.time(forest.times),
-      slot: position * 3,
+      slot: mark_slot(position),
     })
   }
 
@@ -36,6 +36,5 @@ pub fn lay_out(forest: Forest) -> List<Event> {
 }
 
 fn anchored(kind: Kind, track: Size, anchor: Anchor, marks: [Event]) -> Event {
-  mark = marks[anchor.position]
-  Event { kind, track, time: mark.time, slot: mark.slot + if anchor.is_after { 1 } else { -1 } }
+  Event { kind, track, time: marks[anchor.position].time, slot: anchor.slot() }
 }

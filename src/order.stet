@@ -1,7 +1,7 @@
 // Puts every span's begin and end in one sequence. That settles all ties, so later stages compare
 // positions in it and not times, and a zero-length span is like any other to them.
 
-import ./forest { Forest, Interval }
+import ./forest { Edge, Forest, Interval }
 import ./ties
 
 pub type Side = begin | end
@@ -24,11 +24,13 @@ pub type Order { pub readonly marks: List<Mark>, pub readonly extents: List<Exte
 pub fn Order.of(forest: Forest) -> Order {
   claim result.extents.size == forest.times.size
   claim is_in_time_order(result.marks, forest.times)
+  claim has_room_for_arrows(result.extents, forest.links)
 
   marks = ties.sorted_marks(forest)
   extents = find_extents(marks, forest.times.size)
   if not is_paired(marks, extents) { panic("each span begins once, and then ends once") }
   if not is_in_time_order(marks, forest.times) { panic("only marks that tie are reordered") }
+  if not has_room_for_arrows(extents, forest.links) { panic("effects wait for their causes") }
   Order { marks, extents }
 }
 
@@ -63,4 +65,12 @@ fn is_paired(marks: [Mark], extents: [Extent]) -> Bool {
 
 pub fn is_in_time_order(marks: [Mark], times: [Interval]) -> Bool {
   every i in 1..marks.size { marks[i - 1].time(times) <= marks[i].time(times) }
+}
+
+// Whether each cause begins before its effect ends.
+pub fn has_room_for_arrows(extents: [Extent], links: [Edge]) -> Bool {
+  links.all(link => {
+    max(link.cause, link.effect) < extents.size
+      and extents[link.cause].begin < extents[link.effect].end
+  })
 }

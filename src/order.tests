@@ -48,4 +48,6 @@ test "the checks reject marks that are lost, repeated or out of order" {
   for marks in wrong { expect not is_paired(marks, find_extents(marks, 1)) }
 
   expect not is_in_time_order([end, begin], [Interval { start: 0us, end: 1us }])
+  in_turn = [Extent { begin: 0, end: 1 }, Extent { begin: 2, end: 3 }]
+  expect not has_room_for_arrows(in_turn, [Edge { cause: 1, effect: 0 }])
 }
