@@ -20,6 +20,8 @@ pub data Forest {
 }
 
 pub fn Forest.of(recording: Recording) -> Forest fails Problem {
+  claim if succeeds { has_given_times(result.times, recording) }
+
   indexes = index_by_id(recording.spans)
   times = intervals(recording)
   parents = recording.spans.map(span => find_parent(span, indexes))
@@ -77,4 +79,11 @@ fn count_ancestors(parents: [Size?]) -> List<Int> fails graph.Cycle {
   }
 
   depths
+}
+
+spec fn has_given_times(times: [Interval], recording: Recording) -> Bool {
+  times.size == recording.spans.size and every index, span in recording.spans {
+    times[index].start == span.start
+      and if (span.end else recording.stopped_at) is some(end) { times[index].end == end }
+  }
 }
