@@ -7,7 +7,6 @@ A Stet package that writes timed operations in the JSON Trace Event Format, whic
 Add this folder to your project with `stet add DIR local/timeline`. Then:
 
 ```stet
-import io
 import local/timeline { Link, Recording, Span }
 
 fn main() {
@@ -22,11 +21,11 @@ fn main() {
     stopped_at: 100ms,
   }
 
-  io.save("trace.json", timeline.to_json(recording))
+  Console.print(timeline.to_json(recording))
 }
 ```
 
-The query is drawn inside the request. The upload outlasts the request, so it gets a second track, with an arrow from the query. demo/main.stet is a larger example.
+Save the output as trace.json, and open that in a viewer. The query is drawn inside the request. The upload outlasts the request, so it gets a second track, with an arrow from the query. demo/main.stet is a larger example.
 
 | Call | What it does |
 |-|-|
