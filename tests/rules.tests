@@ -1,25 +1,25 @@
-// Checks the rules in NOTES.md on what a viewer makes of the text. Times are drawn from a small
-// range, so that most of them tie.
+// Checks the rules in NOTES.md on what a viewer makes of the text.
 
-import random { Rng }
+import random
 import timeline { Link, Recording, Span }
 import ../src/samples { link, span }
+import ./drawn { drawn_end, possible_links, random_recording }
 import ./viewer { Bar, Picture, view }
 
 // The viewer itself checks nesting and the order of times.
-fn draw_and_check(spans: [Span], links: [Link], stop: Duration) -> Picture {
-  picture = view(timeline.to_json(Recording { spans, links, stopped_at: stop }))
-  expect picture.bars.size == spans.size and picture.heads.size == links.size
+pub fn draw_and_check(recording: Recording) -> Picture {
+  picture = view(timeline.to_json(recording))
+  expect picture.bars.size == recording.spans.size and picture.heads.size == recording.links.size
 
-  for given in spans {
+  for given in recording.spans {
     bar = picture.bars.get(given.id) else panic("a span is missing")
     expect bar.name == given.name and bar.args.parent == given.parent
-    expect bar.start == given.start.micros() and bar.end == (given.end else stop).micros()
+    expect bar.start == given.start.micros() and bar.end == drawn_end(given, recording).micros()
     expect bar.args.unfinished == (given.end is none)
     expect bar.inside is none or bar.inside == given.parent
   }
 
-  for index, given in links {
+  for index, given in recording.links {
     expect picture.tails.get(index + 1)?.span == given.cause
     expect picture.heads.get(index + 1)?.span == given.effect
   }
@@ -27,34 +27,23 @@ fn draw_and_check(spans: [Span], links: [Link], stop: Duration) -> Picture {
   picture
 }
 
-fn possible_links(spans: [Span]) -> List<Link> {
-  spans.flat_map(cause => {
-    effects = spans.filter(effect => not (effect.end is some(end) and end < cause.start))
-    effects.map(effect => link(cause.id, effect.id))
-  })
-}
-
-// Parents are chosen with no regard for times.
-fn random_spans(edit rng: Rng, stop: Int) -> List<Span> {
-  var spans = List<Span>()
-  for id in 0..1 + rng.below(16) {
-    start = rng.below(stop + 1)
-    end = if rng.below(6) == 0 { none } else { some(start + rng.below(stop - start + 1)) }
-    parent = if id == 0 or rng.below(5) == 0 { none } else { some(rng.below(id)) }
-    spans.push(span(id, start, end, parent))
-  }
-
-  rng.shuffle(edit spans)
-  spans
-}
-
 test "the rules hold for any spans and links" (seed: u32) {
   var rng = random.new(seed)
-  stop = rng.below(12)
-  spans = random_spans(edit rng, stop)
-  var links = possible_links(spans)
-  rng.shuffle(edit links)
-  _ = draw_and_check(spans, links.first_items(rng.below(24)), stop * 1us)
+  for _ in 0..5 { _ = draw_and_check(random_recording(edit rng)) }
+}
+
+test "the rules hold at the ends of time, and for the largest ids" {
+  last = Duration.from_seconds(Int.max_value())
+  (low, high) = (Int.min_value(), Int.max_value())
+  spans: List<Span> = [
+    Span { id: low, name: "always", start: -last, end: none },
+    Span { id: high, name: "last", start: last, end: last, parent: low },
+    Span { id: 0, name: "first", start: -last, end: -last, parent: low },
+  ]
+
+  links: List<Link> = [link(0, high), link(high, low), link(low, 0)]
+  picture = draw_and_check(Recording { spans, links, stopped_at: each(none, some(last)) })
+  expect picture.bars.all((_, bar) => bar.track == 1)
 }
 
 test "the rules hold for all families of three spans, with each link and with all links" {
@@ -70,9 +59,9 @@ test "the rules hold for all families of three spans, with each link and with al
           span(1, a.0, a.1),
           span(2, b.0, b.1, second_parent),
         ]
-        links = possible_links(spans)
-        for only in links { _ = draw_and_check(spans, [only], 2us) }
-        _ = draw_and_check(spans, links, 2us)
+        links = possible_links(Recording { spans })
+        for only in links { _ = draw_and_check(Recording { spans, links: [only] }) }
+        _ = draw_and_check(Recording { spans, links })
       }
     }
   }
@@ -86,8 +75,7 @@ fn is_within(inner: Bar, outer: Bar) -> Bool {
 
 test "a child that fits leaves its parent only for a sibling that's in the way" (seed: u32) {
   var rng = random.new(seed)
-  stop = rng.below(12)
-  bars = draw_and_check(random_spans(edit rng, stop), [], stop * 1us).bars
+  bars = draw_and_check(random_recording(edit rng, max_links: 0)).bars
   for _, child in bars {
     id = child.args.parent else continue
     if bars.get(id) is some(parent) and is_within(child, parent) and child.inside != id {
@@ -115,6 +103,6 @@ test "ordinary calls stay in their callers, however coarse the clock" (seed: u32
     }
   }
 
-  picture = draw_and_check(spans, links, now * 1us)
+  picture = draw_and_check(Recording { spans, links, stopped_at: now * 1us })
   expect picture.bars.all((_, bar) => bar.inside == bar.args.parent)
 }

@@ -1,0 +1,118 @@
+// Compares refusals with the list in README.md, on recordings that are damaged at random.
+
+import random { Rng }
+import timeline { Problem, Recording }
+import ../src/samples { link, span }
+import ./drawn { drawn_end, random_recording }
+import ./rules { draw_and_check }
+
+// Every reason that there is to refuse a recording.
+fn problems_of(recording: Recording) -> List<Problem> {
+  spans = recording.spans
+  ids = spans.map(given => given.id)
+  var problems = List<Problem>()
+  for given in spans {
+    if ids.count(id => id == given.id) > 1 { problems.push(:repeated_id(given.id)) }
+    if given.end is some(end) and end < given.start { problems.push(:ends_before_start(given.id)) }
+    if given.end is none and recording.stopped_at is some(stop) and stop < given.start {
+      problems.push(:opens_after_stop(given.id))
+    }
+
+    if given.parent is some(parent) and not ids.has(parent) {
+      problems.push(:unknown_parent(given.id, parent))
+    }
+
+    var ancestor = given.parent
+    for _ in spans {
+      if ancestor == given.id { problems.push(:own_ancestor(given.id)) }
+      ancestor = spans.first_where(other => other.id == ancestor)?.parent
+    }
+  }
+
+  for given in recording.links {
+    for id in [given.cause, given.effect] {
+      if not ids.has(id) { problems.push(:unknown_linked_span(id)) }
+    }
+
+    cause = spans.first_where(other => other.id == given.cause) else continue
+    effect = spans.first_where(other => other.id == given.effect) else continue
+    if drawn_end(effect, recording) < cause.start { problems.push(:effect_before_cause(given)) }
+  }
+
+  problems
+}
+
+// Makes one small change, which may be harmless.
+fn damage(edit recording: Recording, edit rng: Rng) {
+  other = copy recording.spans[rng.below(recording.spans.size)]
+  id = other.id + Int(rng.below(4) == 0)  // No span has the id after another's.
+  time = other.start + (rng.below(3) - 1) * 1us
+  at = rng.below(recording.spans.size)
+  match rng.below(8) {
+    0 => recording.spans[at].id = id
+    1 => recording.spans[at].end = time
+    2 => recording.spans[at].end = none
+    3 | 4 => recording.spans[at].parent = id
+    5 => recording.stopped_at = time
+    6 => recording.links.push(link(id, recording.spans[at].id))
+    else => recording.links.push(link(recording.spans[at].id, id))
+  }
+}
+
+// Returns the refusal, if there was one.
+fn check_outcome(recording: Recording) -> Problem? {
+  problems = problems_of(recording)
+  var chunks = 0
+  timeline.write(recording, _ => chunks += 1) catch problem {
+    expect problems.has(problem) and chunks == 0
+    return problem
+  }
+
+  expect problems.is_empty()
+  _ = draw_and_check(recording)
+  none
+}
+
+fn damaged_recording(seed: u32) -> Recording {
+  var rng = random.new(seed), recording = random_recording(edit rng, max_links: 4)
+  for _ in 0..=rng.below(3) { damage(edit recording, edit rng) }
+  recording
+}
+
+test "a recording is refused only for a problem that it has, and is otherwise drawn" (seed: u32) {
+  _ = check_outcome(damaged_recording(seed))
+}
+
+test "the damage reaches every kind of refusal" {
+  var seen = [false; 7]
+  for seed in 0..300 {
+    problem = check_outcome(damaged_recording(u32(seed))) else continue
+    seen[
+      match problem {
+        :repeated_id(_) => 0
+        :ends_before_start(_) => 1
+        :opens_after_stop(_) => 2
+        :unknown_parent(_, _) => 3
+        :own_ancestor(_) => 4
+        :unknown_linked_span(_) => 5
+        :effect_before_cause(_) => 6
+      }
+    ] = true
+  }
+
+  expect seen == [true; 7]
+}
+
+test "an empty recording can't have a link" {
+  expect check_outcome(Recording { spans: [], links: [link(1, 1)] }) == :unknown_linked_span(1)
+}
+
+test "a span that ends after the stop isn't unfinished, but an open effect ends at the stop" {
+  spans = [span(1, 0, 9), span(2, 7, 8), span(3, 0, none)]
+  bars = draw_and_check(Recording { spans, stopped_at: 5us }).bars.values()
+  expect bars.filter(bar => bar.args.unfinished).map(bar => bar.args.id) == [3]
+
+  late = link(2, 3)
+  expect check_outcome(Recording { spans, links: [late], stopped_at: 5us })
+    == :effect_before_cause(late)
+}
