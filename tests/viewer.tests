@@ -31,11 +31,15 @@ pub data Bar { name: Text, track: Int, start: Int, end: Int?, inside: Int?, args
 // The span that one end of an arrow is attached to, and when.
 pub data Point { span: Int, time: Int }
 
+// A begin or an end, and the id of its span.
+pub data Step { span: Int, is_begin: Bool, time: Int }
+
 // Bars are keyed by their spans' ids, and tails and heads by their arrows' ids.
 pub data Picture {
   bars: Map<Int, Bar> = Map(),
   tails: Map<Int, Point> = Map(),
   heads: Map<Int, Point> = Map(),
+  steps: List<Step> = [],
 }
 
 pub fn view(text: Str) -> Picture {
@@ -72,6 +76,7 @@ fn Picture.begin(edit self, event: Event, edit stack: List<Int>) {
   }
 
   stack.push(args.id)
+  @steps.push(Step { span: args.id, is_begin: true, time: event.ts })
 }
 
 fn Picture.end(edit self, event: Event, edit stack: List<Int>) {
@@ -79,6 +84,7 @@ fn Picture.end(edit self, event: Event, edit stack: List<Int>) {
   edit bar = @bars.get(id) else panic("an open span has a bar")
   expect bar.name == event.name
   bar.end = event.ts
+  @steps.push(Step { span: id, is_begin: false, time: event.ts })
 }
 
 fn Picture.attach(edit self, event: Event, stack: [Int]) {

@@ -1,0 +1,128 @@
+// Compares tracks, arrow times and the order of ties with slow models of what README.md and
+// NOTES.md say. Where times tie, "first" means first in the text.
+
+import random
+import timeline { Link, Recording }
+import ../src/samples { span }
+import ./drawn { random_recording }
+import ./rules { draw_and_check }
+import ./viewer { Bar, Picture, Step }
+
+fn Picture.bar(self, id: Int) -> Bar { @bars.get(id) else panic("a span is missing") }
+
+fn Picture.begin_of(self, id: Int) -> Int {
+  @steps.find_where(step => step.span == id) else panic("a span has no begin")
+}
+
+fn Picture.end_of(self, id: Int) -> Int {
+  @steps.find_last_where(step => step.span == id) else panic("a span has no end")
+}
+
+// The innermost span on a track, just before a step.
+fn Picture.top(self, track: Int, at: Int) -> Int? {
+  open = @steps[..at].filter(step => step.is_begin and @end_of(step.span) >= at)
+  open.last_where(step => @bar(step.span).track == track)?.span
+}
+
+fn Picture.expected_track(self, id: Int) -> Int {
+  at = @begin_of(id)
+  if @bar(id).args.parent is some(parent) and @begin_of(parent) < at {
+    track = @bar(parent).track
+    top = @top(track, at)
+    if top is none or (top == parent and @end_of(id) < @end_of(parent)) { return track }
+  }
+
+  var track = 1
+  while @top(track, at) is not none { track += 1 }
+  track
+}
+
+test "a span takes its parent's track if it can, and otherwise the lowest idle one" (seed: u32) {
+  var rng = random.new(seed)
+  picture = draw_and_check(random_recording(edit rng))
+  for id, bar in picture.bars { expect bar.track == picture.expected_track(id) }
+}
+
+// Walks back from just before a step, until no child is in the way.
+fn Picture.time_before(self, id: Int, step: Int) -> Int {
+  var at = step
+  while @top(@bar(id).track, at) != id { at -= 1 }
+  @steps[at].time
+}
+
+// Walks on from just after a step, until no child is in the way.
+fn Picture.time_after(self, id: Int, step: Int) -> Int {
+  var at = step
+  while @top(@bar(id).track, at + 1) != id { at += 1 }
+  @steps[at].time
+}
+
+fn Picture.expected_times(self, link: Link) -> (Int, Int) {
+  (cause, effect) = (@bar(link.cause), @bar(link.effect))
+  if @begin_of(link.cause) < @begin_of(link.effect) {
+    return (
+      @time_before(link.cause, min(@end_of(link.cause), @begin_of(link.effect))),
+      effect.start,
+    )
+  }
+
+  outlasts = effect.start < cause.start and @end_of(link.cause) < @end_of(link.effect)
+  at = if outlasts { @end_of(link.cause) } else { @begin_of(link.cause) }
+  (@steps[at].time, @time_after(link.effect, at))
+}
+
+test "an arrow's ends are at the times that README.md gives" (seed: u32) {
+  var rng = random.new(seed)
+  recording = random_recording(edit rng)
+  picture = draw_and_check(recording)
+  for index, link in recording.links {
+    (tail, head) = picture.expected_times(link)
+    expect picture.tails.get(index + 1)?.time == tail and picture.heads.get(index + 1)?.time == head
+  }
+}
+
+// Ends, then zero-length spans, and then begins.
+fn phase(picture: Picture, step: Step) -> Int {
+  bar = picture.bar(step.span)
+  if bar.end == bar.start { 1 } else if step.is_begin { 2 } else { 0 }
+}
+
+// Whether a span has to begin early, to surround a zero-length one that's at its start.
+fn opens_on_instant(picture: Picture, id: Int) -> Bool {
+  picture.bars.any((child, bar) => {
+    bar.args.parent == id
+      and bar.start == picture.bar(id).start
+      and (bar.end == bar.start or opens_on_instant(picture, child))
+  })
+}
+
+test "with no links, siblings that tie go by their phase, and then as listed" (seed: u32) {
+  var rng = random.new(seed)
+  recording = random_recording(edit rng, max_links: 0)
+  picture = draw_and_check(recording)
+  ids = recording.spans.map(given => given.id)
+  for parent, family in recording.spans.group_by(given => given.parent) {
+    var steps = picture.steps.filter(step => family.any(given => given.id == step.span))
+
+    // Spans that have no parent needn't take turns, so one that begins early goes ahead alone.
+    if parent is none {
+      steps.retain(step => phase(picture, step) != 2 or not opens_on_instant(picture, step.span))
+    }
+
+    expect steps == steps.sorted_by(step => {
+      (step.time, phase(picture, step), ids.find(step.span) else panic("an id is unknown"))
+    })
+  }
+}
+
+test "a chain of zero-length siblings goes causes first, and stays in its parent" (seed: u32) {
+  var rng = random.new(seed), chain = List.filled_by(2 + rng.below(6), index => index + 1)
+  time = rng.below(3)
+  spans = [span(0, 0, 2)] + chain.map(id => span(id, time, time, 0))
+  rng.shuffle(edit chain)
+  links = List.filled_by(chain.size - 1, i => Link { cause: chain[i], effect: chain[i + 1] })
+
+  picture = draw_and_check(Recording { spans, links })
+  expect picture.bars.keys() == [0] + chain
+  expect chain.all(id => picture.bar(id).inside == 0)
+}
