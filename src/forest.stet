@@ -1,7 +1,10 @@
 // Checks a recording, and reduces it to what layout needs. From here on, a span is known by its
 // index in the recording, and not by its id.
 
-import graph { Graph }
+part proofs/forest
+
+import ./ancestry { ancestor, are_depths, count_ancestors, is_own_ancestor }
+import ./meaning { ancestor_id, has_id, has_problem, is_drawn_end }
 import ./recording { Link, Problem, Recording, Span }
 
 pub data Interval { start: Duration, end: Duration } where start <= end
@@ -12,30 +15,56 @@ pub fn Interval.is_instant(self) -> Bool { @start == @end }
 pub data Edge { cause: Size, effect: Size }
 
 // The first three lists have an item for each span.
-pub data Forest {
-  times: List<Interval>,
-  parents: List<Size?>,
-  depths: List<Int>,
-  links: List<Edge>,
+pub type Forest {
+  pub readonly times: List<Interval>,
+  pub readonly parents: List<Size?>,
+  pub readonly depths: List<Int>,
+  pub readonly links: List<Edge>,
 }
+  claim @times.size == @parents.size and are_depths(@depths, @parents)
+  claim every link in @links { runs_forward(link, @times) }
 
 pub fn Forest.of(recording: Recording) -> Forest fails Problem {
-  claim if succeeds { has_given_times(result.times, recording) }
+  claim if succeeds { result.stands_for(recording) }
+
+  // A recording is refused exactly when it has a problem, and for one that it has.
+  claim if fails problem { has_problem(recording, problem) }
+  claim if succeeds {
+    every problem: Problem { not has_problem(recording, problem) }
+  }
 
   indexes = index_by_id(recording.spans)
   times = intervals(recording)
-  parents = recording.spans.map(span => find_parent(span, indexes))
-  links = recording.links.map(link => resolve(link, indexes, times))
+  parents = find_parents(recording, indexes)
+  links = resolve_links(recording, indexes, times)
   depths = count_ancestors(parents) catch cycle {
-    fail :own_ancestor(recording.spans[cycle.nodes[0]].id)
+    proof cycle_has_ids(cycle.span, parents, recording)
+    fail :own_ancestor(recording.spans[cycle.span].id)
   }
 
-  Forest { times, parents, depths, links }
+  forest = Forest { times, parents, depths, links }
+  prove every problem: Problem { not has_problem(recording, problem) } by {
+    has_no_problem(forest, recording, problem)
+  }
+
+  forest
 }
 
 fn index_by_id(spans: [Span]) -> Map<Int, Size> fails Problem {
+  claim if succeeds { is_index(result, spans) and has_unique_ids(spans) }
+  claim if fails problem {
+    problem is :repeated_id(id) and any j, span in spans {
+      span.id == id and any i in 0..j { spans[i].id == id }
+    }
+  }
+
   var indexes = Map<Int, Size>()
   for index, span in spans {
+    invariant every i in 0..index { indexes.get(spans[i].id) == i }
+    invariant every id: Int {
+      if indexes.get(id) is some(i) { i < index and spans[i].id == id }
+    }
+
     if indexes.has(span.id) { fail :repeated_id(span.id) }
     indexes[span.id] = index
   }
@@ -44,6 +73,9 @@ fn index_by_id(spans: [Span]) -> Map<Int, Size> fails Problem {
 }
 
 fn intervals(recording: Recording) -> List<Interval> fails Problem {
+  claim if succeeds { has_given_times(result, recording) }
+  claim if fails problem { has_problem(recording, problem) }
+
   latest = recording.spans.map(span => span.end else span.start).max() else return []
   stop = recording.stopped_at else latest
   recording.spans.map(span => interval(span, stop))
@@ -56,10 +88,30 @@ fn interval(span: Span, stop: Duration) -> Interval fails Problem {
   fail :ends_before_start(span.id)
 }
 
+fn find_parents(recording: Recording, indexes: Map<Int, Size>) -> List<Size?> fails Problem {
+  proved require is_index(indexes, recording.spans)
+  claim if succeeds { has_given_parents(result, recording.spans) }
+  claim if fails problem { has_problem(recording, problem) }
+
+  recording.spans.map(span => find_parent(span, indexes))
+}
+
 fn find_parent(span: Span, indexes: Map<Int, Size>) -> Size? fails Problem {
   parent = try span.parent
   index = indexes.get(parent) else fail :unknown_parent(span.id, parent)
   index
+}
+
+fn resolve_links(recording: Recording, indexes: Map<Int, Size>, times: [Interval]) -> List<Edge>
+    fails Problem {
+  proved require is_index(indexes, recording.spans), has_given_times(times, recording)
+  claim if succeeds {
+    has_given_links(result, recording) and every link in result { runs_forward(link, times) }
+  }
+
+  claim if fails problem { has_problem(recording, problem) }
+
+  recording.links.map(link => resolve(link, indexes, times))
 }
 
 fn resolve(link: Link, indexes: Map<Int, Size>, times: [Interval]) -> Edge fails Problem {
@@ -71,19 +123,47 @@ fn resolve(link: Link, indexes: Map<Int, Size>, times: [Interval]) -> Edge fails
   Edge { cause, effect }
 }
 
-fn count_ancestors(parents: [Size?]) -> List<Int> fails graph.Cycle {
-  ancestry = Graph.of(parents, (edit edges, parent) => if parent is some(p) { edges.add(p) })
-  var depths = List.filled(parents.size, 0)
-  for span in ancestry.reverse_toposort() {
-    if parents[span] is some(parent) { depths[span] = depths[parent] + 1 }
-  }
+// Whether the forest has a recording's spans and links, in the order that they're listed.
+pub spec fn Forest.stands_for(self, recording: Recording) -> Bool {
+  has_unique_ids(recording.spans)
+    and has_given_times(@times, recording)
+    and has_given_parents(@parents, recording.spans)
+    and has_given_links(@links, recording)
+}
 
-  depths
+spec fn has_unique_ids(spans: [Span]) -> Bool {
+  every j, span in spans {
+    every i in 0..j { spans[i].id != span.id }
+  }
 }
 
 spec fn has_given_times(times: [Interval], recording: Recording) -> Bool {
   times.size == recording.spans.size and every index, span in recording.spans {
-    times[index].start == span.start
-      and if (span.end else recording.stopped_at) is some(end) { times[index].end == end }
+    times[index].start == span.start and is_drawn_end(times[index].end, span, recording)
   }
+}
+
+spec fn has_given_parents(parents: [Size?], spans: [Span]) -> Bool {
+  parents.size == spans.size and every index, span in spans {
+    if parents[index] is some(parent) {
+      parent < spans.size and span.parent == spans[parent].id
+    } else {
+      span.parent is none
+    }
+  }
+}
+
+spec fn has_given_links(links: [Edge], recording: Recording) -> Bool {
+  links.size == recording.links.size and every index, link in links {
+    link.cause < recording.spans.size
+      and link.effect < recording.spans.size
+      and recording.spans[link.cause].id == recording.links[index].cause
+      and recording.spans[link.effect].id == recording.links[index].effect
+  }
+}
+
+spec fn runs_forward(link: Edge, times: [Interval]) -> Bool {
+  link.cause < times.size
+    and link.effect < times.size
+    and times[link.cause].start <= times[link.effect].end
 }

@@ -1,0 +1,88 @@
+// Counts each span's ancestors, or finds a span that's among its own.
+
+part proofs/ancestry
+
+pub data Cycle { span: Size }
+
+type Visit = unseen | on_path | counted
+
+pub fn count_ancestors(parents: [Size?]) -> List<Int> fails Cycle {
+  proved require are_in_range(parents)
+  claim if succeeds { are_depths(result, parents) }
+  claim if fails Cycle { span } { is_own_ancestor(span, parents) }
+
+  var depths = List.filled(parents.size, 0), visits = List.filled(parents.size, Visit.unseen)
+  var path = List<Size>()
+  for start in 0..parents.size {
+    invariant path.is_empty() and depths.size == visits.size == parents.size
+    invariant every span, visit in visits {
+      visit != :on_path and (span >= start or visit == :counted)
+    }
+
+    invariant are_counted(visits, depths, parents)
+
+    var next: Size? = start
+    while next is some(span) and visits[span] != :counted {
+      invariant visits.size == parents.size and is_path(path, visits, parents)
+      invariant next == if path.last() is some(last) { parents[last] } else { some(start) }
+      invariant every i in 0..start { visits[i] == :counted }
+      invariant path.is_empty() or path[0] == start
+      invariant are_counted(visits, depths, parents)
+      decreases visits.count(visit => visit == :unseen)
+
+      if visits[span] == :on_path {
+        proof path_closes(path, visits, parents, span)
+        fail Cycle { span }
+      }
+
+      visits[span] = :on_path
+      path.push(span)
+      next = parents[span]
+    }
+
+    while path.pop() is some(span) {
+      invariant depths.size == visits.size == parents.size and is_path(path, visits, parents)
+      invariant if path.last() is some(last) and parents[last] is some(parent) {
+        visits[parent] == :counted
+      }
+
+      invariant every i in 0..start { visits[i] == :counted }
+      invariant visits[start] == :counted or (path.size > 0 and path[0] == start)
+      invariant are_counted(visits, depths, parents)
+
+      depths[span] = if parents[span] is some(parent) { depths[parent] + 1 } else { 0 }
+      visits[span] = :counted
+    }
+  }
+
+  depths
+}
+
+pub spec fn are_in_range(parents: [Size?]) -> Bool {
+  every maybe_parent in parents {
+    if maybe_parent is some(parent) { parent < parents.size }
+  }
+}
+
+pub spec fn are_depths(depths: [Int], parents: [Size?]) -> Bool {
+  depths.size == parents.size and every span, depth in depths {
+    depth >= 0
+      and if parents[span] is some(parent) {
+        parent < depths.size and depth == depths[parent] + 1
+      } else {
+        depth == 0
+      }
+  }
+}
+
+// The span that's this many generations above another.
+pub spec fn ancestor(span: Int, generations: Int, parents: [Size?]) -> Int? {
+  if generations <= 0 { return span }
+  below = try ancestor(span, generations - 1, parents)
+  if 0 <= below < parents.size and parents[below] is some(parent) { Int(parent) } else { none }
+}
+
+pub spec fn is_own_ancestor(span: Int, parents: [Size?]) -> Bool {
+  0 <= span < parents.size
+    and any generations in 1..=parents.size { ancestor(span, generations, parents) == span }
+}
