@@ -23,20 +23,43 @@ pub type Order { pub readonly marks: List<Mark>, pub readonly extents: List<Exte
 
 pub fn Order.of(forest: Forest) -> Order {
   claim result.extents.size == forest.times.size
-  claim is_in_time_order(result.marks, forest.times)
+  claim is_in_time_order(result.marks, forest)
   claim has_room_for_arrows(result.extents, forest.links)
+  claim surrounds_children(result.extents, forest)
 
   marks = ties.sorted_marks(forest)
   extents = find_extents(marks, forest.times.size)
-  if not is_paired(marks, extents) { panic("each span begins once, and then ends once") }
-  if not is_in_time_order(marks, forest.times) { panic("only marks that tie are reordered") }
-  if not has_room_for_arrows(extents, forest.links) { panic("effects wait for their causes") }
+  prove every span, extent in extents {
+    extent.begin < marks.size
+      and marks[extent.begin] == Mark { span, side: :begin }
+      and extent.end < marks.size
+      and marks[extent.end] == Mark { span, side: :end }
+  }
+
+  prove every link in forest.links { extents[link.cause].begin < extents[link.effect].end } by {
+    prove not ties.must_wait(
+      marks[extents[link.effect].end],
+      marks[extents[link.cause].begin],
+      forest,
+    ) or extents[link.cause].begin < extents[link.effect].end
+  }
+
   Order { marks, extents }
 }
 
 fn find_extents(marks: [Mark], span_count: Size) -> List<Extent> {
+  proved require every j, mark in marks {
+    mark.span < span_count and every i in 0..j { marks[i] != mark }
+  }
+
+  claim result.size == span_count
+  claim every position, mark in marks { result[mark.span].position(mark.side) == position }
+
   var extents = List.filled(span_count, Extent { begin: 0, end: 0 })
   for position, mark in marks {
+    invariant extents.size == span_count
+    invariant every i in 0..position { extents[marks[i].span].position(marks[i].side) == i }
+
     match mark.side {
       :begin => extents[mark.span].begin = position
       :end => extents[mark.span].end = position
@@ -46,7 +69,11 @@ fn find_extents(marks: [Mark], span_count: Size) -> List<Extent> {
   extents
 }
 
-fn is_paired(marks: [Mark], extents: [Extent]) -> Bool {
+spec fn Extent.position(self, side: Side) -> Size {
+  if side is :begin { @begin } else { @end }
+}
+
+spec fn is_paired(marks: [Mark], extents: [Extent]) -> Bool {
   has_both_marks = every span, extent in extents {
     extent.begin < extent.end < marks.size
       and marks[extent.begin] == Mark { span, side: :begin }
@@ -63,14 +90,28 @@ fn is_paired(marks: [Mark], extents: [Extent]) -> Bool {
   has_both_marks and has_no_others
 }
 
-pub fn is_in_time_order(marks: [Mark], times: [Interval]) -> Bool {
-  every i in 1..marks.size { marks[i - 1].time(times) <= marks[i].time(times) }
+pub spec fn is_in_time_order(marks: [Mark], forest: Forest) -> Bool {
+  every j, later in marks {
+    every i in 0..j {
+      ties.time_of(marks[i], forest) <= ties.time_of(later, forest)
+    }
+  }
 }
 
 // Whether each cause begins before its effect ends.
-pub fn has_room_for_arrows(extents: [Extent], links: [Edge]) -> Bool {
+pub spec fn has_room_for_arrows(extents: [Extent], links: [Edge]) -> Bool {
   links.all(link => {
     max(link.cause, link.effect) < extents.size
       and extents[link.cause].begin < extents[link.effect].end
   })
+}
+
+// Whether a parent begins before its child, and ends after it, wherever their times allow.
+pub spec fn surrounds_children(extents: [Extent], forest: Forest) -> Bool {
+  extents.size == forest.times.size and every child, times in forest.times {
+    if forest.parents[child] is some(parent) {
+      (times.start < forest.times[parent].start or extents[parent].begin < extents[child].begin)
+        and (forest.times[parent].end < times.end or extents[child].end < extents[parent].end)
+    }
+  }
 }

@@ -41,13 +41,14 @@ test "zero-length siblings that cause each other overlap" {
   expect ordered(spans, [link(2, 3), link(3, 2)]) == "(1 (3 (2 3) 2) 1)"
 }
 
-test "the checks reject marks that are lost, repeated or out of order" {
+test "the rules reject marks that are lost, repeated or out of order" {
   begin = Mark { span: 0, side: :begin }
   end = Mark { span: 0, side: :end }
   wrong: List<List<Mark>> = [[], [begin], [end], [end, begin], [begin, begin, end]]
-  for marks in wrong { expect not is_paired(marks, find_extents(marks, 1)) }
+  extent = Extent { begin: each(0, 1), end: each(0, 1, 2) }
+  claim every marks in wrong { not is_paired(marks, [extent]) }
 
-  expect not is_in_time_order([end, begin], [Interval { start: 0us, end: 1us }])
+  claim not is_in_time_order([end, begin], Forest.of(Recording { spans: [span(1, 0, 1)] }))
   in_turn = [Extent { begin: 0, end: 1 }, Extent { begin: 2, end: 3 }]
-  expect not has_room_for_arrows(in_turn, [Edge { cause: 1, effect: 0 }])
+  claim not has_room_for_arrows(in_turn, [Edge { cause: 1, effect: 0 }])
 }

@@ -3,44 +3,112 @@
 // Each mark has a preferred place, and may have to wait for other marks of the same instant. A
 // depth-first search takes the marks in their preferred order, and puts what each waits for first.
 
+part proofs/ties
+
 import graph { Graph }
 import ./forest { Forest }
 import ./order { Mark }
+import ./search { Rank, is_ranked }
 
 // Two marks, as nodes of a graph. The first has to come after the second.
 type Wait = (Int, Int)
 
 pub fn sorted_marks(forest: Forest) -> List<Mark> {
+  claim has_every_mark(result, forest)
+  claim every j, later in result {
+    every i in 0..j {
+      result[i] != later
+        and time_of(result[i], forest) <= time_of(later, forest)
+        and not must_wait(result[i], later, forest)
+    }
+  }
+
   preferred = preferred_order(forest)
   required = required_waits(forest)
+  node_count = forest.times.size * 2
 
   // Siblings take turns if they can. Where that would deadlock, as when two zero-length spans
   // cause each other, they overlap instead.
   var turns = sibling_turns(forest, preferred)
-  cycles = graph_of(preferred.size, turns + required).strongly_connected_components()
-  turns.retain(((later, earlier)) => cycles.labels[later] != cycles.labels[earlier])
+  levels = levels_of(node_count, turns + required)
+  turns.retain(((later, earlier)) => levels[later] != levels[earlier])
 
-  // allow(slow-guard): it runs once, and takes less time than the search.
-  graph_of(preferred.size, turns + required).postorder(preferred.map(to_node)).map(from_node)
+  spec ranks = range_list(0, node_count).map(node => rank(node, levels, forest))
+  spec edges = turns + required
+  prove has_waits(edges, forest, forest.times.size, forest.times.size, forest.links.size)
+  prove every wait in edges { search.is_below(ranks[wait.1], ranks[wait.0]) }
+  waits = graph_of(node_count, turns + required)
+  starts = preferred.map(mark => u32(to_node(mark)))
+  prove is_ranked(waits, ranks)
+  prove every node in 0..node_count { starts.has(u32(node)) } by {
+    prove preferred.has(mark_at(node))
+  }
+
+  nodes = search.postorder(waits, starts, proof_only(ranks))
+  marks = nodes.map(from_node)
+  prove every j, later in marks {
+    every i in 0..j { not must_wait(marks[i], later, forest) }
+  } by {
+    if must_wait(marks[i], later, forest) {
+      is_listed(marks[i], later, edges, forest)
+      prove edges.has((Int(nodes[i]), Int(nodes[j])))
+      prove waits.has_edge(nodes[i], nodes[j])
+    }
+  }
+
+  prove every span in 0..forest.times.size { marks.has(begin(span)) and marks.has(end(span)) } by {
+    prove nodes.has(u32(span * 2)) and nodes.has(u32(span * 2 + 1))
+  }
+
+  marks
+}
+
+fn levels_of(node_count: Size, waits: [Wait]) -> List<Int> {
+  claim result.size == node_count
+  claim every wait in waits {
+    0 <= wait.0 < node_count and 0 <= wait.1 < node_count and result[wait.1] <= result[wait.0]
+  }
+
+  search.levels(graph_of(node_count, waits))
 }
 
 // At each instant, ends come first so that their tracks can be reused. Zero-length spans are next,
 // before a longer span can take their place.
 fn preferred_order(forest: Forest) -> List<Mark> {
+  claim has_every_mark(result, forest)
+  claim every j, later in result {
+    every i in 0..j { time_of(result[i], forest) <= time_of(later, forest) }
+  }
+
   var spans = causes_first(forest)
   spans.sort_by_int(span => forest.depths[span])
   lasting = spans.filter(span => not forest.times[span].is_instant())
   instant = spans.filter(span => forest.times[span].is_instant())
 
+  spec pairs = instant.flat_map(span => [begin(span), end(span)])
   var marks = lasting.map(end)
   marks.append(instant.flat_map(span => [begin(span), end(span)]))
   marks.append(lasting.map(begin))
+  prove every span in 0..forest.times.size { marks.has(begin(span)) and marks.has(end(span)) } by {
+    prove spans.has(span)
+    if forest.times[span].is_instant() {
+      prove instant.has(span)
+      prove pairs.has(begin(span)) and pairs.has(end(span))
+    } else {
+      prove lasting.has(span)
+      prove lasting.map(end).has(end(span)) and lasting.map(begin).has(begin(span))
+    }
+  }
+
   marks.sort_by_int(mark => mark.time(forest.times).micros())
   marks
 }
 
 // The spans as they're listed, except that a cause moves ahead of a sibling that it ties with.
 fn causes_first(forest: Forest) -> List<Size> {
+  claim every span in result { span < forest.times.size }
+  claim every span in 0..forest.times.size { result.has(span) }
+
   var causes = List<(Int, Int)>()
   for link in forest.links {
     are_siblings = forest.parents[link.cause] == forest.parents[link.effect]
@@ -56,17 +124,29 @@ fn causes_first(forest: Forest) -> List<Size> {
 // These can always be met: a begin waits only for an ancestor's begin, and the only ends that an
 // end waits for are its descendants'.
 fn required_waits(forest: Forest) -> List<Wait> {
+  claim are_required(result, forest)
+  claim has_waits(result, forest, forest.times.size, forest.times.size, forest.links.size)
+
   var waits = List<Wait>()
-  for span in 0..forest.times.size { add_if_tied(edit waits, forest, begin(span), end(span)) }
+  for span in 0..forest.times.size {
+    invariant are_required(waits, forest) and has_waits(waits, forest, span, 0, 0)
+
+    add_if_tied(edit waits, forest, begin(span), end(span))
+  }
 
   for child, maybe_parent in forest.parents {
+    invariant are_required(waits, forest) and has_waits(waits, forest, forest.times.size, child, 0)
+
     parent = maybe_parent else continue
     add_if_tied(edit waits, forest, begin(parent), begin(child))
     add_if_tied(edit waits, forest, end(child), end(parent))
   }
 
   // An arrow has to start inside its cause before it can finish inside its effect.
-  for link in forest.links {
+  for index, link in forest.links {
+    invariant are_required(waits, forest)
+    invariant has_waits(waits, forest, forest.times.size, forest.times.size, index)
+
     add_if_tied(edit waits, forest, begin(link.cause), end(link.effect))
   }
 
@@ -75,6 +155,9 @@ fn required_waits(forest: Forest) -> List<Wait> {
 
 // Keeps the marks of a span's children in their preferred order, even if one is pulled forward.
 fn sibling_turns(forest: Forest, preferred: [Mark]) -> List<Wait> {
+  proved require has_every_mark(preferred, forest)
+  claim every wait in result { is_tied(wait, forest) }
+
   var waits = List<Wait>()
   var latest_under: List<Mark?> = List.filled(forest.times.size, none)
   for mark in preferred {
@@ -105,4 +188,29 @@ fn to_node(mark: Mark) -> Int {
 
 fn from_node(node: u32) -> Mark {
   if node % 2 == 0 { begin(node / 2) } else { end(node / 2) }
+}
+
+// Whether one mark has to come after another: an end after its own begin and its causes' begins,
+// and a parent's marks around its child's, where their times allow.
+pub spec fn must_wait(later: Mark, earlier: Mark, forest: Forest) -> Bool {
+  later.span < forest.times.size
+    and earlier.span < forest.times.size
+    and time_of(later, forest) == time_of(earlier, forest)
+    and match (earlier.side, later.side) {
+      (:begin, :begin) => forest.parents[later.span] == earlier.span
+      (:end, :end) => forest.parents[earlier.span] == later.span
+      (:begin, :end) => earlier.span == later.span
+        or any link in forest.links { link.cause == earlier.span and link.effect == later.span }
+      (:end, :begin) => false
+    }
+}
+
+pub spec fn time_of(mark: Mark, forest: Forest) -> Duration {
+  times = forest.times.get(mark.span) else return 0s
+  if mark.side is :begin { times.start } else { times.end }
+}
+
+pub spec fn has_every_mark(marks: [Mark], forest: Forest) -> Bool {
+  (every mark in marks { mark.span < forest.times.size })
+    and every span in 0..forest.times.size { marks.has(begin(span)) and marks.has(end(span)) }
 }

@@ -1,0 +1,44 @@
+part of search
+
+spec fn is_spreading(level: Int, pending: [u32], graph: Graph, levels: [Int]) -> Bool {
+  levels.size == graph.node_count
+    and (every given in levels { given <= level or given == unreached })
+    and (every node in pending { node < levels.size and levels[node] == level })
+    and every from in 0..graph.node_count {
+      pending.has(u32(from)) or leads_no_higher(from, graph, levels)
+    }
+}
+
+spec fn is_progress(order: [u32], is_done: [Bool], graph: Graph, ranks: [Rank]) -> Bool {
+  is_done.size == graph.node_count == ranks.size
+    and is_in_order(order, graph, ranks)
+    and (every node in 0..graph.node_count {
+      if is_done[node] { order.has(u32(node)) }
+    })
+    and every node in order {
+      is_done[node] and every to: u32 {
+        if graph.has_edge(node, to) { to < is_done.size and is_done[to] }
+      }
+    }
+}
+
+spec fn is_descent(
+  path: [Visit],
+  time: Duration,
+  is_done: [Bool],
+  graph: Graph,
+  ranks: [Rank],
+) -> Bool {
+  is_done.size == graph.node_count == ranks.size
+    and (every visit in path {
+      visit.node < ranks.size and not is_done[visit.node] and ranks[visit.node].time == time
+    })
+    and (every j, visit in path {
+      every i in 0..j { is_below(ranks[visit.node], ranks[path[i].node]) }
+    })
+    and every visit in path {
+      every k, to in graph.successors(visit.node) {
+        if k < visit.edges_done { to < is_done.size and is_done[to] }
+      }
+    }
+}

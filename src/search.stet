@@ -1,0 +1,122 @@
+// Two searches that the graph package also has. It doesn't claim enough of its own for a proof that
+// ties always come out in a valid order.
+
+part proofs/search
+
+import graph { Graph }
+
+const unreached = Int.max_value()
+
+// Numbers the strongly connected components, by Kosaraju's algorithm. Nodes have the same level if
+// they're on a cycle together, which is only tested.
+pub fn levels(graph: Graph) -> List<Int> {
+  claim result.size == graph.node_count
+  claim every from in 0..graph.node_count { leads_no_higher(from, graph, result) }
+
+  nodes: List<Int> = List.filled_by(graph.node_count, node => node)
+  starts = graph.reversed().postorder(nodes).reversed()
+
+  var levels = List.filled(graph.node_count, unreached), pending = List<u32>()
+  for level, start in starts {
+    invariant levels.size == graph.node_count and pending.is_empty()
+    invariant every given in levels { given < level or given == unreached }
+    invariant every from in 0..graph.node_count { leads_no_higher(from, graph, levels) }
+
+    if levels[start] != unreached { continue }
+    levels[start] = level
+    pending.push(start)
+    while pending.pop() is some(from) {
+      invariant is_spreading(level, pending, graph, levels)
+
+      for at, to in graph.successors(from) {
+        invariant is_spreading(level, pending + [from], graph, levels)
+        invariant every i in 0..at { levels[graph.successors(from)[i]] <= level }
+
+        if levels[to] == unreached {
+          levels[to] = level
+          pending.push(to)
+        }
+      }
+    }
+  }
+
+  levels
+}
+
+// A proof's reason that a graph has no cycle: each edge leads to a lower height at the same time.
+pub data Rank { time: Duration, height: (Int, Int, Int) }
+
+type Visit { node: u32, edges_done: Size }
+
+// Returns every node once, in depth-first postorder, so each comes after those that it leads to.
+pub fn postorder(graph: Graph, starts: [u32], ranks: ProofOnly<List<Rank>>) -> List<u32> {
+  proved require is_ranked(graph, ranks)
+  proved require every j, start in starts {
+    start < ranks.size and every i in 0..j {
+      starts[i] < ranks.size and ranks[starts[i]].time <= ranks[start].time
+    }
+  }
+
+  proved require every node in 0..graph.node_count { starts.has(u32(node)) }
+  claim every node in 0..graph.node_count { result.has(u32(node)) }
+  claim is_in_order(result, graph, ranks)
+
+  var order = List<u32>(), is_done = List.filled(graph.node_count, false), path = List<Visit>()
+  for at, start in starts {
+    invariant path.is_empty() and is_progress(order, is_done, graph, ranks)
+    invariant every i in 0..at { is_done[starts[i]] }
+    invariant every node in order {
+      every i in at..starts.size { ranks[node].time <= ranks[starts[i]].time }
+    }
+
+    if not is_done[start] { path.push(Visit { node: start, edges_done: 0 }) }
+    while path.last() is some(Visit { node, edges_done }) {
+      invariant is_progress(order, is_done, graph, ranks)
+      invariant every i in 0..at { is_done[starts[i]] }
+      invariant is_done[start] or (path.size > 0 and path[0].node == start)
+      invariant every earlier in order { ranks[earlier].time <= ranks[start].time }
+      invariant is_descent(path, ranks[start].time, is_done, graph, ranks)
+
+      if graph.successors(node).get(edges_done) is some(next) {
+        if is_done[next] {
+          path[path.size - 1].edges_done += 1
+        } else {
+          path.push(Visit { node: next, edges_done: 0 })
+        }
+      } else {
+        _ = path.pop()
+        is_done[node] = true
+        order.push(node)
+      }
+    }
+  }
+
+  order
+}
+
+pub spec fn leads_no_higher(from: Int, graph: Graph, levels: [Int]) -> Bool {
+  0 <= from < levels.size and every to: u32 {
+    if to < levels.size and graph.has_edge(from, to) { levels[to] <= levels[from] }
+  }
+}
+
+pub spec fn is_ranked(graph: Graph, ranks: [Rank]) -> Bool {
+  ranks.size == graph.node_count and every from, rank in ranks {
+    every to: u32 {
+      if graph.has_edge(from, to) { to < ranks.size and is_below(ranks[to], rank) }
+    }
+  }
+}
+
+pub spec fn is_below(a: Rank, b: Rank) -> Bool { a.time == b.time and a.height < b.height }
+
+// Whether no node comes twice, after a later one, or before one that it leads to.
+pub spec fn is_in_order(nodes: [u32], graph: Graph, ranks: [Rank]) -> Bool {
+  (every node in nodes { node < ranks.size }) and every j, node in nodes {
+    every i in 0..j {
+      nodes[i] != node
+        and ranks[nodes[i]].time <= ranks[node].time
+        and not graph.has_edge(nodes[i], node)
+    }
+  }
+}

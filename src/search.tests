@@ -1,0 +1,23 @@
+type Node = Int where 0 <= it < 7
+
+fn graph_of(edges: [(Node, Node)]) -> Graph {
+  Graph.from_edges(7, edges.map(((from, to)) => (Int(from), Int(to)))) else panic("nodes fit")
+}
+
+test "nodes share a level exactly when each reaches the other" (edges: List<(Node, Node)>) {
+  graph = graph_of(edges)
+  found = levels(graph)
+  for a in 0..7 {
+    for b in 0..7 {
+      expect (found[a] == found[b]) == (graph.reached([a])[b] and graph.reached([b])[a])
+    }
+  }
+}
+
+test "the order is the graph package's" (edges: List<(Node, Node)>, first: List<Node>) {
+  graph = graph_of(edges.filter(((from, to)) => to < from))
+  starts = first.map(node => Int(node)) + List.filled_by(7, node => 6 - node)
+  ranks: ProofOnly<List<Rank>> =
+    proof_only(range_list(0, 7).map(node => Rank { time: 0s, height: (node, 0, 0) }))
+  expect postorder(graph, starts.map(node => u32(node)), ranks) == graph.postorder(starts)
+}
