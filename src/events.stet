@@ -1,9 +1,13 @@
 // Lays out a recording as the events that a viewer reads, in the order that it has to read them.
 
-import ./arrows { Anchor, mark_slot }
+part proofs/events
+
+import ./arrows { Anchor, Arrow, is_attached, mark_slot }
 import ./forest { Forest, Interval }
-import ./order { Order }
-import ./tracks
+import ./order { Order, is_in_time_order, surrounds_children }
+import ./ties { time_of }
+import ./tracks { Place, is_innermost, is_open, is_stacked, is_top, keeps_children }
+import ./viewing { innermost, open_spans }
 
 pub type Kind = begin(span: Size) | end(span: Size) | tail(link: Size) | head(link: Size)
 
@@ -15,25 +19,74 @@ pub fn lay_out(forest: Forest) -> List<Event> {
   claim every span in 0..forest.times.size { appears_once(span, result) }
   claim every event in result { is_on_time(event, forest.times) }
 
+  // Every link has one arrow, whose tail comes before its head.
+  claim every link in 0..forest.links.size { has_one_arrow(link, result) }
+  claim has_tails_first(result)
+
+  claim every j, later in result {
+    every i in 0..j { result[i].time <= later.time }
+  }
+
+  claim every at, event in result {
+    is_in_place(event, innermost(event.track, result, at), forest)
+  }
+
   order = Order.of(forest)
   places = tracks.assign(order, forest.parents)
+  routes = arrows.route(forest, order, places)
 
-  var events = span_events(order, places, forest.times)
-  for index, arrow in arrows.route(forest, order, places) {
+  var events = span_events(order, places, forest)
+  add_arrows(edit events, routes, places, forest, proof_only(order))
+
+  // The sort is stable, so a tail stays ahead of a head that shares its slot.
+  spec unsorted = events
+  events.sort_by_int(event => event.slot)
+  proof sorting_makes_layout(events, unsorted, routes, order, places, forest)
+  prove every at, event in events {
+    is_in_place(event, innermost(event.track, events, at), forest)
+  } by {
+    event_is_in_place(at, events, order, places, forest)
+  }
+
+  events
+}
+
+fn add_arrows(
+  edit events: List<Event>,
+  routes: [Arrow],
+  places: [Place],
+  forest: Forest,
+  order: ProofOnly<Order>,
+) {
+  proved require are_routes(routes, order, places, forest)
+  proved require events.size == order.marks.size, is_gathered(events, routes, order, places, forest)
+  proved require every span in 0..forest.times.size { appears_once(span, events) }
+  claim events.size == order.marks.size + 2 * routes.size
+    and is_gathered(events, routes, order, places, forest)
+  claim every span in 0..forest.times.size { appears_once(span, events) }
+  claim every link in 0..forest.links.size { has_one_arrow(link, events) }
+
+  for index, arrow in routes {
+    invariant events.size == order.marks.size + 2 * index
+      and is_gathered(events, routes, order, places, forest)
+    invariant every span in 0..forest.times.size { appears_once(span, events) }
+    invariant every link in 0..forest.links.size {
+      events.count(event => event.kind == :tail(link)) == Int(link < index)
+        and events.count(event => event.kind == :head(link)) == Int(link < index)
+    }
+
     link = forest.links[index]
     events.push(anchored(:tail(index), places[link.cause].track, arrow.tail, events))
     events.push(anchored(:head(index), places[link.effect].track, arrow.head, events))
   }
-
-  // The sort is stable, so a tail stays ahead of a head that shares its slot.
-  events.sort_by_int(event => event.slot)
-  events
 }
 
 // Returns an event for each mark.
-fn span_events(order: Order, places: [tracks.Place], times: [Interval]) -> List<Event> {
+fn span_events(order: Order, places: [Place], forest: Forest) -> List<Event> {
+  proved require order.extents.size == places.size == forest.times.size
   claim every span in 0..order.extents.size { appears_once(span, result) }
-  claim every event in result { is_on_time(event, times) }
+  claim result.size == order.marks.size
+  claim every position, event in result { is_mark(event, position, order, places, forest) }
 
   var events = List<Event>()
   for position, mark in order.marks {
@@ -42,10 +95,13 @@ fn span_events(order: Order, places: [tracks.Place], times: [Interval]) -> List<
         and events.count(event => event.kind == :end(span)) == Int(extent.end < position)
     }
 
+    invariant events.size == position
+    invariant every i, event in events { is_mark(event, i, order, places, forest) }
+
     events.push(Event {
       kind: if mark.side is :begin { :begin(mark.span) } else { :end(mark.span) },
       track: places[mark.span].track,
-      time: mark.time(times),
+      time: mark.time(forest.times),
       slot: mark_slot(position),
     })
   }
@@ -67,5 +123,28 @@ spec fn is_on_time(event: Event, times: [Interval]) -> Bool {
     :begin(span) => times.get(span)?.start == event.time
     :end(span) => times.get(span)?.end == event.time
     :tail(_) | :head(_) => true
+  }
+}
+
+spec fn has_one_arrow(link: Size, events: [Event]) -> Bool {
+  events.count(event => event.kind == :tail(link)) == 1
+    and events.count(event => event.kind == :head(link)) == 1
+}
+
+spec fn has_tails_first(events: [Event]) -> Bool {
+  every j, later in events {
+    every i in 0..j {
+      not (later.kind is :tail(link) and events[i].kind == :head(link))
+    }
+  }
+}
+
+// Whether an event does what it's meant to, given the span that's innermost on its track.
+spec fn is_in_place(event: Event, top: Size?, forest: Forest) -> Bool {
+  match event.kind {
+    :begin(span) => span < forest.parents.size and (top is none or top == forest.parents[span])
+    :end(span) => top == span
+    :tail(link) => link < forest.links.size and top == forest.links[link].cause
+    :head(link) => link < forest.links.size and top == forest.links[link].effect
   }
 }

@@ -133,7 +133,12 @@ pub spec fn is_stacked(extents: [Extent], places: [Place], passed: Int) -> Bool 
 
 // Whether each child that has begun, and fits in its parent, is inside it unless another span had
 // already taken that place.
-spec fn keeps_children(extents: [Extent], parents: [Size?], places: [Place], passed: Int) -> Bool {
+pub spec fn keeps_children(
+  extents: [Extent],
+  parents: [Size?],
+  places: [Place],
+  passed: Int,
+) -> Bool {
   extents.size == parents.size == places.size and every child, extent in extents {
     if extent.begin < passed
         and parents[child] is some(parent)

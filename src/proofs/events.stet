@@ -1,0 +1,185 @@
+part of events
+
+// The earlier stages reason about positions among the marks. This shows that sorting by slot
+// replays those marks one by one, so that a viewer's stacks are the ones that the stages had in
+// mind.
+
+// How many marks have passed just before a slot, and just after it.
+spec fn marks_before(slot: Int) -> Int { (slot + 2) / 3 }
+spec fn marks_after(slot: Int) -> Int { (slot + 3) / 3 }
+
+// The position of the mark that a slot belongs to.
+spec fn owner(slot: Int) -> Int { (slot + 1) / 3 }
+
+spec fn is_mark(
+  event: Event,
+  position: Int,
+  order: Order,
+  places: [Place],
+  forest: Forest,
+) -> Bool {
+  0 <= position < order.marks.size
+    and order.marks[position].span < places.size
+    and event.slot == position * 3
+    and event.time == time_of(order.marks[position], forest)
+    and event.track == places[order.marks[position].span].track
+    and match event.kind {
+      :begin(span) => order.marks[position].side is :begin and order.marks[position].span == span
+      :end(span) => order.marks[position].side is :end and order.marks[position].span == span
+      :tail(_) | :head(_) => false
+    }
+}
+
+spec fn is_arrow_end(
+  event: Event,
+  span: Size,
+  order: Order,
+  places: [Place],
+  forest: Forest,
+) -> Bool {
+  event.slot >= 0
+    and event.slot % 3 != 0
+    and owner(event.slot) < order.marks.size
+    and event.time == time_of(order.marks[owner(event.slot)], forest)
+    and is_innermost(span, marks_before(event.slot), order.extents, places)
+    and event.track == places[span].track
+}
+
+spec fn is_sound(event: Event, order: Order, places: [Place], forest: Forest) -> Bool {
+  match event.kind {
+    :begin(_) | :end(_) => is_mark(event, owner(event.slot), order, places, forest)
+    :tail(link) => link < forest.links.size
+      and is_arrow_end(event, forest.links[link].cause, order, places, forest)
+    :head(link) => link < forest.links.size
+      and is_arrow_end(event, forest.links[link].effect, order, places, forest)
+  }
+}
+
+spec fn are_routes(routes: [Arrow], order: Order, places: [Place], forest: Forest) -> Bool {
+  routes.size == forest.links.size and every index, link in forest.links {
+    is_attached(routes[index], link, order.extents, places)
+  }
+}
+
+// Whether these are the marks' events in order, and then a tail and a head for each arrow so far.
+spec fn is_gathered(
+  events: [Event],
+  routes: [Arrow],
+  order: Order,
+  places: [Place],
+  forest: Forest,
+) -> Bool {
+  every at, event in events {
+    is_sound(event, order, places, forest) and match event.kind {
+      :begin(_) | :end(_) => at < order.marks.size and event.slot == at * 3
+      :tail(link) => at == order.marks.size + 2 * link
+        and link < routes.size
+        and event.slot == routes[link].tail.slot()
+      :head(link) => at == order.marks.size + 2 * link + 1
+        and link < routes.size
+        and event.slot == routes[link].head.slot()
+    }
+  }
+}
+
+// Whether the events are sorted by slot, and pass each mark exactly once.
+spec fn is_layout(events: [Event], order: Order, places: [Place], forest: Forest) -> Bool {
+  (every event in events { is_sound(event, order, places, forest) })
+    and (every j, later in events {
+      every i in 0..j { events[i].slot <= later.slot }
+    })
+    and every at, event in events { marks_before(event.slot) == marks_passed(events, at) }
+}
+
+spec fn marks_passed(events: [Event], at: Int) -> Int {
+  if 0 < at <= events.size { marks_after(events[at - 1].slot) } else { 0 }
+}
+
+proof fn sorting_makes_layout(
+  events: [Event],
+  unsorted: [Event],
+  routes: [Arrow],
+  order: Order,
+  places: [Place],
+  forest: Forest,
+) {
+  require are_routes(routes, order, places, forest)
+  require unsorted.size >= order.marks.size, is_gathered(unsorted, routes, order, places, forest)
+  require keeps_ties(events, unsorted, (a, b) => a.slot < b.slot)
+  require every j, later in events {
+    every i in 0..j { events[i].slot <= later.slot }
+  }
+
+  claim is_layout(events, order, places, forest) and has_tails_first(events)
+
+  permutation_has_same_items(events, unsorted)
+  permutation_distinct(events, unsorted, event => event.kind)
+  prove unsorted.all_distinct(event => event.kind)
+  prove every event in events { is_sound(event, order, places, forest) }
+  prove every at, event in events { marks_before(event.slot) == marks_passed(events, at) } by {
+    passed = marks_passed(events, at)
+    if passed < marks_before(event.slot) { prove events.has(unsorted[passed]) }
+  }
+
+  prove every j, later in events {
+    every i in 0..j {
+      not (later.kind is :tail(link) and events[i].kind == :head(link))
+    }
+  } by {
+    tied_items_kept_order(events, unsorted, i, j, (a, b) => a.slot < b.slot)
+  }
+}
+
+// Whether each span of a stack is directly inside the one before, and the last is innermost.
+spec fn is_stack(stack: [Size], track: Int, passed: Int, order: Order, places: [Place]) -> Bool {
+  is_top(
+    if stack.size == 0 { none } else { stack[stack.size - 1] },
+    track,
+    passed,
+    order.extents,
+    places,
+  )
+    and every depth, span in stack {
+      span < places.size
+        and places[span].inside == if depth == 0 { none } else { some(stack[depth - 1]) }
+    }
+}
+
+proof fn viewer_keeps_step(
+  track: Int,
+  at: Int,
+  events: [Event],
+  order: Order,
+  places: [Place],
+  forest: Forest,
+) {
+  require is_layout(events, order, places, forest),
+    is_stacked(order.extents, places, order.marks.size)
+  require 0 <= at <= events.size
+  decreases at
+  claim is_stack(open_spans(track, events, at), track, marks_passed(events, at), order, places)
+
+  if at > 0 {
+    viewer_keeps_step(track, at - 1, events, order, places, forest)
+  }
+}
+
+proof fn event_is_in_place(
+  at: Int,
+  events: [Event],
+  order: Order,
+  places: [Place],
+  forest: Forest,
+) {
+  require is_layout(events, order, places, forest),
+    is_stacked(order.extents, places, order.marks.size)
+  require forest.parents.size == places.size
+  require every span, place in places {
+    place.inside is none or place.inside == forest.parents[span]
+  }
+
+  require 0 <= at < events.size
+  claim is_in_place(events[at], innermost(events[at].track, events, at), forest)
+
+  viewer_keeps_step(events[at].track, at, events, order, places, forest)
+}

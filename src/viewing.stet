@@ -1,0 +1,25 @@
+// What a viewer makes of a sequence of events. Only claims use this.
+//
+// It reads them in order, with a stack for each track. It doesn't look at which span an end names,
+// and an arrow's event names none. Each applies to the top of its track's stack.
+
+import ./events { Event }
+
+// The spans that are open on a track just before an event, outermost first.
+pub spec fn open_spans(track: Int, events: [Event], at: Int) -> [Size] {
+  decreases max(at, 0)
+
+  if at <= 0 or at > events.size { return [] }
+  open = open_spans(track, events, at - 1)
+  if events[at - 1].track != track { return open }
+  match events[at - 1].kind {
+    :begin(span) => open + [span]
+    :end(_) => open[..max(open.size - 1, 0)]
+    :tail(_) | :head(_) => open
+  }
+}
+
+pub spec fn innermost(track: Int, events: [Event], at: Int) -> Size? {
+  open = open_spans(track, events, at)
+  if open.size == 0 { none } else { open[open.size - 1] }
+}
