@@ -7,7 +7,7 @@ import ./forest { Forest, Interval }
 import ./order { Order, is_in_time_order, surrounds_children }
 import ./ties { time_of }
 import ./tracks { Place, is_innermost, is_open, is_stacked, is_top, keeps_children }
-import ./viewing { innermost, open_spans }
+import ./viewing { innermost, open_spans, stays_unless_blocked }
 
 pub type Kind = begin(span: Size) | end(span: Size) | tail(link: Size) | head(link: Size)
 
@@ -31,6 +31,17 @@ pub fn lay_out(forest: Forest) -> List<Event> {
     is_in_place(event, innermost(event.track, result, at), forest)
   }
 
+  // A child whose times fit is inside its parent, unless another span is already.
+  claim every at, event in result {
+    every other in result {
+      if event.kind is :begin(child)
+          and other.kind is :begin(parent)
+          and is_within(child, parent, forest) {
+        stays_unless_blocked(parent, other.track, result, at)
+      }
+    }
+  }
+
   order = Order.of(forest)
   places = tracks.assign(order, forest.parents)
   routes = arrows.route(forest, order, places)
@@ -47,6 +58,8 @@ pub fn lay_out(forest: Forest) -> List<Event> {
   } by {
     event_is_in_place(at, events, order, places, forest)
   }
+
+  proof children_stay(events, order, places, forest)
 
   events
 }
@@ -147,4 +160,11 @@ spec fn is_in_place(event: Event, top: Size?, forest: Forest) -> Bool {
     :tail(link) => link < forest.links.size and top == forest.links[link].cause
     :head(link) => link < forest.links.size and top == forest.links[link].effect
   }
+}
+
+spec fn is_within(child: Size, parent: Size, forest: Forest) -> Bool {
+  child < forest.times.size
+    and forest.parents[child] == parent
+    and forest.times[parent].start <= forest.times[child].start
+    and forest.times[child].end <= forest.times[parent].end
 }

@@ -23,3 +23,11 @@ pub spec fn innermost(track: Int, events: [Event], at: Int) -> Size? {
   open = open_spans(track, events, at)
   if open.size == 0 { none } else { open[open.size - 1] }
 }
+
+// Whether a parent is open on its track at an event, and has that event directly inside it unless
+// another span is already there.
+pub spec fn stays_unless_blocked(parent: Size, track: Int, events: [Event], at: Int) -> Bool {
+  0 <= at < events.size
+    and open_spans(track, events, at).has(parent)
+    and (events[at].track == track or innermost(track, events, at) != parent)
+}

@@ -183,3 +183,44 @@ proof fn event_is_in_place(
 
   viewer_keeps_step(events[at].track, at, events, order, places, forest)
 }
+
+proof fn stack_is_whole(
+  span: Size,
+  at: Int,
+  events: [Event],
+  order: Order,
+  places: [Place],
+  forest: Forest,
+) {
+  require is_layout(events, order, places, forest),
+    is_stacked(order.extents, places, order.marks.size)
+  require 0 <= at <= events.size, span < places.size
+  decreases at
+  claim if is_open(order.extents[span], marks_passed(events, at)) {
+    open_spans(places[span].track, events, at).has(span)
+  }
+
+  if at > 0 {
+    stack_is_whole(span, at - 1, events, order, places, forest)
+    viewer_keeps_step(places[span].track, at - 1, events, order, places, forest)
+  }
+}
+
+proof fn children_stay(events: [Event], order: Order, places: [Place], forest: Forest) {
+  require is_layout(events, order, places, forest),
+    is_stacked(order.extents, places, order.marks.size)
+  require surrounds_children(order.extents, forest)
+  require keeps_children(order.extents, forest.parents, places, order.marks.size)
+  claim every at, event in events {
+    every other in events {
+      if event.kind is :begin(child)
+          and other.kind is :begin(parent)
+          and is_within(child, parent, forest) {
+        stays_unless_blocked(parent, other.track, events, at)
+      }
+    }
+  } by {
+    if other.kind is :begin(parent) { stack_is_whole(parent, at, events, order, places, forest) }
+    viewer_keeps_step(other.track, at, events, order, places, forest)
+  }
+}
