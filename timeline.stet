@@ -5,7 +5,9 @@ pub module
 
 import ./src/events
 import ./src/forest { Forest }
+import ./src/meaning { has_problem }
 import ./src/recording as input
+import ./src/rules
 import ./src/trace_json
 
 pub type Recording = input.Recording
@@ -23,5 +25,23 @@ pub fn to_json(recording: Recording) -> Text fails Problem {
 // Passes the same text to `emit` in chunks, so that it needn't all be in memory. A recording is
 // only refused before the first chunk. If `emit` fails, writing stops with that failure.
 pub fn write<E>(recording: Recording, emit: fn(Str) fails E) fails Problem | E {
-  trace_json.write(events.lay_out(Forest.of(recording)), recording.spans, emit)
+  trace_json.write(events_of(recording), recording.spans, emit)
+}
+
+// The events that both calls write, in order. Turning them into text is only tested.
+fn events_of(recording: Recording) -> List<events.Event> fails Problem {
+  // A recording is refused exactly when it has a problem, and for one that it has.
+  claim if fails problem { has_problem(recording, problem) }
+  claim if succeeds {
+    every problem: Problem { not has_problem(recording, problem) }
+  }
+
+  claim if succeeds { rules.ends_close_the_innermost(result) }
+  claim if succeeds { rules.spans_keep_their_times(result, recording) }
+  claim if succeeds { rules.arrows_join_their_spans(result, recording) }
+  claim if succeeds { rules.only_parents_enclose(result, recording.spans) }
+  claim if succeeds { rules.children_stay_when_they_fit(result, recording.spans) }
+  claim if succeeds { rules.time_runs_forward(result) }
+
+  events.lay_out(Forest.of(recording))
 }

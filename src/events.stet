@@ -126,7 +126,7 @@ fn anchored(kind: Kind, track: Size, anchor: Anchor, marks: [Event]) -> Event {
   Event { kind, track, time: marks[anchor.position].time, slot: anchor.slot() }
 }
 
-spec fn appears_once(span: Size, events: [Event]) -> Bool {
+pub spec fn appears_once(span: Size, events: [Event]) -> Bool {
   events.count(event => event.kind == :begin(span)) == 1
     and events.count(event => event.kind == :end(span)) == 1
 }
@@ -139,12 +139,12 @@ spec fn is_on_time(event: Event, times: [Interval]) -> Bool {
   }
 }
 
-spec fn has_one_arrow(link: Size, events: [Event]) -> Bool {
+pub spec fn has_one_arrow(link: Size, events: [Event]) -> Bool {
   events.count(event => event.kind == :tail(link)) == 1
     and events.count(event => event.kind == :head(link)) == 1
 }
 
-spec fn has_tails_first(events: [Event]) -> Bool {
+pub spec fn has_tails_first(events: [Event]) -> Bool {
   every j, later in events {
     every i in 0..j {
       not (later.kind is :tail(link) and events[i].kind == :head(link))

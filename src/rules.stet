@@ -1,0 +1,76 @@
+// The rules in NOTES.md, as they're claimed of the events that get written for a recording. They
+// use the caller's own ids and times, and nothing that the layout works out.
+
+import ./events { Event, appears_once, has_one_arrow, has_tails_first }
+import ./meaning { is_drawn_end }
+import ./recording { Recording, Span }
+import ./viewing { innermost, stays_unless_blocked }
+
+pub spec fn ends_close_the_innermost(events: [Event]) -> Bool {
+  every at, event in events {
+    if event.kind is :end(span) { innermost(event.track, events, at) == span }
+  }
+}
+
+pub spec fn spans_keep_their_times(events: [Event], recording: Recording) -> Bool {
+  spans = recording.spans
+  (every span in 0..spans.size { appears_once(span, events) }) and every event in events {
+    match event.kind {
+      :begin(span) => span < spans.size and event.time == spans[span].start
+      :end(span) => span < spans.size and is_drawn_end(event.time, spans[span], recording)
+      :tail(_) | :head(_) => true
+    }
+  }
+}
+
+pub spec fn arrows_join_their_spans(events: [Event], recording: Recording) -> Bool {
+  links = recording.links
+  (every link in 0..links.size { has_one_arrow(link, events) })
+    and has_tails_first(events)
+    and every at, event in events {
+      top = id_of(innermost(event.track, events, at), recording.spans)
+      match event.kind {
+        :tail(link) => link < links.size and top == links[link].cause
+        :head(link) => link < links.size and top == links[link].effect
+        :begin(_) | :end(_) => true
+      }
+    }
+}
+
+pub spec fn only_parents_enclose(events: [Event], spans: [Span]) -> Bool {
+  every at, event in events {
+    if event.kind is :begin(span) and innermost(event.track, events, at) is some(outer) {
+      span < spans.size and outer < spans.size and spans[span].parent == spans[outer].id
+    }
+  }
+}
+
+pub spec fn children_stay_when_they_fit(events: [Event], spans: [Span]) -> Bool {
+  every at, event in events {
+    every other in events {
+      if event.kind is :begin(child)
+          and other.kind is :begin(parent)
+          and child < spans.size
+          and parent < spans.size
+          and spans[child].parent == spans[parent].id
+          and other.time <= event.time
+          and ends_no_later(child, parent, events) {
+        stays_unless_blocked(parent, other.track, events, at)
+      }
+    }
+  }
+}
+
+pub spec fn time_runs_forward(events: [Event]) -> Bool {
+  every at in 1..events.size { events[at - 1].time <= events[at].time }
+}
+
+spec fn ends_no_later(first: Size, second: Size, events: [Event]) -> Bool {
+  any a in events {
+    a.kind == :end(first) and any b in events { b.kind == :end(second) and a.time <= b.time }
+  }
+}
+
+spec fn id_of(span: Size?, spans: [Span]) -> Int? {
+  if span is some(index) and index < spans.size { spans[index].id } else { none }
+}

@@ -1,0 +1,64 @@
+// A rule that accepted anything would be proved too, so these try each one on events that break it.
+
+import ./events { Kind }
+import ./samples { link, span }
+
+// Each event is a kind, a track and a time.
+fn sequence(rows: [(Kind, Size, Int)]) -> List<Event> {
+  rows.map(((kind, track, time)) => Event { kind, track, time: time * 1us, slot: 0 })
+}
+
+fn family() -> Recording {
+  Recording { spans: [span(10, 0, none), span(20, 1, 2, 10)], links: [link(10, 20)] }
+}
+
+fn good() -> List<Event> {
+  sequence([
+    (:begin(0), 0, 0),
+    (:tail(0), 0, 1),
+    (:begin(1), 0, 1),
+    (:head(0), 0, 1),
+    (:end(1), 0, 2),
+    (:end(0), 0, 2),
+  ])
+}
+
+fn swapped(a: Size, b: Size) -> List<Event> {
+  var events = good()
+  events.swap(a, b)
+  events
+}
+
+test "a good sequence keeps every rule" {
+  claim ends_close_the_innermost(good()) and time_runs_forward(good())
+  claim spans_keep_their_times(good(), family()) and arrows_join_their_spans(good(), family())
+  claim only_parents_enclose(good(), family().spans)
+  claim children_stay_when_they_fit(good(), family().spans)
+}
+
+test "events that are out of order break them" {
+  claim not ends_close_the_innermost(swapped(4, 5))
+  claim not arrows_join_their_spans(swapped(1, 2), family())
+  claim not arrows_join_their_spans(swapped(3, 4), family())
+  claim not only_parents_enclose(swapped(0, 2), family().spans)
+  claim not time_runs_forward(swapped(3, 4))
+}
+
+test "so does an event that's lost, repeated or late" {
+  at = each(0..6)
+  var lost = good(), repeated = good()
+  repeated.insert(at, lost.remove(at))
+  claim every events in [lost, repeated] {
+    not (spans_keep_their_times(events, family()) and arrows_join_their_spans(events, family()))
+  }
+
+  var late = good()
+  late[5].time = 3us
+  claim not spans_keep_their_times(late, family())
+}
+
+test "so does a child that moves away for no reason" {
+  var moved = good()
+  for at in 2..=4 { moved[at].track = 1 }
+  claim ends_close_the_innermost(moved) and not children_stay_when_they_fit(moved, family().spans)
+}
