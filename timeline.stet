@@ -3,6 +3,9 @@
 
 pub module
 
+// A panic would end the program that is being traced.
+must only panic explicitly
+
 import ./src/events
 import ./src/forest { Forest }
 import ./src/meaning { has_problem }

@@ -14,6 +14,7 @@ pub data Arrow { tail: Anchor, head: Anchor }
 // Returns an arrow for each link.
 pub fn route(forest: Forest, order: Order, places: [Place]) -> List<Arrow> {
   proved require is_stacked(order.extents, places, order.marks.size)
+  proved require order.extents.size == forest.times.size
   proved require has_room_for_arrows(order.extents, forest.links)
   claim result.size == forest.links.size
   claim every index, link in forest.links {
@@ -59,7 +60,8 @@ fn find_covers(order: Order, places: [Place]) -> List<List<Extent>> {
 }
 
 fn route_link(link: Edge, times: [Interval], extents: [Extent], covers: [List<Extent>]) -> Arrow {
-  proved require link.cause < extents.size, link.effect < extents.size, covers.size == extents.size
+  proved require link.cause < extents.size, link.effect < extents.size
+  proved require covers.size == times.size == extents.size
   proved require extents[link.cause].begin < extents[link.effect].end
   proved require every span, extent in extents { are_in_turn(covers[span], extent) }
   claim is_exposed(result.tail, extents[link.cause], covers[link.cause])

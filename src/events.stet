@@ -123,6 +123,8 @@ fn span_events(order: Order, places: [Place], forest: Forest) -> List<Event> {
 }
 
 fn anchored(kind: Kind, track: Size, anchor: Anchor, marks: [Event]) -> Event {
+  proved require anchor.position < marks.size
+
   Event { kind, track, time: marks[anchor.position].time, slot: anchor.slot() }
 }
 

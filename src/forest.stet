@@ -115,6 +115,10 @@ fn resolve_links(recording: Recording, indexes: Map<Int, Size>, times: [Interval
 }
 
 fn resolve(link: Link, indexes: Map<Int, Size>, times: [Interval]) -> Edge fails Problem {
+  proved require every id: Int {
+    if indexes.get(id) is some(index) { index < times.size }
+  }
+
   cause = indexes.get(link.cause) else fail :unknown_linked_span(link.cause)
   effect = indexes.get(link.effect) else fail :unknown_linked_span(link.effect)
 

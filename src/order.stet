@@ -8,6 +8,8 @@ pub type Side = begin | end
 pub data Mark { span: Size, side: Side }
 
 pub fn Mark.time(self, times: [Interval]) -> Duration {
+  require @span < times.size
+
   match @side {
     :begin => times[@span].start
     :end => times[@span].end

@@ -10,6 +10,12 @@ const unreached = Int.max_value()
 // Numbers the strongly connected components, by Kosaraju's algorithm. Nodes have the same level if
 // they're on a cycle together, which is only tested.
 pub fn levels(graph: Graph) -> List<Int> {
+  proved require every from in 0..graph.node_count {
+    every to: u32 {
+      if graph.has_edge(from, to) { to < graph.node_count }
+    }
+  }
+
   claim result.size == graph.node_count
   claim every from in 0..graph.node_count { leads_no_higher(from, graph, result) }
 

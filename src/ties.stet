@@ -64,10 +64,9 @@ pub fn sorted_marks(forest: Forest) -> List<Mark> {
 }
 
 fn levels_of(node_count: Size, waits: [Wait]) -> List<Int> {
+  proved require every wait in waits { 0 <= wait.0 < node_count and 0 <= wait.1 < node_count }
   claim result.size == node_count
-  claim every wait in waits {
-    0 <= wait.0 < node_count and 0 <= wait.1 < node_count and result[wait.1] <= result[wait.0]
-  }
+  claim every wait in waits { result[wait.1] <= result[wait.0] }
 
   search.levels(graph_of(node_count, waits))
 }
@@ -170,13 +169,18 @@ fn sibling_turns(forest: Forest, preferred: [Mark]) -> List<Wait> {
 }
 
 fn add_if_tied(edit waits: List<Wait>, forest: Forest, earlier: Mark, later: Mark) {
+  proved require earlier.span < forest.times.size, later.span < forest.times.size
+
   if earlier.time(forest.times) == later.time(forest.times) {
     waits.push((to_node(later), to_node(earlier)))
   }
 }
 
 fn graph_of(node_count: Size, edges: [(Int, Int)]) -> Graph {
-  Graph.from_edges(node_count, edges) else panic("a graph holds at most 2^30 marks or waits")
+  proved require every edge in edges { 0 <= edge.0 < node_count and 0 <= edge.1 < node_count }
+
+  if max(node_count, edges.size) > 1 << 30 { panic("a graph holds at most 2^30 marks or waits") }
+  Graph.from_edges(node_count, edges) else never
 }
 
 fn begin(span: Size) -> Mark { Mark { span, side: :begin } }

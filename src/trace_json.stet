@@ -7,6 +7,8 @@ import ./recording { Span }
 const chunk_size = 64 * 1024
 
 pub fn write<E>(events: [Event], spans: [Span], emit: fn(Str) fails E) fails E {
+  proved require every event in events { has_its_span(event, spans) }
+
   var out: Text = `{"traceEvents":[`
   for index, event in events {
     if out.size >= chunk_size {
@@ -23,6 +25,8 @@ pub fn write<E>(events: [Event], spans: [Span], emit: fn(Str) fails E) fails E {
 }
 
 fn add_event(edit out: Text, event: Event, spans: [Span]) {
+  proved require has_its_span(event, spans)
+
   match event.kind {
     :begin(span) => {
       open_event(edit out, "B", spans[span].name, event)
@@ -64,4 +68,11 @@ fn add_args(edit out: Text, span: Span) {
   }
 
   out.push('}')
+}
+
+spec fn has_its_span(event: Event, spans: [Span]) -> Bool {
+  match event.kind {
+    :begin(span) | :end(span) => span < spans.size
+    :tail(_) | :head(_) => true
+  }
 }

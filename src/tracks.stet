@@ -1,6 +1,7 @@
 // Gives each span a track, in one sweep over the marks. A span goes either directly inside its
 // parent or on an idle track, so nesting in a viewer never suggests a parent that isn't one.
 
+import ./ancestry { are_in_range }
 import ./order { Extent, Order }
 
 // `inside` is the span that's innermost on the track when this one begins.
@@ -9,9 +10,11 @@ pub data Place { track: Size, inside: Size? }
 // `idle` has every track with nothing open. It may also have some that a late child has taken
 // since, and those are skipped when they come up.
 type Tracks { innermost: List<Size?> = [], idle: Heap<Size> = Heap() }
+  claim every track in @idle.items() { track < @innermost.size }
 
 pub fn assign(order: Order, parents: [Size?]) -> List<Place> {
   require parents.size == order.extents.size
+  proved require are_in_range(parents)
   claim result.size == order.extents.size
   claim is_stacked(order.extents, result, order.marks.size)
 
@@ -63,6 +66,12 @@ fn place_with_parent(
   places: [Place],
   innermost: [Size?],
 ) -> Place? {
+  proved require span < extents.size, places.size == extents.size
+  proved require if maybe_parent is some(parent) {
+    parent < extents.size
+      and (extents[span].begin <= extents[parent].begin or places[parent].track < innermost.size)
+  }
+
   parent = try maybe_parent
   if extents[span].begin <= extents[parent].begin { return none }  // The parent has no track yet.
 
@@ -83,6 +92,8 @@ fn Tracks.lowest_idle(edit self) -> Size {
 }
 
 fn Tracks.leave(edit self, place: Place) {
+  proved require place.track < @innermost.size
+
   @innermost[place.track] = place.inside
   if place.inside is none { @idle.push(place.track, is_lower) }
 }
