@@ -33,6 +33,8 @@ pub fn write<E>(recording: Recording, emit: fn(Str) fails E) fails Problem | E {
 
 // The events that both calls write, in order. Turning them into text is only tested.
 fn events_of(recording: Recording) -> List<events.Event> fails Problem {
+  claim terminates
+
   // A recording is refused exactly when it has a problem, and for one that it has.
   claim if fails problem { has_problem(recording, problem) }
   claim if succeeds {

@@ -33,10 +33,13 @@ pub fn levels(graph: Graph) -> List<Int> {
     pending.push(start)
     while pending.pop() is some(from) {
       invariant is_spreading(level, pending, graph, levels)
+      decreases nodes_left(pending, levels)
 
+      spec left = nodes_left(pending, levels)
       for at, to in graph.successors(from) {
         invariant is_spreading(level, pending + [from], graph, levels)
         invariant every i in 0..at { levels[graph.successors(from)[i]] <= level }
+        invariant nodes_left(pending, levels) == left
 
         if levels[to] == unreached {
           levels[to] = level
@@ -82,6 +85,7 @@ pub fn postorder(graph: Graph, starts: [u32], ranks: ProofOnly<List<Rank>>) -> L
       invariant is_done[start] or (path.size > 0 and path[0].node == start)
       invariant every earlier in order { ranks[earlier].time <= ranks[start].time }
       invariant is_descent(path, ranks[start].time, is_done, graph, ranks)
+      decreases (is_done.count(done => not done), height_left(path, ranks), edges_left(path, graph))
 
       if graph.successors(node).get(edges_done) is some(next) {
         if is_done[next] {

@@ -42,3 +42,20 @@ spec fn is_descent(
       }
     }
 }
+
+spec fn nodes_left(pending: [u32], levels: [Int]) -> Int {
+  pending.size + levels.count(level => level == unreached)
+}
+
+// The height at the end of the path, as one number that's never negative.
+spec fn height_left(path: [Visit], ranks: [Rank]) -> Int {
+  visit = path.last() else return 0
+  rank = ranks.get(visit.node) else return 0
+  (a, b, c) = rank.height
+  (a + (1 << 63)) * (1 << 128) + (b + (1 << 63)) * (1 << 64) + c + (1 << 63)
+}
+
+spec fn edges_left(path: [Visit], graph: Graph) -> Int {
+  visit = path.last() else return 0
+  max(graph.targets.size - visit.edges_done, 0)
+}
