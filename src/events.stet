@@ -108,9 +108,6 @@ fn span_events(order: Order, places: [Place], forest: Forest) -> List<Event> {
         and events.count(event => event.kind == :end(span)) == Int(extent.end < position)
     }
 
-    invariant events.size == position
-    invariant every i, event in events { is_mark(event, i, order, places, forest) }
-
     events.push(Event {
       kind: if mark.side is :begin { :begin(mark.span) } else { :end(mark.span) },
       track: places[mark.span].track,

@@ -3,8 +3,8 @@
 
 part proofs/forest
 
-import ./ancestry { ancestor, are_depths, count_ancestors, is_own_ancestor }
-import ./meaning { ancestor_id, has_id, has_problem, is_drawn_end }
+import ./ancestry { ancestor, are_depths, count_ancestors }
+import ./meaning { ancestor_id, has_problem, is_drawn_end }
 import ./recording { Link, Problem, Recording, Span }
 
 pub data Interval { start: Duration, end: Duration } where start <= end
@@ -38,7 +38,6 @@ pub fn Forest.of(recording: Recording) -> Forest fails Problem {
   parents = find_parents(recording, indexes)
   links = resolve_links(recording, indexes, times)
   depths = count_ancestors(parents) catch cycle {
-    proof cycle_has_ids(cycle.span, parents, recording)
     fail :own_ancestor(recording.spans[cycle.span].id)
   }
 
@@ -60,7 +59,6 @@ fn index_by_id(spans: [Span]) -> Map<Int, Size> fails Problem {
 
   var indexes = Map<Int, Size>()
   for index, span in spans {
-    invariant every i in 0..index { indexes.get(spans[i].id) == i }
     invariant every id: Int {
       if indexes.get(id) is some(i) { i < index and spans[i].id == id }
     }

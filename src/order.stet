@@ -38,14 +38,6 @@ pub fn Order.of(forest: Forest) -> Order {
       and marks[extent.end] == Mark { span, side: :end }
   }
 
-  prove every link in forest.links { extents[link.cause].begin < extents[link.effect].end } by {
-    prove not ties.must_wait(
-      marks[extents[link.effect].end],
-      marks[extents[link.cause].begin],
-      forest,
-    ) or extents[link.cause].begin < extents[link.effect].end
-  }
-
   Order { marks, extents }
 }
 
@@ -59,9 +51,6 @@ fn find_extents(marks: [Mark], span_count: Size) -> List<Extent> {
 
   var extents = List.filled(span_count, Extent { begin: 0, end: 0 })
   for position, mark in marks {
-    invariant extents.size == span_count
-    invariant every i in 0..position { extents[marks[i].span].position(marks[i].side) == i }
-
     match mark.side {
       :begin => extents[mark.span].begin = position
       :end => extents[mark.span].end = position

@@ -1,5 +1,5 @@
-// Two searches that the graph package also has. It doesn't claim enough of its own for a proof that
-// ties always come out in a valid order.
+// The graph package has these two searches too, but its claims say too little about them to prove
+// that ties always come out in a valid order.
 
 part proofs/search
 
@@ -72,12 +72,6 @@ pub fn postorder(graph: Graph, starts: [u32], ranks: ProofOnly<List<Rank>>) -> L
 
   var order = List<u32>(), is_done = List.filled(graph.node_count, false), path = List<Visit>()
   for at, start in starts {
-    invariant path.is_empty() and is_progress(order, is_done, graph, ranks)
-    invariant every i in 0..at { is_done[starts[i]] }
-    invariant every node in order {
-      every i in at..starts.size { ranks[node].time <= ranks[starts[i]].time }
-    }
-
     if not is_done[start] { path.push(Visit { node: start, edges_done: 0 }) }
     while path.last() is some(Visit { node, edges_done }) {
       invariant is_progress(order, is_done, graph, ranks)

@@ -35,11 +35,11 @@ pub fn sorted_marks(forest: Forest) -> List<Mark> {
 
   spec ranks = range_list(0, node_count).map(node => rank(node, levels, forest))
   spec edges = turns + required
-  prove has_waits(edges, forest, forest.times.size, forest.times.size, forest.links.size)
+
+  // Every wait that's left leads to a lower rank, so there's no cycle.
   prove every wait in edges { search.is_below(ranks[wait.1], ranks[wait.0]) }
   waits = graph_of(node_count, turns + required)
   starts = preferred.map(mark => u32(to_node(mark)))
-  prove is_ranked(waits, ranks)
   prove every node in 0..node_count { starts.has(u32(node)) } by {
     prove preferred.has(mark_at(node))
   }
@@ -49,11 +49,7 @@ pub fn sorted_marks(forest: Forest) -> List<Mark> {
   prove every j, later in marks {
     every i in 0..j { not must_wait(marks[i], later, forest) }
   } by {
-    if must_wait(marks[i], later, forest) {
-      is_listed(marks[i], later, edges, forest)
-      prove edges.has((Int(nodes[i]), Int(nodes[j])))
-      prove waits.has_edge(nodes[i], nodes[j])
-    }
+    if must_wait(marks[i], later, forest) { is_listed(marks[i], later, edges, forest) }
   }
 
   prove every span in 0..forest.times.size { marks.has(begin(span)) and marks.has(end(span)) } by {
@@ -142,10 +138,7 @@ fn required_waits(forest: Forest) -> List<Wait> {
   }
 
   // An arrow has to start inside its cause before it can finish inside its effect.
-  for index, link in forest.links {
-    invariant are_required(waits, forest)
-    invariant has_waits(waits, forest, forest.times.size, forest.times.size, index)
-
+  for link in forest.links {
     add_if_tied(edit waits, forest, begin(link.cause), end(link.effect))
   }
 

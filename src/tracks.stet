@@ -33,15 +33,12 @@ pub fn assign(order: Order, parents: [Size?]) -> List<Place> {
   extents = order.extents
   var places = List.filled(extents.size, Place { track: 0, inside: none }), tracks = Tracks {}
   for position, mark in order.marks {
-    invariant places.size == extents.size
-    invariant every i, given in places { given.inside is none or given.inside == parents[i] }
     invariant every i, extent in extents {
       if extent.begin < position { places[i].track < tracks.innermost.size }
     }
 
     invariant every track, top in tracks.innermost { is_top(top, track, position, extents, places) }
     invariant is_stacked(extents, places, position)
-    invariant keeps_children(extents, parents, places, position)
 
     span = mark.span
     match mark.side {

@@ -112,21 +112,12 @@ proof fn sorting_makes_layout(
 
   claim is_layout(events, order, places, forest) and has_tails_first(events)
 
-  permutation_has_same_items(events, unsorted)
-  permutation_distinct(events, unsorted, event => event.kind)
-  prove unsorted.all_distinct(event => event.kind)
   prove every event in events { is_sound(event, order, places, forest) }
+
+  // If the sorted events skipped a mark, its event would have no place among them.
   prove every at, event in events { marks_before(event.slot) == marks_passed(events, at) } by {
     passed = marks_passed(events, at)
     if passed < marks_before(event.slot) { prove events.has(unsorted[passed]) }
-  }
-
-  prove every j, later in events {
-    every i in 0..j {
-      not (later.kind is :tail(link) and events[i].kind == :head(link))
-    }
-  } by {
-    tied_items_kept_order(events, unsorted, i, j, (a, b) => a.slot < b.slot)
   }
 }
 

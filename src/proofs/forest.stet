@@ -19,21 +19,6 @@ proof fn ancestors_agree(span: Int, generations: Int, parents: [Size?], spans: [
   if generations > 0 { ancestors_agree(span, generations - 1, parents, spans) }
 }
 
-proof fn cycle_has_ids(span: Int, parents: [Size?], recording: Recording) {
-  require has_unique_ids(recording.spans), has_given_parents(parents, recording.spans)
-  require is_own_ancestor(span, parents)
-  claim has_problem(recording, :own_ancestor(recording.spans[span].id))
-
-  prove every generations in 1..=parents.size {
-    if ancestor(span, generations, parents) == span {
-      ancestor_id(recording.spans[span].id, generations, recording.spans)
-        == recording.spans[span].id
-    }
-  } by {
-    ancestors_agree(span, generations, parents, recording.spans)
-  }
-}
-
 proof fn ancestors_are_shallower(span: Int, generations: Int, forest: Forest) {
   require 0 <= span < forest.parents.size, generations >= 0
   decreases generations
@@ -54,17 +39,7 @@ proof fn has_no_problem(forest: Forest, recording: Recording, problem: Problem) 
       if spans.find_where(span => span.id == id) is some(span) {
         ancestors_agree(span, generations, forest.parents, spans)
         ancestors_are_shallower(span, generations, forest)
-      } else {
-        strangers_have_no_ancestors(id, generations, spans)
       }
     }
   }
-}
-
-proof fn strangers_have_no_ancestors(id: Int, generations: Int, spans: [Span]) {
-  require not has_id(spans, id), generations >= 1
-  decreases generations
-  claim ancestor_id(id, generations, spans) is none
-
-  if generations > 1 { strangers_have_no_ancestors(id, generations - 1, spans) }
 }
