@@ -38,7 +38,12 @@ fn random_spans(edit rng: Rng, first: Int, last: Int, last_opening: Int) -> List
     start = between(edit rng, low, high)
     is_open = start <= last_opening and rng.below(6) == 0
     end: Int? = if is_open { none } else { between(edit rng, start, high) }
-    spans.push(span(index * 3 - 10, start, end, parent?.id))
+    var drawn = span(index * 3 - 10, start, end, parent?.id)
+    for counter in 0..index % 3 {
+      drawn.counters["counter {counter}"] = index - 4 * counter - 1
+    }
+
+    spans.push(drawn)
   }
 
   rng.shuffle(edit spans)

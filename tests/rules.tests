@@ -15,7 +15,7 @@ pub fn draw_and_check(recording: Recording) -> Picture {
     bar = picture.bars.get(given.id) else panic("a span is missing")
     expect bar.name == given.name and bar.args.parent == given.parent
     expect bar.start == given.start.micros() and bar.end == drawn_end(given, recording).micros()
-    expect bar.args.unfinished == (given.end is none)
+    expect bar.args.unfinished == (given.end is none) and bar.args.counters == given.counters
     expect bar.inside is none or bar.inside == given.parent
   }
 
