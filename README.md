@@ -35,22 +35,33 @@ Save the output as trace.json, and open that in a viewer. The query is drawn ins
 - **Ids** are any Ints, and spans and links may be listed in any order.
 - **Times** are Durations from an origin that you choose, as in `Clock.monotonic() - began`, and are written as exact microseconds. Choose an origin before the first span, since a viewer may drop negative times.
 - **An open span** has `end: none`. It's drawn up to `stopped_at`, which by default is the latest time in any span.
-- **A begin event's `args`** has the span's `id`, its `parent` and `counters` if it has them, and `"unfinished": true` if it's open.
+- **A begin event's `args`** has the span's `id`, its `parent` and `counters` if it has them, and `"unfinished": true` if it has `end: none`.
 - **Tracks** are threads 1, 2, 3… of process 1. A span is only ever nested directly in its own parent.
 - **An arrow** points at its effect's start, from the latest moment of the cause until then. If the effect started first and outlasts the cause, the arrow is at the cause's end. Otherwise it's at the cause's start. Where a child is in the way, a tail moves to just before the child, and a head to just after it. This relies on the viewer keeping events that share a timestamp in the order written.
 
 Both calls fail with a `Problem`, before any text is written, if an id is repeated or unknown, a span ends before it starts or is its own ancestor, an open span starts after `stopped_at`, or an effect ends before its cause starts.
 
-A million spans with a million links take about half a second and 550 MB with `write`, counting the recording itself.
+A million spans with a million links take half a second to a second and about 560 MB with `write`, counting the recording itself.
 
 ## What's proved, and what isn't
 
-Proved, of the layout before it becomes text:
-- Spans on one track never cross, so each end closes the most recent open span.
-- Every span has exactly one begin event and one end event, zero-length spans included. They have the times that were given, or `stopped_at` if the span is open and that was given.
-- A span is directly inside its parent or inside nothing. A child goes inside if the parent is innermost as it begins, and outlasts it. Looking up parents and links by their ids is only tested.
-- Each link gets an arrow whose tail is placed where its cause is innermost, and whose head is placed no earlier, where its effect is.
+Proved, for every recording, of the sequence of events that both calls turn into text. The claims are in timeline.stet, and src/rules.stet spells them out in your own ids and times, for a viewer that keeps a stack for each track.
+- On every track, each end closes the most recent open span.
+- Every span has exactly one begin and one end, zero-length spans included, and there are no others. They have the times that you gave. An open span ends at `stopped_at`, or by default at the latest time in any span.
+- Every link has exactly one arrow. Its tail comes while its cause is innermost on that track, and its head comes later in the sequence, while its effect is.
+- A span is directly inside its parent, or inside nothing. A child whose times are within its parent's goes inside, unless a sibling is open there as it begins.
+- Time never runs backward from one event to the next.
+- A recording is refused exactly when it has one of the problems listed above, and the `Problem` is true of it.
+- Working out the sequence always finishes.
 
-Checked on every call, with a panic if the package has a bug: begins and ends are in time order, each span begins once and then ends once, and each cause begins before its effect ends. The proofs rest on these checks, and don't rule out a panic.
+It's also proved that the package's own code, including the part that writes the text, has no index out of range and no overflow. It has one panic, for a recording that needs more than 2^30 begins and ends, or that many constraints among ties. That takes over a hundred million spans and links. Nothing else is checked at run time.
 
-Only tested: turning those tracks and arrows into one sequence of events, the text, counters, the unfinished mark, the default stop, the refusals, and that ties are ordered to keep children with their parents. The tests read the text back with a small viewer of their own, and check all the rules above on generated recordings. The output hasn't been tried in a real viewer.
+The proofs take the claims of Stet's standard library and its graph package as given. They don't rule out a panic inside those, or running out of memory.
+
+Only tested:
+- **The text:** that it spells out those events, with their names, ids, counters and unfinished marks, that its chunks make up the whole, and that none is written for a refused recording.
+- **Which track** a span takes when it isn't inside its parent.
+- **When an arrow leaves and arrives,** within its spans.
+- **The order of siblings that tie.** So it's only tested that one which ends as another begins has made room for it.
+
+The tests read the text back with a small viewer of their own, and compare it with slow models, on generated recordings that are full of ties. Those have negative times, open spans, spans that outlast the stop, and every reason to be refused. test/large.stet writes a million spans in five shapes. The output hasn't been tried in a real viewer.
