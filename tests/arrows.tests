@@ -42,3 +42,18 @@ test "it can join a parent and its child, zero-length spans, open spans, or a sp
   expect arrow_times([span(1, 4, 4), span(2, 4, 4)], each(1, 2), each(1, 2)) == (4, 4)
   expect arrow_times([span(1, 0, none), span(2, 4, none)], 1, 2) == (4, 4)
 }
+
+fn expect_joined_by_time(spans: [Span], cause: Int, effect: Int) {
+  picture = view(timeline.to_json(Recording { spans, links: [link(cause, effect)] }))
+  expect picture.span_by_time(picture.tails.values()[0]) == cause
+  expect picture.span_by_time(picture.heads.values()[0]) == effect
+}
+
+test "a viewer that goes by time alone sees it join a parent and its child" {
+  (cause, effect) = each((1, 2), (2, 1))
+  expect_joined_by_time([span(1, 0, 90), span(2, 30, 50, 1)], cause, effect)
+}
+
+test "and sees it join spans that follow each other, with or without a gap" {
+  expect_joined_by_time([span(1, 3779, 46704), span(2, each(46704, 46804), 46904)], 1, 2)
+}

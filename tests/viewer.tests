@@ -99,3 +99,16 @@ fn Picture.attach(edit self, event: Event, stack: [Int]) {
     @heads[id] = Point { span, time: event.ts }
   }
 }
+
+// What a viewer that goes by time alone attaches a point to, as Chrome's does: the deepest span on
+// the track that contains its time. This is none at any span's very edge, where such a viewer may
+// take a neighbor or, through rounding, miss them all.
+pub fn Picture.span_by_time(self, point: Point) -> Int? {
+  track = (@bars.get(point.span) else panic("a point's span has a bar")).track
+  touched = @bars.values().filter(bar => {
+    bar.track == track and bar.end is some(end) and bar.start <= point.time <= end
+  })
+
+  if touched.any(bar => bar.start == point.time or bar.end == point.time) { return none }
+  touched.last()?.args.id
+}
