@@ -1,6 +1,6 @@
 // Checks the rules in NOTES.md on what a viewer makes of the text.
 
-import random
+import random { Rng }
 import timeline { Link, Recording, Span }
 import ../src/samples { link, span }
 import ./drawn { drawn_end, possible_links, random_recording }
@@ -64,6 +64,28 @@ test "the rules hold for all families of three spans, with each link and with al
         _ = draw_and_check(Recording { spans, links })
       }
     }
+  }
+}
+
+// Stretches time, and moves each begin and end so that it's at least 2us from all the others.
+fn without_ties(recording: Recording, edit rng: Rng) -> Recording {
+  var spans = copy recording.spans, offsets = List.filled_by(2 * spans.size, index => index * 2us)
+  rng.shuffle(edit offsets)
+  for index, given in recording.spans {
+    (a, b) = (offsets[2 * index], offsets[2 * index + 1])
+    spans[index].start = given.start * 100 + min(a, b)
+    spans[index].end = drawn_end(given, recording) * 100 + max(a, b)
+  }
+
+  Recording { spans, links: possible_links(Recording { spans }) }
+}
+
+test "where no times tie, every arrow joins its spans by time alone" (seed: u32) {
+  var rng = random.new(seed)
+  recording = without_ties(random_recording(edit rng), edit rng)
+  picture = draw_and_check(recording)
+  for point in picture.tails.values() + picture.heads.values() {
+    expect picture.span_by_time(point) == point.span
   }
 }
 
