@@ -1,7 +1,7 @@
 # Notes
 
 ## Open questions
-- **Which viewers?** The spec names no format. The output is the JSON Trace Event Format, for a viewer that keeps events with the same timestamp in the order written, and attaches an arrow to the innermost open span. A viewer that attaches arrows by time alone can't tell apart two spans that meet at the arrow's instant. No real viewer was at hand to try.
+- **Which viewers?** The spec names no format. The output is the JSON Trace Event Format, for a viewer that keeps events with the same timestamp in the order written, and attaches an arrow to the innermost open span. Chrome's viewer goes by time alone, and can get ties wrong, as README.md says. To suit it there too, a linked span's children, and zero-length spans that touch others, would have to move to tracks of their own. Is that wanted? For now they stay with their parents.
 - **What is a counter?** It's taken to be a named whole number on a span, since the spec lists no counter events. It isn't a graph over time.
 - **What if an effect ends before its cause starts?** The recording is refused. An arrow can't run back in time, and times may not be altered.
 - **Was a span that ends after `stopped_at` still open?** It's taken not to be, since its real end is known. Only `end: none` says that a span was still open, and gets it marked.

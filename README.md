@@ -37,7 +37,8 @@ Save the output as trace.json, and open that in a viewer. The query is drawn ins
 - **An open span** has `end: none`. It's drawn up to `stopped_at`, which by default is the latest time in any span.
 - **A begin event's `args`** has the span's `id`, its `parent` and `counters` if it has them, and `"unfinished": true` if it has `end: none`.
 - **Tracks** are threads 1, 2, 3… of process 1. A span is only ever nested directly in its own parent.
-- **An arrow** points at its effect's start, from the latest moment of the cause until then. If the effect started first and outlasts the cause, the arrow is at the cause's end. Otherwise it's at the cause's start. Where a child is in the way, a tail moves to just before the child, and a head to just after it. This relies on the viewer keeping events that share a timestamp in the order written.
+- **An arrow** points at its effect's start, from the latest moment of the cause until then. If the effect started first and outlasts the cause, the arrow is at the cause's end. Otherwise it's at the cause's start. Where a child is in the way, a tail moves to just before the child, and a head to just after it. Each end then moves a microsecond further from that begin or end, if its span has that time to itself, so that it's strictly inside.
+- **Ties** rely on the viewer keeping events that share a timestamp in the order written. Chrome's viewer (chrome://tracing) goes by time alone, so it may attach an arrow to the wrong span if that microsecond isn't there: when the span has no length, or a child begins or ends with it. It also draws a zero-length span inside a neighbor that it touches, and rounds ids and counters beyond 2^53.
 
 Both calls fail with a `Problem`, before any text is written, if an id is repeated or unknown, a span ends before it starts or is its own ancestor, an open span starts after `stopped_at`, or an effect ends before its cause starts.
 
@@ -61,7 +62,7 @@ The proofs take the claims of Stet's standard library and its graph package as g
 Only tested:
 - **The text:** that it spells out those events, with their names, ids, counters and unfinished marks, that its chunks make up the whole, and that none is written for a refused recording.
 - **Which track** a span takes when it isn't inside its parent.
-- **When an arrow leaves and arrives,** within its spans.
+- **When an arrow leaves and arrives,** within its spans. So it's only tested that a viewer that goes by time alone attaches every arrow, where all begins and ends are at least 2 µs apart.
 - **The order of siblings that tie.** So it's only tested that one which ends as another begins has made room for it.
 
-The tests read the text back with a small viewer of their own, and compare it with slow models, on generated recordings that are full of ties. Those have negative times, open spans, spans that outlast the stop, and every reason to be refused. test/large.stet writes a million spans in five shapes. The output hasn't been tried in a real viewer.
+The tests read the text back with a small viewer of their own, and compare it with slow models, on generated recordings that are full of ties. Those have negative times, open spans, spans that outlast the stop, and every reason to be refused. test/large.stet writes a million spans in five shapes. The output has been tried by hand in the importer of Chrome's viewer, and not in Perfetto.

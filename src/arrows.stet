@@ -1,38 +1,44 @@
-// Chooses where each arrow's two events go among the marks.
+// Chooses where each arrow's two events go among the marks, and at what times.
 //
 // An arrow's event doesn't name its span. A viewer attaches it to whichever span is innermost on
-// its track, so it has to come while its own span is open and no child is covering it.
+// its track, so it has to come while its own span is open and no child is covering it. Some viewers
+// judge that by the order of events and others by time alone, so it suits both where it can.
 
 import ./forest { Edge, Forest, Interval }
-import ./order { Extent, Order, has_room_for_arrows }
+import ./order { Extent, Order, has_room_for_arrows, is_in_time_order }
+import ./ties { time_of }
 import ./tracks { Place, is_innermost, is_open, is_stacked }
 
-// A point just before or just after the mark at a position, and at the same time as that mark.
-pub data Anchor { position: Size, is_after: Bool }
-pub data Arrow { tail: Anchor, head: Anchor }
+// Just before or just after the mark at a position.
+data Anchor { position: Size, is_after: Bool }
+
+// One end of an arrow, which comes once this many marks have passed.
+pub data Point { passed: Size, time: Duration }
+pub data Arrow { tail: Point, head: Point }
 
 // Returns an arrow for each link.
 pub fn route(forest: Forest, order: Order, places: [Place]) -> List<Arrow> {
   proved require is_stacked(order.extents, places, order.marks.size)
-  proved require order.extents.size == forest.times.size
+  proved require order.extents.size == forest.times.size, is_in_time_order(order.marks, forest)
   proved require has_room_for_arrows(order.extents, forest.links)
   claim result.size == forest.links.size
   claim every index, link in forest.links {
-    is_attached(result[index], link, order.extents, places)
+    is_attached(result[index], link, order, places, forest)
   }
 
   covers = find_covers(order, places)
   prove every span, extent in order.extents {
-    every anchor: Anchor {
-      if is_exposed(anchor, extent, covers[span]) {
-        is_innermost(span, anchor.marks_passed(), order.extents, places)
+    every passed: Size {
+      if is_exposed(passed, extent, covers[span]) {
+        is_innermost(span, passed, order.extents, places)
       }
     }
   } by {
-    exposed_is_innermost(order, places, covers, span, anchor)
+    exposed_is_innermost(order, places, covers, span, passed)
   }
 
-  forest.links.map(link => route_link(link, forest.times, order.extents, covers))
+  clock = order.marks.map(mark => mark.time(forest.times))
+  forest.links.map(link => route_link(link, forest.times, order.extents, covers, clock))
 }
 
 // For each span, the extents of those that are directly inside it, in order.
@@ -59,31 +65,85 @@ fn find_covers(order: Order, places: [Place]) -> List<List<Extent>> {
   covers
 }
 
-fn route_link(link: Edge, times: [Interval], extents: [Extent], covers: [List<Extent>]) -> Arrow {
+// `clock` has the time of each mark.
+fn route_link(
+  link: Edge,
+  times: [Interval],
+  extents: [Extent],
+  covers: [List<Extent>],
+  clock: [Duration],
+) -> Arrow {
+  proved require link.cause < extents.size, link.effect < extents.size
+  proved require covers.size == times.size == extents.size, is_rising(clock)
+  proved require extents[link.cause].begin < extents[link.effect].end
+  proved require every span, extent in extents {
+    extent.end < clock.size and are_in_turn(covers[span], extent)
+  }
+
+  claim is_exposed(result.tail.passed, extents[link.cause], covers[link.cause])
+  claim is_exposed(result.head.passed, extents[link.effect], covers[link.effect])
+  claim is_timely(result.tail, clock) and is_timely(result.head, clock)
+  claim result.tail.key() <= result.head.key()
+
+  (from, to) = choose_anchors(link, times, extents, covers)
+  head = clear_of(to, extents[link.effect], covers[link.effect], clock) else to.point(clock)
+  if clear_of(from, extents[link.cause], covers[link.cause], clock) is some(tail)
+      and tail.key() <= head.key() {
+    return Arrow { tail, head }
+  }
+
+  Arrow { tail: from.point(clock), head }
+}
+
+// Returns the tail's anchor, and then the head's.
+fn choose_anchors(
+  link: Edge,
+  times: [Interval],
+  extents: [Extent],
+  covers: [List<Extent>],
+) -> (Anchor, Anchor) {
   proved require link.cause < extents.size, link.effect < extents.size
   proved require covers.size == times.size == extents.size
   proved require extents[link.cause].begin < extents[link.effect].end
   proved require every span, extent in extents { are_in_turn(covers[span], extent) }
-  claim is_exposed(result.tail, extents[link.cause], covers[link.cause])
-  claim is_exposed(result.head, extents[link.effect], covers[link.effect])
-  claim result.tail.slot() <= result.head.slot()
+  claim is_exposed(result.0.marks_passed(), extents[link.cause], covers[link.cause])
+  claim is_exposed(result.1.marks_passed(), extents[link.effect], covers[link.effect])
+  claim result.0.position <= result.1.position and result.1.is_after
 
   cause = extents[link.cause]
   effect = extents[link.effect]
 
   // The cause set the effect going, so the arrow points at where the effect begins.
   if cause.begin < effect.begin {
-    tail = latest_exposed(covers[link.cause], min(cause.end, effect.begin))
-    return Arrow { tail, head: after(effect.begin) }
+    return (latest_exposed(covers[link.cause], min(cause.end, effect.begin)), after(effect.begin))
   }
 
   // The effect was already running, as when it waits for the cause's result.
   if times[link.effect].start < times[link.cause].start and cause.end < effect.end {
-    return Arrow { tail: before(cause.end), head: earliest_exposed(covers[link.effect], cause.end) }
+    return (before(cause.end), earliest_exposed(covers[link.effect], cause.end))
   }
 
   // They start together, or the effect is over before the cause is.
-  Arrow { tail: after(cause.begin), head: earliest_exposed(covers[link.effect], cause.begin) }
+  (after(cause.begin), earliest_exposed(covers[link.effect], cause.begin))
+}
+
+// The point a microsecond from an anchor's mark, if a span has that time to itself. At the mark's
+// own time, a viewer that goes by time alone may take a child or a neighbor, or miss the span.
+fn clear_of(anchor: Anchor, extent: Extent, covers: [Extent], clock: [Duration]) -> Point? {
+  proved require anchor.position < clock.size, extent.end < clock.size
+  proved require is_rising(clock), are_in_turn(covers, extent)
+  claim if result is some(point) {
+    is_exposed(point.passed, extent, covers)
+      and is_timely(point, clock)
+      and (not anchor.is_after or clock[anchor.position] < point.time)
+  }
+
+  time = clock[anchor.position] + if anchor.is_after { 1us } else { -1us }
+  if not (clock[extent.begin] < time < clock[extent.end]) { return none }
+
+  passed = clock.partition_point(other => other < time)
+  if next_to_end(covers, passed) is some(cover) and clock[cover.begin] <= time { return none }
+  Point { passed, time }
 }
 
 // The point before a mark, or before the child that covers that point.
@@ -98,32 +158,66 @@ fn earliest_exposed(covers: [Extent], position: Size) -> Anchor {
 
 fn cover_at(covers: [Extent], anchor: Anchor) -> Extent? {
   passed = anchor.marks_passed()
-  cover = try covers.get(covers.partition_point(extent => extent.end < passed))
+  cover = try next_to_end(covers, passed)
   if cover.begin < passed { cover } else { none }
 }
 
-// Each mark has three slots in the output: its own, and one on each side for arrows.
-pub fn mark_slot(position: Size) -> Int { position * 3 }
-
-pub fn Anchor.slot(self) -> Int {
-  mark_slot(@position) + if @is_after { 1 } else { -1 }
+fn next_to_end(covers: [Extent], passed: Int) -> Extent? {
+  covers.get(covers.partition_point(extent => extent.end < passed))
 }
 
-pub fn Anchor.marks_passed(self) -> Int { @position + Int(@is_after) }
+// Marks have the odd slots in the output, and arrows share the even ones between them.
+pub fn mark_slot(position: Size) -> Int { position * 2 + 1 }
+pub fn Point.slot(self) -> Int { @passed * 2 }
+
+// The order in which points are written.
+pub fn Point.key(self) -> (Int, Duration) { (@slot(), @time) }
+
+// The point at the same time as the anchor's mark.
+fn Anchor.point(self, clock: [Duration]) -> Point {
+  proved require @position < clock.size
+
+  Point { passed: @marks_passed(), time: clock[@position] }
+}
+
+fn Anchor.marks_passed(self) -> Int { @position + Int(@is_after) }
 fn before(position: Size) -> Anchor { Anchor { position, is_after: false } }
 fn after(position: Size) -> Anchor { Anchor { position, is_after: true } }
 
 // Whether a viewer would draw this arrow from the link's cause to its effect.
-pub spec fn is_attached(arrow: Arrow, link: Edge, extents: [Extent], places: [Place]) -> Bool {
-  is_innermost(link.cause, arrow.tail.marks_passed(), extents, places)
-    and is_innermost(link.effect, arrow.head.marks_passed(), extents, places)
-    and arrow.tail.slot() <= arrow.head.slot()
+pub spec fn is_attached(
+  arrow: Arrow,
+  link: Edge,
+  order: Order,
+  places: [Place],
+  forest: Forest,
+) -> Bool {
+  is_innermost(link.cause, arrow.tail.passed, order.extents, places)
+    and is_innermost(link.effect, arrow.head.passed, order.extents, places)
+    and is_between_marks(arrow.tail.time, arrow.tail.passed, order, forest)
+    and is_between_marks(arrow.head.time, arrow.head.passed, order, forest)
+    and arrow.tail.key() <= arrow.head.key()
+}
+
+// Whether a time is no earlier than the last mark that has passed, and no later than the next.
+pub spec fn is_between_marks(time: Duration, passed: Int, order: Order, forest: Forest) -> Bool {
+  0 < passed < order.marks.size
+    and time_of(order.marks[passed - 1], forest) <= time <= time_of(order.marks[passed], forest)
+}
+
+spec fn is_timely(point: Point, clock: [Duration]) -> Bool {
+  0 < point.passed < clock.size and clock[point.passed - 1] <= point.time <= clock[point.passed]
+}
+
+spec fn is_rising(clock: [Duration]) -> Bool {
+  every j, later in clock {
+    every i in 0..j { clock[i] <= later }
+  }
 }
 
 // Whether a span is open at a point, and none of its covers is.
-spec fn is_exposed(anchor: Anchor, extent: Extent, covers: [Extent]) -> Bool {
-  is_open(extent, anchor.marks_passed())
-    and every cover in covers { not is_open(cover, anchor.marks_passed()) }
+spec fn is_exposed(passed: Int, extent: Extent, covers: [Extent]) -> Bool {
+  is_open(extent, passed) and every cover in covers { not is_open(cover, passed) }
 }
 
 // Whether the covers lie within an extent, one after another.
@@ -179,14 +273,13 @@ proof fn exposed_is_innermost(
   places: [Place],
   covers: [List<Extent>],
   span: Int,
-  anchor: Anchor,
+  passed: Int,
 ) {
   require is_stacked(order.extents, places, order.marks.size)
   require lists_covers(covers, order.extents, places, order.marks.size)
-  require 0 <= span < places.size, is_exposed(anchor, order.extents[span], covers[span])
-  claim is_innermost(span, anchor.marks_passed(), order.extents, places)
+  require 0 <= span < places.size, is_exposed(passed, order.extents[span], covers[span])
+  claim is_innermost(span, passed, order.extents, places)
 
-  passed = anchor.marks_passed()
   prove every other, extent in order.extents {
     if places[other].track == places[span].track
         and is_open(extent, passed)

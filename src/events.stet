@@ -2,7 +2,7 @@
 
 part proofs/events
 
-import ./arrows { Anchor, Arrow, is_attached, mark_slot }
+import ./arrows { Arrow, Point, is_attached, is_between_marks, mark_slot }
 import ./forest { Forest, Interval }
 import ./order { Order, is_in_time_order, surrounds_children }
 import ./ties { time_of }
@@ -11,7 +11,7 @@ import ./viewing { innermost, open_spans, stays_unless_blocked }
 
 pub type Kind = begin(span: Size) | end(span: Size) | tail(link: Size) | head(link: Size)
 
-// Events are sorted by slot.
+// Events are sorted by slot, and within a slot by time.
 pub data Event { kind: Kind, track: Size, time: Duration, slot: Int }
 
 pub fn lay_out(forest: Forest) -> List<Event> {
@@ -49,9 +49,9 @@ pub fn lay_out(forest: Forest) -> List<Event> {
   var events = span_events(order, places, forest)
   add_arrows(edit events, routes, places, forest, proof_only(order))
 
-  // The sort is stable, so a tail stays ahead of a head that shares its slot.
+  // The sort is stable, so a tail stays ahead of a head that shares its slot and its time.
   spec unsorted = events
-  events.sort_by_int(event => event.slot)
+  events.sort_by(event => (event.slot, event.time))
   proof sorting_makes_layout(events, unsorted, routes, order, places, forest)
   prove every at, event in events {
     is_in_place(event, innermost(event.track, events, at), forest)
@@ -89,8 +89,8 @@ fn add_arrows(
     }
 
     link = forest.links[index]
-    events.push(anchored(:tail(index), places[link.cause].track, arrow.tail, events))
-    events.push(anchored(:head(index), places[link.effect].track, arrow.head, events))
+    events.push(arrow_event(:tail(index), places[link.cause].track, arrow.tail))
+    events.push(arrow_event(:head(index), places[link.effect].track, arrow.head))
   }
 }
 
@@ -119,10 +119,8 @@ fn span_events(order: Order, places: [Place], forest: Forest) -> List<Event> {
   events
 }
 
-fn anchored(kind: Kind, track: Size, anchor: Anchor, marks: [Event]) -> Event {
-  proved require anchor.position < marks.size
-
-  Event { kind, track, time: marks[anchor.position].time, slot: anchor.slot() }
+fn arrow_event(kind: Kind, track: Size, point: Point) -> Event {
+  Event { kind, track, time: point.time, slot: point.slot() }
 }
 
 pub spec fn appears_once(span: Size, events: [Event]) -> Bool {

@@ -11,9 +11,9 @@ fn arrow_times(spans: [Span], cause: Int, effect: Int) -> (Int, Int) {
   (tail.time, head.time)
 }
 
-test "an arrow runs from a cause's end to the start of a later effect" {
-  expect arrow_times([span(1, 0, 3), span(2, 5, 9)], 1, 2) == (3, 5)
-  expect arrow_times([span(1, 0, 5), span(2, 5, 9)], 1, 2) == (5, 5)
+test "an arrow runs from just inside a cause's end to just inside a later effect's start" {
+  expect arrow_times([span(1, 0, 3), span(2, 5, 9)], 1, 2) == (2, 6)
+  expect arrow_times([span(1, 0, 5), span(2, 5, 9)], 1, 2) == (4, 6)
 }
 
 test "children with the same times as their parents don't capture it" {
@@ -22,25 +22,26 @@ test "children with the same times as their parents don't capture it" {
 }
 
 test "it leaves a running cause as the effect starts, or before a child that's in the way" {
-  expect arrow_times([span(1, 0, 9), span(2, 5, 7), span(3, 1, 2, 1)], 1, 2) == (5, 5)
-  expect arrow_times([span(1, 0, 9), span(2, 5, 7), span(3, 3, 8, 1)], 1, 2) == (3, 5)
+  expect arrow_times([span(1, 0, 9), span(2, 5, 7), span(3, 1, 2, 1)], 1, 2) == (4, 6)
+  expect arrow_times([span(1, 0, 9), span(2, 5, 7), span(3, 3, 8, 1)], 1, 2) == (2, 6)
 }
 
 test "it reaches a waiting effect as the cause ends, or after a child that's in the way" {
-  expect arrow_times([span(1, 2, 4), span(2, 0, 9)], 1, 2) == (4, 4)
-  expect arrow_times([span(1, 2, 4), span(2, 0, 9), span(3, 3, 8, 2)], 1, 2) == (4, 8)
+  expect arrow_times([span(1, 2, 4), span(2, 0, 9)], 1, 2) == (3, 5)
+  expect arrow_times([span(1, 2, 4), span(2, 0, 9), span(3, 3, 8, 2)], 1, 2) == (3, 8)
 }
 
 test "it leaves as the cause starts if they start together, or the effect ends first" {
-  expect arrow_times([span(2, 0, 9), span(1, 0, 4, 2)], 1, 2) == (0, 4)
-  expect arrow_times([span(1, 3, 9), span(2, 0, each(3, 5))], 1, 2) == (3, 3)
+  expect arrow_times([span(2, 0, 9), span(1, 0, 4, 2)], 1, 2) == (1, 5)
+  expect arrow_times([span(1, 3, 9), span(2, 0, 3)], 1, 2) == (3, 3)
+  expect arrow_times([span(1, 3, 9), span(2, 0, 5)], 1, 2) == (4, 4)
 }
 
 test "it can join a parent and its child, zero-length spans, open spans, or a span to itself" {
-  expect arrow_times([span(1, 0, 9), span(2, 3, 5, 1)], 1, 2) == (3, 3)
-  expect arrow_times([span(1, 0, 9), span(2, 3, 5, 1)], 2, 1) == (5, 5)
+  expect arrow_times([span(1, 0, 9), span(2, 3, 5, 1)], 1, 2) == (2, 4)
+  expect arrow_times([span(1, 0, 9), span(2, 3, 5, 1)], 2, 1) == (4, 6)
   expect arrow_times([span(1, 4, 4), span(2, 4, 4)], each(1, 2), each(1, 2)) == (4, 4)
-  expect arrow_times([span(1, 0, none), span(2, 4, none)], 1, 2) == (4, 4)
+  expect arrow_times([span(1, 0, none), span(2, 4, none)], 1, 2) == (3, 4)
 }
 
 fn expect_joined_by_time(spans: [Span], cause: Int, effect: Int) {

@@ -6,7 +6,7 @@ import timeline { Link, Recording }
 import ../src/samples { span }
 import ./drawn { random_recording }
 import ./rules { draw_and_check }
-import ./viewer { Bar, Picture, Step }
+import ./viewer { Bar, Picture, Point, Step }
 
 fn Picture.bar(self, id: Int) -> Bar { @bars.get(id) else panic("a span is missing") }
 
@@ -57,18 +57,22 @@ fn Picture.time_after(self, id: Int, step: Int) -> Int {
   @steps[at].time
 }
 
+// Moves a time by a microsecond, if the span has the new time to itself.
+fn Picture.nudged(self, id: Int, time: Int, shift: Int) -> Int {
+  if @span_by_time(Point { span: id, time: time + shift }) == id { time + shift } else { time }
+}
+
 fn Picture.expected_times(self, link: Link) -> (Int, Int) {
   (cause, effect) = (@bar(link.cause), @bar(link.effect))
   if @begin_of(link.cause) < @begin_of(link.effect) {
-    return (
-      @time_before(link.cause, min(@end_of(link.cause), @begin_of(link.effect))),
-      effect.start,
-    )
+    tail = @time_before(link.cause, min(@end_of(link.cause), @begin_of(link.effect)))
+    return (@nudged(link.cause, tail, -1), @nudged(link.effect, effect.start, 1))
   }
 
   outlasts = effect.start < cause.start and @end_of(link.cause) < @end_of(link.effect)
   at = if outlasts { @end_of(link.cause) } else { @begin_of(link.cause) }
-  (@steps[at].time, @time_after(link.effect, at))
+  head = @nudged(link.effect, @time_after(link.effect, at), 1)
+  (min(@nudged(link.cause, @steps[at].time, if outlasts { -1 } else { 1 }), head), head)
 }
 
 test "an arrow's ends are at the times that README.md gives" (seed: u32) {

@@ -5,11 +5,8 @@ part of events
 // mind.
 
 // How many marks have passed just before a slot, and just after it.
-spec fn marks_before(slot: Int) -> Int { (slot + 2) / 3 }
-spec fn marks_after(slot: Int) -> Int { (slot + 3) / 3 }
-
-// The position of the mark that a slot belongs to.
-spec fn owner(slot: Int) -> Int { (slot + 1) / 3 }
+spec fn marks_before(slot: Int) -> Int { slot / 2 }
+spec fn marks_after(slot: Int) -> Int { (slot + 1) / 2 }
 
 spec fn is_mark(
   event: Event,
@@ -20,7 +17,7 @@ spec fn is_mark(
 ) -> Bool {
   0 <= position < order.marks.size
     and order.marks[position].span < places.size
-    and event.slot == position * 3
+    and event.slot == position * 2 + 1
     and event.time == time_of(order.marks[position], forest)
     and event.track == places[order.marks[position].span].track
     and match event.kind {
@@ -38,16 +35,15 @@ spec fn is_arrow_end(
   forest: Forest,
 ) -> Bool {
   event.slot >= 0
-    and event.slot % 3 != 0
-    and owner(event.slot) < order.marks.size
-    and event.time == time_of(order.marks[owner(event.slot)], forest)
+    and event.slot % 2 == 0
+    and is_between_marks(event.time, marks_before(event.slot), order, forest)
     and is_innermost(span, marks_before(event.slot), order.extents, places)
     and event.track == places[span].track
 }
 
 spec fn is_sound(event: Event, order: Order, places: [Place], forest: Forest) -> Bool {
   match event.kind {
-    :begin(_) | :end(_) => is_mark(event, owner(event.slot), order, places, forest)
+    :begin(_) | :end(_) => is_mark(event, marks_before(event.slot), order, places, forest)
     :tail(link) => link < forest.links.size
       and is_arrow_end(event, forest.links[link].cause, order, places, forest)
     :head(link) => link < forest.links.size
@@ -57,7 +53,7 @@ spec fn is_sound(event: Event, order: Order, places: [Place], forest: Forest) ->
 
 spec fn are_routes(routes: [Arrow], order: Order, places: [Place], forest: Forest) -> Bool {
   routes.size == forest.links.size and every index, link in forest.links {
-    is_attached(routes[index], link, order.extents, places)
+    is_attached(routes[index], link, order, places, forest)
   }
 }
 
@@ -71,13 +67,13 @@ spec fn is_gathered(
 ) -> Bool {
   every at, event in events {
     is_sound(event, order, places, forest) and match event.kind {
-      :begin(_) | :end(_) => at < order.marks.size and event.slot == at * 3
+      :begin(_) | :end(_) => at < order.marks.size and event.slot == at * 2 + 1
       :tail(link) => at == order.marks.size + 2 * link
         and link < routes.size
-        and event.slot == routes[link].tail.slot()
+        and (event.slot, event.time) == routes[link].tail.key()
       :head(link) => at == order.marks.size + 2 * link + 1
         and link < routes.size
-        and event.slot == routes[link].head.slot()
+        and (event.slot, event.time) == routes[link].head.key()
     }
   }
 }
@@ -105,9 +101,9 @@ proof fn sorting_makes_layout(
 ) {
   require are_routes(routes, order, places, forest)
   require unsorted.size >= order.marks.size, is_gathered(unsorted, routes, order, places, forest)
-  require keeps_ties(events, unsorted, (a, b) => a.slot < b.slot)
+  require keeps_ties(events, unsorted, (a, b) => (a.slot, a.time) < (b.slot, b.time))
   require every j, later in events {
-    every i in 0..j { events[i].slot <= later.slot }
+    every i in 0..j { (events[i].slot, events[i].time) <= (later.slot, later.time) }
   }
 
   claim is_layout(events, order, places, forest) and has_tails_first(events)
