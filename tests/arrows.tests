@@ -58,3 +58,9 @@ test "a viewer that goes by time alone sees it join a parent and its child" {
 test "and sees it join spans that follow each other, with or without a gap" {
   expect_joined_by_time([span(1, 3779, 46704), span(2, each(46704, 46804), 46904)], 1, 2)
 }
+
+test "an effect that ends with its cause doesn't outlast it, whichever is listed first" {
+  var spans: List<Span> = [span(1, 20, 50), span(2, 0, 50)]
+  if each(false, true) { spans.reverse() }
+  expect arrow_times(spans, 1, 2) == (21, 21)
+}
