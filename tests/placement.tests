@@ -85,6 +85,21 @@ test "an arrow's ends are at the times that README.md gives" (seed: u32) {
   }
 }
 
+test "an arrow with no child in its way has the same times, however spans are listed" (seed: u32) {
+  var rng = random.new(seed), recording = random_recording(edit rng)
+  first = draw_and_check(recording)
+  rng.shuffle(edit recording.spans)
+  second = draw_and_check(recording)
+  for index, link in recording.links {
+    if recording.spans.any(given => given.parent == link.cause or given.parent == link.effect) {
+      continue
+    }
+
+    expect first.tails.get(index + 1) == second.tails.get(index + 1)
+    expect first.heads.get(index + 1) == second.heads.get(index + 1)
+  }
+}
+
 // Ends, then zero-length spans, and then begins.
 fn phase(picture: Picture, step: Step) -> Int {
   bar = picture.bar(step.span)
