@@ -4,7 +4,7 @@
 // its track, so it has to come while its own span is open and no child is covering it. Some viewers
 // judge that by the order of events and others by time alone, so it suits both where it can.
 
-import ./forest { Edge, Forest, Interval }
+import ./forest { Edge, Forest }
 import ./order { Extent, Order, has_room_for_arrows, is_in_time_order }
 import ./ties { time_of }
 import ./tracks { Place, is_innermost, is_open, is_stacked }
@@ -38,7 +38,7 @@ pub fn route(forest: Forest, order: Order, places: [Place]) -> List<Arrow> {
   }
 
   clock = order.marks.map(mark => mark.time(forest.times))
-  forest.links.map(link => route_link(link, forest.times, order.extents, covers, clock))
+  forest.links.map(link => route_link(link, order.extents, covers, clock))
 }
 
 // For each span, the extents of those that are directly inside it, in order.
@@ -66,26 +66,14 @@ fn find_covers(order: Order, places: [Place]) -> List<List<Extent>> {
 }
 
 // `clock` has the time of each mark.
-fn route_link(
-  link: Edge,
-  times: [Interval],
-  extents: [Extent],
-  covers: [List<Extent>],
-  clock: [Duration],
-) -> Arrow {
-  proved require link.cause < extents.size, link.effect < extents.size
-  proved require covers.size == times.size == extents.size, is_rising(clock)
-  proved require extents[link.cause].begin < extents[link.effect].end
-  proved require every span, extent in extents {
-    extent.end < clock.size and are_in_turn(covers[span], extent)
-  }
-
+fn route_link(link: Edge, extents: [Extent], covers: [List<Extent>], clock: [Duration]) -> Arrow {
+  proved require can_route(link, extents, covers, clock)
   claim is_exposed(result.tail.passed, extents[link.cause], covers[link.cause])
   claim is_exposed(result.head.passed, extents[link.effect], covers[link.effect])
   claim is_timely(result.tail, clock) and is_timely(result.head, clock)
   claim result.tail.key() <= result.head.key()
 
-  (from, to) = choose_anchors(link, times, extents, covers)
+  (from, to) = choose_anchors(link, extents, covers, clock)
   head = clear_of(to, extents[link.effect], covers[link.effect], clock) else to.point(clock)
   if clear_of(from, extents[link.cause], covers[link.cause], clock) is some(tail)
       and tail.key() <= head.key() {
@@ -95,17 +83,15 @@ fn route_link(
   Arrow { tail: from.point(clock), head }
 }
 
-// Returns the tail's anchor, and then the head's.
+// Returns the tail's anchor, and then the head's. It chooses by times and not by positions, which
+// depend on how tied spans were listed.
 fn choose_anchors(
   link: Edge,
-  times: [Interval],
   extents: [Extent],
   covers: [List<Extent>],
+  clock: [Duration],
 ) -> (Anchor, Anchor) {
-  proved require link.cause < extents.size, link.effect < extents.size
-  proved require covers.size == times.size == extents.size
-  proved require extents[link.cause].begin < extents[link.effect].end
-  proved require every span, extent in extents { are_in_turn(covers[span], extent) }
+  proved require can_route(link, extents, covers, clock)
   claim is_exposed(result.0.marks_passed(), extents[link.cause], covers[link.cause])
   claim is_exposed(result.1.marks_passed(), extents[link.effect], covers[link.effect])
   claim result.0.position <= result.1.position and result.1.is_after
@@ -114,17 +100,17 @@ fn choose_anchors(
   effect = extents[link.effect]
 
   // The cause set the effect going, so the arrow points at where the effect begins.
-  if cause.begin < effect.begin {
+  if clock[cause.begin] < clock[effect.begin] {
     return (latest_exposed(covers[link.cause], min(cause.end, effect.begin)), after(effect.begin))
   }
 
   // The effect was already running, as when it waits for the cause's result.
-  if times[link.effect].start < times[link.cause].start and cause.end < effect.end {
+  if clock[effect.begin] < clock[cause.begin] and clock[cause.end] < clock[effect.end] {
     return (before(cause.end), earliest_exposed(covers[link.effect], cause.end))
   }
 
-  // They start together, or the effect is over before the cause is.
-  (after(cause.begin), earliest_exposed(covers[link.effect], cause.begin))
+  // They start together, or the effect doesn't outlast the cause.
+  (after(cause.begin), earliest_exposed(covers[link.effect], max(cause.begin, effect.begin)))
 }
 
 // The point a microsecond from an anchor's mark, if a span has that time to itself. At the mark's
@@ -203,6 +189,20 @@ pub spec fn is_attached(
 pub spec fn is_between_marks(time: Duration, passed: Int, order: Order, forest: Forest) -> Bool {
   0 < passed < order.marks.size
     and time_of(order.marks[passed - 1], forest) <= time <= time_of(order.marks[passed], forest)
+}
+
+spec fn can_route(
+  link: Edge,
+  extents: [Extent],
+  covers: [List<Extent>],
+  clock: [Duration],
+) -> Bool {
+  max(link.cause, link.effect) < extents.size == covers.size
+    and extents[link.cause].begin < extents[link.effect].end
+    and is_rising(clock)
+    and every span, extent in extents {
+      extent.end < clock.size and are_in_turn(covers[span], extent)
+    }
 }
 
 spec fn is_timely(point: Point, clock: [Duration]) -> Bool {

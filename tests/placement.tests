@@ -64,14 +64,14 @@ fn Picture.nudged(self, id: Int, time: Int, shift: Int) -> Int {
 
 fn Picture.expected_times(self, link: Link) -> (Int, Int) {
   (cause, effect) = (@bar(link.cause), @bar(link.effect))
-  if @begin_of(link.cause) < @begin_of(link.effect) {
+  if cause.start < effect.start {
     tail = @time_before(link.cause, min(@end_of(link.cause), @begin_of(link.effect)))
     return (@nudged(link.cause, tail, -1), @nudged(link.effect, effect.start, 1))
   }
 
-  outlasts = effect.start < cause.start and @end_of(link.cause) < @end_of(link.effect)
+  outlasts = effect.start < cause.start and cause.end is some(a) and effect.end is some(b) and a < b
   at = if outlasts { @end_of(link.cause) } else { @begin_of(link.cause) }
-  head = @nudged(link.effect, @time_after(link.effect, at), 1)
+  head = @nudged(link.effect, @time_after(link.effect, max(at, @begin_of(link.effect))), 1)
   (min(@nudged(link.cause, @steps[at].time, if outlasts { -1 } else { 1 }), head), head)
 }
 
