@@ -145,3 +145,15 @@ test "a chain of zero-length siblings goes causes first, and stays in its parent
   expect picture.bars.keys() == [0] + chain
   expect chain.all(id => picture.bar(id).inside == 0)
 }
+
+test "a link between their children doesn't push zero-length siblings out of their parent" {
+  spans = [span(1, 0, 9), span(2, 5, 5, 1), span(3, 5, 5, 1), span(4, 5, 5, 2), span(5, 5, 5, 3)]
+  picture = draw_and_check(Recording { spans, links: [Link { cause: 5, effect: 4 }] })
+  expect picture.bars.all((_, bar) => bar.inside == bar.args.parent)
+}
+
+test "a link to a longer sibling doesn't reorder zero-length ones" {
+  spans = [span(1, 0, 9), span(4, 5, 9, 1), span(2, 5, 5, 1), span(3, 5, 5, 1)]
+  picture = draw_and_check(Recording { spans, links: [Link { cause: 3, effect: 4 }] })
+  expect picture.bars.keys() == [1, 2, 3, 4]
+}
