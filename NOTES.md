@@ -18,7 +18,7 @@
 - Of siblings that overlap, the one that begins first keeps the parent's track.
 - A child may start before its parent or end after it. One that starts after its parent has ended takes the parent's track if that's idle.
 - Any other span that can't go inside a parent takes the lowest idle track.
-- At one instant, spans end, then zero-length spans come and go, and then spans begin, except where a parent has to surround its child or a cause has to begin before its effect ends. Siblings that still tie go causes first, and otherwise as listed.
+- At one instant, spans end, then zero-length spans come and go, and then spans begin, except where a parent has to surround its child or a cause has to begin before its effect ends. Siblings that still tie as they begin go causes first, and otherwise as listed. Between zero-length siblings, a link between their descendants at that instant counts too.
 - If an effect ends at the very instant that its cause starts, the arrow may need both to be open at once. They, and the spans around them, then count as overlapping.
 - A link that's given twice makes two arrows, and a span may be linked to itself.
 - A span that has an end keeps it, even if that's after the recording stopped.

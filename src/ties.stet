@@ -6,7 +6,8 @@
 part proofs/ties
 
 import graph { Graph }
-import ./forest { Forest }
+import ./branches
+import ./forest { Edge, Forest, Interval }
 import ./order { Mark }
 import ./search { Rank, is_ranked }
 
@@ -104,16 +105,36 @@ fn causes_first(forest: Forest) -> List<Size> {
   claim every span in result { span < forest.times.size }
   claim every span in 0..forest.times.size { result.has(span) }
 
+  jumps = branches.jumps_of(forest)
   var causes = List<(Int, Int)>()
   for link in forest.links {
-    are_siblings = forest.parents[link.cause] == forest.parents[link.effect]
-    if are_siblings and forest.times[link.cause].start == forest.times[link.effect].start {
-      causes.push((link.effect, link.cause))
-    }
+    if tied_siblings(link, jumps, forest) is some((cause, effect)) { causes.push((effect, cause)) }
   }
 
   spans: List<Int> = List.filled_by(forest.times.size, span => span)
   graph_of(spans.size, causes).postorder(spans).map(span => Size(span))
+}
+
+// The two siblings that a link puts in order, if they begin at the same instant and phase.
+fn tied_siblings(link: Edge, jumps: [Size], forest: Forest) -> (Size, Size)? {
+  proved require branches.are_jumps(jumps, forest), max(link.cause, link.effect) < jumps.size
+  claim if result is some((first, second)) { max(first, second) < jumps.size }
+
+  (cause, effect) = (forest.times[link.cause], forest.times[link.effect])
+  if forest.parents[link.cause] == forest.parents[link.effect] {
+    are_tied = cause.start == effect.start and cause.is_instant() == effect.is_instant()
+    return if are_tied { (link.cause, link.effect) } else { none }
+  }
+
+  // Zero-length siblings can only take turns if the one around the cause goes first.
+  if cause.start != effect.end { return none }
+  (first, second) = branches.siblings_above(link.cause, link.effect, jumps, forest)
+  instant = Interval { start: cause.start, end: cause.start }
+  if forest.times[first] == instant and forest.times[second] == instant {
+    (first, second)
+  } else {
+    none
+  }
 }
 
 // These can always be met: a begin waits only for an ancestor's begin, and the only ends that an

@@ -5,7 +5,7 @@ import timeline { Link, Recording, Span }
 
 const count = 1_000_000
 
-type Shape = deep | deep_instant | in_turn | overlapping | one_instant
+type Shape = deep | deep_instant | forked_instant | in_turn | overlapping | one_instant
 
 fn make_span(shape: Shape, id: Int) -> Span {
   if id == 0 { return Span { id, name: "root", start: 0us, end: none } }
@@ -13,6 +13,7 @@ fn make_span(shape: Shape, id: Int) -> Span {
   (start, end, parent) = match shape {
     :deep => (id, 2 * count - id, id - 1)
     :deep_instant => (0, 0, id - 1)
+    :forked_instant => (0, 0, max(id - 2, 0))  // Each link crosses between two deep branches.
     :in_turn => (id, id + 1, 0)
     :overlapping => (id, id + count, 0)
     :one_instant => (0, 0, 0)
