@@ -2,7 +2,7 @@
 // NOTES.md say. Where times tie, "first" means first in the text.
 
 import random
-import timeline { Link, Recording }
+import timeline { Link, Recording, Span }
 import ../src/samples { span }
 import ./drawn { random_recording }
 import ./rules { draw_and_check }
@@ -156,4 +156,18 @@ test "a link to a longer sibling doesn't reorder zero-length ones" {
   spans = [span(1, 0, 9), span(4, 5, 9, 1), span(2, 5, 5, 1), span(3, 5, 5, 1)]
   picture = draw_and_check(Recording { spans, links: [Link { cause: 3, effect: 4 }] })
   expect picture.bars.keys() == [1, 2, 3, 4]
+}
+
+test "a link to a sibling on another track doesn't push a child out, whichever is listed first" {
+  var earlier: List<Span> = [span(2, 0, 5, 1), span(3, 1, 5, 1)]
+  if each(false, true) { earlier.reverse() }
+  spans = earlier + [span(1, 0, 9), span(4, 5, 9, 1)]
+  picture = draw_and_check(Recording { spans, links: [Link { cause: 4, effect: 3 }] })
+  expect picture.bar(2).inside == 1 and picture.bar(4).inside == 1
+}
+
+test "nor does a link from a sibling that has to take another track anyway" {
+  spans = [span(1, 0, 9), span(2, 0, 5, 1), span(3, 5, 9, 1), span(4, 5, 7, 1), span(5, 0, 5)]
+  links = [Link { cause: 3, effect: 5 }, Link { cause: 4, effect: 2 }]
+  expect draw_and_check(Recording { spans, links }).bar(3).inside == 1
 }
