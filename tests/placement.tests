@@ -6,9 +6,7 @@ import timeline { Link, Recording, Span }
 import ../src/samples { span }
 import ./drawn { random_recording }
 import ./rules { draw_and_check }
-import ./viewer { Bar, Picture, Point, Step }
-
-fn Picture.bar(self, id: Int) -> Bar { @bars.get(id) else panic("a span is missing") }
+import ./viewer { Picture, Point, Step }
 
 fn Picture.begin_of(self, id: Int) -> Int {
   @steps.find_where(step => step.span == id) else panic("a span has no begin")

@@ -4,8 +4,9 @@
 import random { Rng }
 import timeline { Link, Recording, Span }
 import ../src/samples { link, span }
+import ./drawn { random_recording }
 import ./rules { draw_and_check }
-import ./viewer { Step }
+import ./viewer { Bar, Picture, Step }
 
 // Links whose causes begin before their effects end. Most are close together, so they tie.
 fn links_within(steps: [Step], edit rng: Rng) -> List<Link> {
@@ -54,4 +55,59 @@ test "they're written as they happened, if the zero-length ones are listed so" (
 
   picture = draw_and_check(Recording { spans: listed, links: links_within(steps, edit rng) })
   expect picture.steps == steps
+}
+
+// Another order for a picture's ties, which leaves each track's own order as it is, and each
+// parent's begin and end around its child's.
+fn shuffled_ties(picture: Picture, edit rng: Rng) -> List<Step> {
+  var steps = copy picture.steps
+  for _ in 0..20 * steps.size {
+    at = rng.below(steps.size - 1)
+    (first, second) = (steps[at], steps[at + 1])
+    (a, b) = (picture.bar(first.span), picture.bar(second.span))
+    is_nested = if first.is_begin {
+      b.args.parent == first.span
+    } else {
+      a.args.parent == second.span
+    }
+
+    is_held = a.track == b.track or (is_nested and first.is_begin == second.is_begin)
+    if first.time == second.time and not is_held { steps.swap(at, at + 1) }
+  }
+
+  steps
+}
+
+// A link between these says which of the two gets their parent's track.
+fn are_rivals(a: Bar, b: Bar) -> Bool {
+  a.args.parent == b.args.parent and a.start == b.start and a.end != a.start and b.end != b.start
+}
+
+// A few large families, whose members all begin and end at a few instants.
+fn crowded_recording(edit rng: Rng) -> Recording {
+  var spans: List<Span> = [span(0, 0, 3), span(1, 0, 3)]
+  for id in 2..16 {
+    (a, b) = (rng.below(4), rng.below(4))
+    spans.push(span(id, min(a, b), max(a, b), rng.below(if rng.below(3) == 0 { id } else { 2 })))
+  }
+
+  rng.shuffle(edit spans)
+  Recording { spans }
+}
+
+test "links that a picture already has room for move no child out of its parent" (seed: u32) {
+  var rng = random.new(seed)
+  var recording = if each(false, true) {
+    crowded_recording(edit rng)
+  } else {
+    random_recording(edit rng, max_links: 0)
+  }
+
+  before = draw_and_check(recording)
+  for _ in 0..5 {
+    recording.links = links_within(shuffled_ties(before, edit rng), edit rng)
+      .filter(given => not are_rivals(before.bar(given.cause), before.bar(given.effect)))
+    after = draw_and_check(recording)
+    for id, bar in before.bars { expect after.bar(id).inside == bar.inside }
+  }
 }

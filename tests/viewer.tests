@@ -42,6 +42,8 @@ pub data Picture {
   steps: List<Step> = [],
 }
 
+pub fn Picture.bar(self, id: Int) -> Bar { @bars.get(id) else panic("a span is missing") }
+
 pub fn view(text: Str) -> Picture {
   events = json.decode_strict<Trace>(text).trace_events
   expect events.map(event => event.ts).is_sorted()
@@ -104,7 +106,7 @@ fn Picture.attach(edit self, event: Event, stack: [Int]) {
 // the track that contains its time. This is none at any span's very edge, where such a viewer may
 // take a neighbor or, through rounding, miss them all.
 pub fn Picture.span_by_time(self, point: Point) -> Int? {
-  track = (@bars.get(point.span) else panic("a point's span has a bar")).track
+  track = @bar(point.span).track
   touched = @bars.values().filter(bar => {
     bar.track == track and bar.end is some(end) and bar.start <= point.time <= end
   })
