@@ -169,3 +169,10 @@ test "nor does a link from a sibling that has to take another track anyway" {
   links = [Link { cause: 3, effect: 5 }, Link { cause: 4, effect: 2 }]
   expect draw_and_check(Recording { spans, links }).bar(3).inside == 1
 }
+
+test "a link to a descendant that needn't end with its zero-length ancestor doesn't move it" {
+  family: List<Span> = [span(1, 0, 9), span(2, 5, 5, 1), span(3, 5, 5, 1)]
+  spans = family + [span(4, 5, 7, 2), span(5, 5, 5, 4)]
+  picture = draw_and_check(Recording { spans, links: [Link { cause: 3, effect: 5 }] })
+  expect picture.begin_of(2) < picture.begin_of(3)
+}
