@@ -10,9 +10,7 @@ pub fn jumps_of(forest: Forest) -> List<Size> {
 
   depths = forest.depths
   var jumps: List<Size> = List.filled_by(depths.size, span => forest.parents[span] else span)
-  var downward: List<Size> = List.filled_by(depths.size, span => span)
-  downward.sort_by_int(span => depths[span])
-  for span in downward {
+  for span in parents_first(forest) {
     invariant are_jumps(jumps, forest)
 
     parent = forest.parents[span] else continue
@@ -48,6 +46,32 @@ pub fn siblings_above(first: Size, second: Size, jumps: [Size], forest: Forest) 
   }
 
   (a, b)
+}
+
+// For each span, how far up its ancestors share its begin, and its end, without a break. Each is
+// the depth of the highest that does.
+pub data Reach { begin: Int, end: Int }
+
+pub fn reaches_of(forest: Forest) -> List<Reach> {
+  claim result.size == forest.times.size
+
+  var reaches = forest.depths.map(depth => Reach { begin: depth, end: depth })
+  for span in parents_first(forest) {
+    parent = forest.parents[span] else continue
+    (outer, inner) = (forest.times[parent], forest.times[span])
+    if inner.start == outer.start { reaches[span].begin = reaches[parent].begin }
+    if inner.end == outer.end { reaches[span].end = reaches[parent].end }
+  }
+
+  reaches
+}
+
+fn parents_first(forest: Forest) -> List<Size> {
+  claim every span in result { span < forest.times.size }
+
+  var spans: List<Size> = List.filled_by(forest.times.size, span => span)
+  spans.sort_by_int(span => forest.depths[span])
+  spans
 }
 
 // Whether each span that has a parent skips to a shallower one.

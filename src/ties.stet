@@ -6,8 +6,8 @@
 part proofs/ties
 
 import graph { Graph }
-import ./branches
-import ./forest { Edge, Forest, Interval }
+import ./branches { Reach }
+import ./forest { Edge, Forest }
 import ./order { Mark }
 import ./search { Rank, is_ranked }
 
@@ -105,10 +105,12 @@ fn causes_first(forest: Forest) -> List<Size> {
   claim every span in result { span < forest.times.size }
   claim every span in 0..forest.times.size { result.has(span) }
 
-  jumps = branches.jumps_of(forest)
+  (jumps, reaches) = (branches.jumps_of(forest), branches.reaches_of(forest))
   var causes = List<(Int, Int)>()
   for link in forest.links {
-    if tied_siblings(link, jumps, forest) is some((cause, effect)) { causes.push((effect, cause)) }
+    if tied_siblings(link, jumps, reaches, forest) is some((cause, effect)) {
+      causes.push((effect, cause))
+    }
   }
 
   spans: List<Int> = List.filled_by(forest.times.size, span => span)
@@ -116,8 +118,9 @@ fn causes_first(forest: Forest) -> List<Size> {
 }
 
 // The two siblings that a link puts in order, if they begin at the same instant and phase.
-fn tied_siblings(link: Edge, jumps: [Size], forest: Forest) -> (Size, Size)? {
-  proved require branches.are_jumps(jumps, forest), max(link.cause, link.effect) < jumps.size
+fn tied_siblings(link: Edge, jumps: [Size], reaches: [Reach], forest: Forest) -> (Size, Size)? {
+  proved require branches.are_jumps(jumps, forest)
+  proved require max(link.cause, link.effect) < jumps.size == reaches.size
   claim if result is some((first, second)) { max(first, second) < jumps.size }
 
   (cause, effect) = (forest.times[link.cause], forest.times[link.effect])
@@ -129,12 +132,10 @@ fn tied_siblings(link: Edge, jumps: [Size], forest: Forest) -> (Size, Size)? {
   // Zero-length siblings can only take turns if the one around the cause goes first.
   if cause.start != effect.end { return none }
   (first, second) = branches.siblings_above(link.cause, link.effect, jumps, forest)
-  instant = Interval { start: cause.start, end: cause.start }
-  if forest.times[first] == instant and forest.times[second] == instant {
-    (first, second)
-  } else {
-    none
-  }
+  surround_link = reaches[link.cause].begin <= forest.depths[first]
+    and reaches[link.effect].end <= forest.depths[second]
+  are_instants = forest.times[first].is_instant() and forest.times[second].is_instant()
+  if surround_link and are_instants { (first, second) } else { none }
 }
 
 // These can always be met: a begin waits only for an ancestor's begin, and the only ends that an
