@@ -63,6 +63,6 @@ Only tested:
 - **The text:** that it spells out those events, with their names, ids, counters and unfinished marks, that its chunks make up the whole, and that none is written for a refused recording.
 - **Which track** a span takes when it isn't inside its parent.
 - **When an arrow leaves and arrives,** within its spans. So it's only tested that a viewer that goes by time alone attaches every arrow, where all begins and ends are at least 2 µs apart.
-- **The order of siblings that tie.** So it's only tested that one which ends as another begins has made room for it.
+- **The order of siblings that tie.** So it's only tested that one which ends as another begins has made room for it, and that links don't take that room needlessly. NOTES.md says when they still can.
 
 The tests read the text back with a small viewer of their own, and compare it with slow models, on generated recordings that are full of ties. Those have negative times, open spans, spans that outlast the stop, and every reason to be refused. test/large.stet writes a million spans in six shapes. The output has been tried by hand in the importer of Chrome's viewer, and not in Perfetto.

@@ -1,4 +1,4 @@
-// The graph package has these two searches too, but its claims say too little about them to prove
+// The graph package has searches like these two, but its claims say too little about them to prove
 // that ties always come out in a valid order.
 
 part proofs/search
@@ -55,47 +55,51 @@ pub fn levels(graph: Graph) -> List<Int> {
 // A proof's reason that a graph has no cycle: each edge leads to a lower height at the same time.
 pub data Rank { time: Duration, height: (Int, Int, Int) }
 
-type Visit { node: u32, edges_done: Size }
+pub data Visit { node: u32, edges_done: Size }
 
-// Returns every node once, in depth-first postorder, so each comes after those that it leads to.
-pub fn postorder(graph: Graph, starts: [u32], ranks: ProofOnly<List<Rank>>) -> List<u32> {
-  proved require is_ranked(graph, ranks)
-  proved require every j, start in starts {
-    start < ranks.size and every i in 0..j {
-      starts[i] < ranks.size and ranks[starts[i]].time <= ranks[start].time
-    }
-  }
+// A depth-first search, whose caller chooses each start after seeing the order so far.
+pub data Search { order: List<u32> = [], is_done: List<Bool>, path: List<Visit> = [] }
 
-  proved require every node in 0..graph.node_count { starts.has(u32(node)) }
-  claim every node in 0..graph.node_count { result.has(u32(node)) }
-  claim is_in_order(result, graph, ranks)
+// Adds a node to the order, after all those that it leads to, unless it's there already.
+pub fn Search.finish(edit self, start: u32, graph: Graph, ranks: ProofOnly<List<Rank>>) {
+  proved require is_ranked(graph, ranks), start < ranks.size
+  proved require @has_reached(ranks[start].time, graph, ranks)
+  claim @has_reached(ranks[start].time, graph, ranks) and @is_done[start]
+  claim @order.size >= old @order.size
+  claim every node, was_done in old @is_done { not was_done or @is_done[node] }
 
-  var order = List<u32>(), is_done = List.filled(graph.node_count, false), path = List<Visit>()
-  for at, start in starts {
-    if not is_done[start] { path.push(Visit { node: start, edges_done: 0 }) }
-    while path.last() is some(Visit { node, edges_done }) {
-      invariant is_progress(order, is_done, graph, ranks)
-      invariant every i in 0..at { is_done[starts[i]] }
-      invariant is_done[start] or (path.size > 0 and path[0].node == start)
-      invariant every earlier in order { ranks[earlier].time <= ranks[start].time }
-      invariant is_descent(path, ranks[start].time, is_done, graph, ranks)
-      decreases (is_done.count(done => not done), height_left(path, ranks), edges_left(path, graph))
+  if not @is_done[start] { @path.push(Visit { node: start, edges_done: 0 }) }
+  while @path.last() is some(Visit { node, edges_done }) {
+    invariant is_progress(@order, @is_done, graph, ranks) and @order.size >= old @order.size
+    invariant every other, was_done in old @is_done { not was_done or @is_done[other] }
+    invariant @is_done[start] or (@path.size > 0 and @path[0].node == start)
+    invariant every earlier in @order { ranks[earlier].time <= ranks[start].time }
+    invariant is_descent(@path, ranks[start].time, @is_done, graph, ranks)
+    decreases (
+      @is_done.count(done => not done),
+      height_left(@path, ranks),
+      edges_left(@path, graph),
+    )
 
-      if graph.successors(node).get(edges_done) is some(next) {
-        if is_done[next] {
-          path[path.size - 1].edges_done += 1
-        } else {
-          path.push(Visit { node: next, edges_done: 0 })
-        }
+    if graph.successors(node).get(edges_done) is some(next) {
+      if @is_done[next] {
+        @path[@path.size - 1].edges_done += 1
       } else {
-        _ = path.pop()
-        is_done[node] = true
-        order.push(node)
+        @path.push(Visit { node: next, edges_done: 0 })
       }
+    } else {
+      _ = @path.pop()
+      @is_done[node] = true
+      @order.push(node)
     }
   }
+}
 
-  order
+// Whether the order is valid so far, and has no node that's later than this time.
+pub spec fn Search.has_reached(self, time: Duration, graph: Graph, ranks: [Rank]) -> Bool {
+  @path.is_empty()
+    and is_progress(@order, @is_done, graph, ranks)
+    and every earlier in @order { ranks[earlier].time <= time }
 }
 
 pub spec fn leads_no_higher(from: Int, graph: Graph, levels: [Int]) -> Bool {

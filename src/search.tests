@@ -19,5 +19,7 @@ test "the order is the graph package's" (edges: List<(Node, Node)>, first: List<
   starts = first.map(node => Int(node)) + List.filled_by(7, node => 6 - node)
   ranks: ProofOnly<List<Rank>> =
     proof_only(range_list(0, 7).map(node => Rank { time: 0s, height: (node, 0, 0) }))
-  expect postorder(graph, starts.map(node => u32(node)), ranks) == graph.postorder(starts)
+  var search = Search { is_done: List.filled(7, false) }
+  for start in starts { search.finish(u32(start), graph, ranks) }
+  expect search.order == graph.postorder(starts)
 }

@@ -9,7 +9,8 @@ import graph { Graph }
 import ./branches { Reach }
 import ./forest { Edge, Forest }
 import ./order { Mark }
-import ./search { Rank, is_ranked }
+import ./room { Room }
+import ./search { Rank, Search, Visit, is_ranked }
 
 // Two marks, as nodes of a graph. The first has to come after the second.
 type Wait = (Int, Int)
@@ -28,8 +29,8 @@ pub fn sorted_marks(forest: Forest) -> List<Mark> {
   required = required_waits(forest)
   node_count = forest.times.size * 2
 
-  // Siblings take turns if they can. Where that would deadlock, as when two zero-length spans
-  // cause each other, they overlap instead.
+  // Siblings all take turns if they can. Where links would make that deadlock, they only wait as
+  // they must to get inside their parent, which the search works out as it goes.
   var turns = sibling_turns(forest, preferred)
   levels = levels_of(node_count, turns + required)
   turns.retain(((later, earlier)) => levels[later] != levels[earlier])
@@ -45,7 +46,7 @@ pub fn sorted_marks(forest: Forest) -> List<Mark> {
     prove preferred.has(mark_at(node))
   }
 
-  nodes = search.postorder(waits, starts, proof_only(ranks))
+  nodes = put_in_order(waits, starts, Room.new(forest, preferred), forest, proof_only(ranks))
   marks = nodes.map(from_node)
   prove every j, later in marks {
     every i in 0..j { not must_wait(marks[i], later, forest) }
@@ -58,6 +59,86 @@ pub fn sorted_marks(forest: Forest) -> List<Mark> {
   }
 
   marks
+}
+
+// Returns every node once, after those that it waits for. This search looks ahead through what each
+// mark has to wait for and what it should, which together may have cycles. The other one then
+// places each mark, and pulls forward anything that a cycle left out, so only a child's place in
+// its parent is ever given up.
+fn put_in_order(
+  waits: Graph,
+  starts: [u32],
+  take room: Room,
+  forest: Forest,
+  ranks: ProofOnly<List<Rank>>,
+) -> List<u32> {
+  proved require is_ranked(waits, ranks), has_mark_times(ranks, forest)
+  proved require room.span_count() == forest.times.size, waits.node_count <= 1 << 30
+  proved require every j, start in starts {
+    start < ranks.size and every i in 0..j {
+      starts[i] < ranks.size and ranks[starts[i]].time <= ranks[start].time
+    }
+  }
+
+  proved require every node in 0..waits.node_count { starts.has(u32(node)) }
+  claim every node in 0..waits.node_count { result.has(u32(node)) }
+  claim search.is_in_order(result, waits, ranks)
+
+  var placed = Search { is_done: List.filled(waits.node_count, false) }
+  var is_seen = List.filled(waits.node_count, false), path = List<Visit>()
+  for at, start in starts {
+    invariant path.is_empty()
+      and is_seen.size == ranks.size
+      and room.span_count() == forest.times.size
+    invariant placed.has_reached(if at > 0 { ranks[starts[at - 1]].time } else { 0s }, waits, ranks)
+    invariant at > 0 or placed.order.is_empty()
+    invariant every i in 0..at { placed.is_done[starts[i]] }
+
+    is_seen[start] = true
+    path.push(Visit { node: start, edges_done: 0 })
+    while path.last() is some(Visit { node, edges_done }) {
+      invariant is_seen.size == ranks.size and room.span_count() == forest.times.size
+      invariant placed.has_reached(ranks[start].time, waits, ranks)
+      invariant every i in 0..at { placed.is_done[starts[i]] }
+      invariant placed.is_done[start] or (path.size > 0 and path[0].node == start)
+      invariant every visit in path {
+        visit.node < ranks.size and ranks[visit.node].time == ranks[start].time
+      }
+
+      decreases (is_seen.count(seen => not seen), path.size, search.edges_left(path, waits))
+
+      var next: u32? = none
+      if placed.is_done[node] {
+        _ = path.pop()
+      } else if waits.successors(node).get(edges_done) is some(required) {
+        path[path.size - 1].edges_done += 1
+        next = required
+      } else if awaited(node, room, forest) is some(wanted) and not is_seen[wanted] {
+        next = wanted
+      } else {
+        count = placed.order.size
+        placed.finish(node, waits, ranks)
+        for added in placed.order[count..] { room.pass(from_node(added), forest) }
+        _ = path.pop()
+      }
+
+      if next is some(other) and not is_seen[other] {
+        is_seen[other] = true
+        path.push(Visit { node: other, edges_done: 0 })
+      }
+    }
+  }
+
+  placed.order
+}
+
+// The node that one should wait for to get inside its parent, if that's at the same instant.
+fn awaited(node: u32, room: Room, forest: Forest) -> u32? {
+  proved require room.span_count() == forest.times.size, node < forest.times.size * 2 <= 1 << 30
+
+  mark = from_node(node)
+  other = try room.awaited_by(mark, forest)
+  if other.time(forest.times) == mark.time(forest.times) { u32(to_node(other)) } else { none }
 }
 
 fn levels_of(node_count: Size, waits: [Wait]) -> List<Int> {

@@ -55,7 +55,7 @@ spec fn height_left(path: [Visit], ranks: [Rank]) -> Int {
   (a + (1 << 63)) * (1 << 128) + (b + (1 << 63)) * (1 << 64) + c + (1 << 63)
 }
 
-spec fn edges_left(path: [Visit], graph: Graph) -> Int {
+pub spec fn edges_left(path: [Visit], graph: Graph) -> Int {
   visit = path.last() else return 0
   max(graph.targets.size - visit.edges_done, 0)
 }

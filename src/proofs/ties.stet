@@ -15,6 +15,11 @@ spec fn rank(node: Int, levels: [Int], forest: Forest) -> Rank {
   }
 }
 
+spec fn has_mark_times(ranks: [Rank], forest: Forest) -> Bool {
+  ranks.size == forest.times.size * 2
+    and every node, given in ranks { given.time == time_of(mark_at(node), forest) }
+}
+
 spec fn is_tied(wait: Wait, forest: Forest) -> Bool {
   0 <= wait.0 < forest.times.size * 2
     and 0 <= wait.1 < forest.times.size * 2
