@@ -11,8 +11,6 @@ pub fn jumps_of(forest: Forest) -> List<Size> {
   depths = forest.depths
   var jumps: List<Size> = List.filled_by(depths.size, span => forest.parents[span] else span)
   for span in parents_first(forest) {
-    invariant are_jumps(jumps, forest)
-
     parent = forest.parents[span] else continue
     (near, far) = (jumps[parent], jumps[jumps[parent]])
     if depths[parent] - depths[near] == depths[near] - depths[far] { jumps[span] = far }
@@ -31,7 +29,6 @@ pub fn siblings_above(first: Size, second: Size, jumps: [Size], forest: Forest) 
   depths = forest.depths
   var a = first, b = second
   while forest.parents[a] != forest.parents[b] {
-    invariant max(a, b) < jumps.size
     decreases depths[a] + depths[b]
 
     if depths[a] > depths[b] {

@@ -24,7 +24,6 @@ pub fn Room.new(forest: Forest, preferred: [Mark]) -> Room {
   var families = List.filled(times.size, Family {})
   var standings = List.filled(times.size, Standing.in_line)
   for mark in reverse preferred {
-    invariant families.size == standings.size == times.size
     invariant every family in families { family.is_among(times.size) }
 
     if mark.side is :end { continue }

@@ -70,10 +70,7 @@ pub fn Search.finish(edit self, start: u32, graph: Graph, ranks: ProofOnly<List<
 
   if not @is_done[start] { @path.push(Visit { node: start, edges_done: 0 }) }
   while @path.last() is some(Visit { node, edges_done }) {
-    invariant is_progress(@order, @is_done, graph, ranks) and @order.size >= old @order.size
-    invariant every other, was_done in old @is_done { not was_done or @is_done[other] }
     invariant @is_done[start] or (@path.size > 0 and @path[0].node == start)
-    invariant every earlier in @order { ranks[earlier].time <= ranks[start].time }
     invariant is_descent(@path, ranks[start].time, @is_done, graph, ranks)
     decreases (
       @is_done.count(done => not done),

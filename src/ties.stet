@@ -92,14 +92,12 @@ fn put_in_order(
       and room.span_count() == forest.times.size
     invariant placed.has_reached(if at > 0 { ranks[starts[at - 1]].time } else { 0s }, waits, ranks)
     invariant at > 0 or placed.order.is_empty()
-    invariant every i in 0..at { placed.is_done[starts[i]] }
 
     is_seen[start] = true
     path.push(Visit { node: start, edges_done: 0 })
     while path.last() is some(Visit { node, edges_done }) {
       invariant is_seen.size == ranks.size and room.span_count() == forest.times.size
       invariant placed.has_reached(ranks[start].time, waits, ranks)
-      invariant every i in 0..at { placed.is_done[starts[i]] }
       invariant placed.is_done[start] or (path.size > 0 and path[0].node == start)
       invariant every visit in path {
         visit.node < ranks.size and ranks[visit.node].time == ranks[start].time
