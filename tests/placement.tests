@@ -176,3 +176,17 @@ test "a link to a descendant that needn't end with its zero-length ancestor does
   picture = draw_and_check(Recording { spans, links: [Link { cause: 3, effect: 5 }] })
   expect picture.begin_of(2) < picture.begin_of(3)
 }
+
+test "nor does a link from one that needn't begin with its ancestor, or a link to a later time" {
+  family: List<Span> = [span(1, 0, 9), span(6, 8, 8, 1), span(2, 5, 5, 1), span(3, 5, 5, 1)]
+  (start, effect) = each((3, 2), (5, 6))
+  spans = family + [span(4, start, 5, 3), span(5, 5, 5, 4)]
+  picture = draw_and_check(Recording { spans, links: [Link { cause: 5, effect }] })
+  expect picture.begin_of(2) < picture.begin_of(3)
+}
+
+test "a child that outlasts its parent isn't taken for the one that's inside it" {
+  spans = [span(1, 0, 9), span(2, 1, 12, 1), span(3, 4, 5, 1), span(4, 3, 5, 1), span(5, 5, 9, 1)]
+  picture = draw_and_check(Recording { spans, links: [Link { cause: 5, effect: 3 }] })
+  expect picture.bar(4).inside == 1 and picture.bar(5).inside == 1
+}
