@@ -37,12 +37,12 @@ Save the output as trace.json, and open that in a viewer. The query is drawn ins
 - **An open span** has `end: none`. It's drawn up to `stopped_at`, which by default is the latest time in any span.
 - **A begin event's `args`** has the span's `id`, its `parent` and `counters` if it has them, and `"unfinished": true` if it has `end: none`.
 - **Tracks** are threads 1, 2, 3… of process 1. A span is only ever nested directly in its own parent.
-- **An arrow** points at its effect's start if the cause started first, from the latest moment of the cause until then. If the effect started first and outlasts the cause, the arrow is at the cause's end. Otherwise it's at the cause's start. Where a child is in the way, a tail moves to just before the child, and a head to just after it. Each end then moves a microsecond further from that begin or end, if its span has that time to itself, so that it's strictly inside.
-- **Ties** rely on the viewer keeping events that share a timestamp in the order written. Chrome's viewer (chrome://tracing) goes by time alone, so it may attach an arrow to the wrong span if that microsecond isn't there: when the span has no length, or a child begins or ends with it. It also draws a zero-length span inside a neighbor that it touches, and rounds ids and counters beyond 2^53.
+- **An arrow** points at its effect's start if the cause started first, from the latest moment of the cause until then. If the effect started first and outlasts the cause, the arrow is at the cause's end. Otherwise it's at the cause's start. Where a child is in the way, a tail moves to just before the child, and a head to just after it, even if that child only ends or begins at the arrow's instant. Each end then moves a microsecond further from that begin or end, if its span has that time to itself, so that it's strictly inside.
+- **Ties** rely on the viewer keeping events that share a timestamp in the order written. Chrome's viewer (chrome://tracing) goes by time alone, so it may attach an arrow to the wrong span if that microsecond isn't there, as when the span has no length, or a child begins or ends with it. A coarse clock makes that common. It also draws a zero-length span inside a neighbor that it touches, and rounds ids and counters beyond 2^53.
 
 Both calls fail with a `Problem`, before any text is written, if an id is repeated or unknown, a span ends before it starts or is its own ancestor, an open span starts after `stopped_at`, or an effect ends before its cause starts.
 
-A million spans with a million links take half a second to a second and about 560 MB with `write`, counting the recording itself.
+A million spans with a million links take about 600 MB with `write`, counting the recording itself. They take half a second to a second if they're listed in order, and up to five seconds if they're shuffled and linked at random.
 
 ## What's proved, and what isn't
 

@@ -61,10 +61,10 @@ pub fn sorted_marks(forest: Forest) -> List<Mark> {
   marks
 }
 
-// Returns every node once, after those that it waits for. This search looks ahead through what each
-// mark has to wait for and what it should, which together may have cycles. The other one then
-// places each mark, and pulls forward anything that a cycle left out, so only a child's place in
-// its parent is ever given up.
+// Returns every node once, after those that it waits for. The loop looks ahead through what a mark
+// has to wait for and what it should, which together may have cycles. `placed.finish` then pulls
+// forward any wait that a cycle made the loop skip, so all that's ever given up is a child's place
+// in its parent.
 fn put_in_order(
   waits: Graph,
   starts: [u32],
