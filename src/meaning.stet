@@ -44,6 +44,9 @@ pub spec fn has_problem(recording: Recording, problem: Problem) -> Bool {
           and end < cause.start
       }
     }
+    :empty_name(id) => any span in spans {
+      span.id == id and (span.process == "" or span.lane == "")
+    }
   }
 }
 

@@ -9,6 +9,10 @@ pub data Span {
   end: Duration?,
   parent: Int? = none,
   counters: Map<Text, Int> = Map(),
+  // By default this is its parent's process, or "main" if it has no parent.
+  process: Text? = none,
+  // By default this is its parent's lane if they're in the same process, and otherwise "main".
+  lane: Text? = none,
 }
 
 // An arrow between two spans, by their ids.
@@ -30,6 +34,7 @@ pub type Problem =
   | own_ancestor(span: Int)
   | unknown_linked_span(span: Int)
   | effect_before_cause(Link)
+  | empty_name(span: Int)
 
 Problem is Shown {
   fn text(self) -> LogLine {
@@ -41,6 +46,7 @@ Problem is Shown {
       :own_ancestor(span) => "span {span} is its own ancestor"
       :unknown_linked_span(span) => "a link names span {span}, which isn't in the recording"
       :effect_before_cause(link) => "span {link.effect} ends before its cause, {link.cause}, starts"
+      :empty_name(span) => "span {span} gives its process or its lane an empty name"
     }
   }
 }

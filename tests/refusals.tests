@@ -2,7 +2,7 @@
 
 import random { Rng }
 import timeline { Problem, Recording }
-import ../src/samples { link, span }
+import ../src/samples { link, named, span }
 import ./drawn { drawn_end, random_recording }
 import ./rules { draw_and_check }
 
@@ -21,6 +21,8 @@ fn problems_of(recording: Recording) -> List<Problem> {
     if given.parent is some(parent) and not ids.has(parent) {
       problems.push(:unknown_parent(given.id, parent))
     }
+
+    if given.process == "" or given.lane == "" { problems.push(:empty_name(given.id)) }
 
     var ancestor = given.parent
     for _ in spans {
@@ -48,14 +50,19 @@ fn damage(edit recording: Recording, edit rng: Rng) {
   id = other.id + Int(rng.below(4) == 0)  // No span has the id after another's.
   time = other.start + (rng.below(3) - 1) * 1us
   at = rng.below(recording.spans.size)
-  match rng.below(8) {
+  match rng.below(9) {
     0 => recording.spans[at].id = id
     1 => recording.spans[at].end = time
     2 => recording.spans[at].end = none
     3 | 4 => recording.spans[at].parent = id
     5 => recording.stopped_at = time
     6 => recording.links.push(link(id, recording.spans[at].id))
-    else => recording.links.push(link(recording.spans[at].id, id))
+    7 => recording.links.push(link(recording.spans[at].id, id))
+    else => if rng.below(2) == 0 {
+      recording.spans[at].process = ""
+    } else {
+      recording.spans[at].lane = ""
+    }
   }
 }
 
@@ -84,7 +91,7 @@ test "a recording is refused only for a problem that it has, and is otherwise dr
 }
 
 test "the damage reaches every kind of refusal" {
-  var seen = [false; 7]
+  var seen = [false; 8]
   for seed in 0..300 {
     problem = check_outcome(damaged_recording(u32(seed))) else continue
     seen[
@@ -96,11 +103,19 @@ test "the damage reaches every kind of refusal" {
         :own_ancestor(_) => 4
         :unknown_linked_span(_) => 5
         :effect_before_cause(_) => 6
+        :empty_name(_) => 7
       }
     ] = true
   }
 
-  expect seen == [true; 7]
+  expect seen == [true; 8]
+}
+
+test "an empty name for a lane or a process is refused, with its span's id" {
+  child = each(named(span(2, 2, 4, 1), lane: ""), named(span(2, 2, 4, 1), process: ""))
+  spans = [named(span(1, 0, 10), lane: "a"), child]
+  expect check_outcome(Recording { spans }) == :empty_name(2)
+  expect "{Problem.empty_name(2)}" == "span 2 gives its process or its lane an empty name"
 }
 
 test "an empty recording can't have a link" {
