@@ -58,6 +58,14 @@ pub fn count_ancestors(parents: [Size?]) -> List<Int> fails Cycle {
   depths
 }
 
+pub fn parents_first(depths: [Int]) -> List<Size> {
+  claim every span in result { span < depths.size }
+
+  var spans: List<Size> = List.filled_by(depths.size, span => span)
+  spans.sort_by_int(span => depths[span])
+  spans
+}
+
 pub spec fn are_in_range(parents: [Size?]) -> Bool {
   every maybe_parent in parents {
     if maybe_parent is some(parent) { parent < parents.size }

@@ -1,6 +1,7 @@
 // Finds where two spans' lines of ancestors part, in a number of steps that's logarithmic in their
 // depth. Climbing one parent at a time would be quadratic for many links between deep spans.
 
+import ./ancestry { parents_first }
 import ./forest { Forest }
 
 // For each span, an ancestor to skip to, or itself if it has none. These are Myers's skew-binary
@@ -10,7 +11,7 @@ pub fn jumps_of(forest: Forest) -> List<Size> {
 
   depths = forest.depths
   var jumps: List<Size> = List.filled_by(depths.size, span => forest.parents[span] else span)
-  for span in parents_first(forest) {
+  for span in parents_first(forest.depths) {
     parent = forest.parents[span] else continue
     (near, far) = (jumps[parent], jumps[jumps[parent]])
     if depths[parent] - depths[near] == depths[near] - depths[far] { jumps[span] = far }
@@ -53,7 +54,7 @@ pub fn reaches_of(forest: Forest) -> List<Reach> {
   claim result.size == forest.times.size
 
   var reaches = forest.depths.map(depth => Reach { begin: depth, end: depth })
-  for span in parents_first(forest) {
+  for span in parents_first(forest.depths) {
     parent = forest.parents[span] else continue
     (outer, inner) = (forest.times[parent], forest.times[span])
     if inner.start == outer.start { reaches[span].begin = reaches[parent].begin }
@@ -61,14 +62,6 @@ pub fn reaches_of(forest: Forest) -> List<Reach> {
   }
 
   reaches
-}
-
-fn parents_first(forest: Forest) -> List<Size> {
-  claim every span in result { span < forest.times.size }
-
-  var spans: List<Size> = List.filled_by(forest.times.size, span => span)
-  spans.sort_by_int(span => forest.depths[span])
-  spans
 }
 
 // Whether each span that has a parent skips to a shallower one.

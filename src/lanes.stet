@@ -1,0 +1,96 @@
+// Works out which process and lane each span is in, and the order that they're shown in. From here
+// on, a lane is known by its position in a Directory.
+
+import ./ancestry { are_depths, parents_first }
+import ./recording { Span }
+
+const default_name = "main"
+
+// `process` is a position among a Directory's processes.
+data Lane { process: Size, name: Text }
+
+// Every process and lane that has a span, with the earliest start among its spans.
+pub type Directory { processes: Map<Text, Duration> = Map(), lanes: Map<Lane, Duration> = Map() }
+  claim every lane in 0..@lanes.size { @lanes.key_at(lane).process < @processes.size }
+
+// Returns each span's lane.
+pub fn find(spans: [Span], parents: [Size?], depths: [Int]) -> (List<Size>, Directory) {
+  proved require spans.size == parents.size, are_depths(depths, parents)
+  claim result.0.size == spans.size
+  claim every lane in result.0 { lane < result.1.lane_count() }
+
+  var lanes: List<Size> = List.filled(spans.size, 0), directory = Directory {}
+  for span in parents_first(depths) {
+    lanes[span] = directory.enter(spans[span], parents[span].map(parent => lanes[parent]))
+  }
+
+  (lanes, directory)
+}
+
+// Returns a span's lane, given its parent's, and adds that lane if it's new.
+fn Directory.enter(edit self, span: Span, parent_lane: Size?) -> Size {
+  proved require if parent_lane is some(lane) { lane < @lane_count() }
+
+  process = if span.process is none and parent_lane is some(lane) {
+    @process_of(lane)
+  } else {
+    Size(@processes.position_or_insert(span.process else default_name, span.start))
+  }
+
+  lane = if span.lane is none and parent_lane is some(same) and @process_of(same) == process {
+    same
+  } else {
+    Size(@lanes.position_or_insert(Lane { process, name: span.lane else default_name }, span.start))
+  }
+
+  @processes.value_at(process) = min(@processes.value_at(process), span.start)
+  @lanes.value_at(lane) = min(@lanes.value_at(lane), span.start)
+  lane
+}
+
+// For each lane, how many are shown before it. They go process by process, and both go by their
+// earliest start and then by name.
+pub fn Directory.ranks(self) -> List<Size> {
+  claim result.size == @lane_count()
+
+  processes = ranks_by(@processes.size, process => {
+    (@processes.value_at(process), @processes.key_at(process)[..])
+  })
+
+  ranks_by(@lanes.size, lane => {
+    (processes[@process_of(lane)], @lanes.value_at(lane), @lane_name(lane))
+  })
+}
+
+// Where each of the numbers below `count` comes, if they're sorted by a key. Ties stay in order.
+pub fn ranks_by<K: Ordered>(count: Size, key: fn(Size) -> K) -> List<Size> {
+  claim result.size == count
+
+  var sorted: List<Size> = List.filled_by(count, item => item)
+  sorted.sort_by(key)
+
+  var ranks: List<Size> = List.filled(count, 0)
+  for rank, item in sorted { ranks[item] = rank }
+  ranks
+}
+
+pub fn Directory.lane_count(self) -> Size { @lanes.size }
+
+// Two lanes give the same number exactly when they're in the same process.
+pub fn Directory.process_of(self, lane: Size) -> Size {
+  proved require lane < @lane_count()
+
+  @lanes.key_at(lane).process
+}
+
+pub fn Directory.process_name(self, lane: Size) -> Str {
+  proved require lane < @lane_count()
+
+  @processes.key_at(@process_of(lane))
+}
+
+pub fn Directory.lane_name(self, lane: Size) -> Str {
+  proved require lane < @lane_count()
+
+  @lanes.key_at(lane).name
+}
