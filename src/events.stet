@@ -43,7 +43,7 @@ pub fn lay_out(forest: Forest) -> List<Event> {
   }
 
   order = Order.of(forest)
-  places = tracks.assign(order, forest.parents)
+  (places, _) = tracks.assign(order, forest)
   routes = arrows.route(forest, order, places)
 
   var events = span_events(order, places, forest)

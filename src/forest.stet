@@ -4,6 +4,7 @@
 part proofs/forest
 
 import ./ancestry { ancestor, are_depths, count_ancestors }
+import ./lanes { Directory, find_lanes }
 import ./meaning { ancestor_id, has_problem, is_drawn_end }
 import ./recording { Link, Problem, Recording, Span }
 
@@ -14,14 +15,18 @@ pub fn Interval.is_instant(self) -> Bool { @start == @end }
 // A link between two indexes.
 pub data Edge { cause: Size, effect: Size }
 
-// The first three lists have an item for each span.
+// The first four lists have an item for each span. A span whose parent is in another lane has no
+// parent here, so it has no part in that parent's track, or in the order of its siblings there.
 pub type Forest {
   pub readonly times: List<Interval>,
   pub readonly parents: List<Size?>,
   pub readonly depths: List<Int>,
+  pub readonly lanes: List<Size>,
   pub readonly links: List<Edge>,
+  pub readonly directory: Directory,
 }
-  claim @times.size == @parents.size and are_depths(@depths, @parents)
+  claim @times.size == @parents.size == @lanes.size and are_depths(@depths, @parents)
+  claim every lane in @lanes { lane < @directory.lane_count() }
   claim every link in @links { runs_forward(link, @times) }
 
 pub fn Forest.of(recording: Recording) -> Forest fails Problem {
@@ -43,12 +48,22 @@ pub fn Forest.of(recording: Recording) -> Forest fails Problem {
 
   if recording.spans.first_where(has_empty_name) is some(span) { fail :empty_name(span.id) }
 
-  forest = Forest { times, parents, depths, links }
+  (lanes, directory) = find_lanes(recording.spans, parents, depths)
+  var forest = Forest { times, parents, depths, lanes, links, directory }
   prove every problem: Problem { not has_problem(recording, problem) } by {
     has_no_problem(forest, recording, problem)
   }
 
+  if forest.directory.lane_count() > 1 { forest.cut_between_lanes() }
   forest
+}
+
+fn Forest.cut_between_lanes(edit self) {
+  for span, lane in @lanes {
+    if @parents[span] is some(parent) and @lanes[parent] != lane { @parents[span] = none }
+  }
+
+  @depths = count_ancestors(@parents) catch _ { never }
 }
 
 fn index_by_id(spans: [Span]) -> Map<Int, Size> fails Problem {

@@ -1,4 +1,4 @@
-import ./samples { link, span }
+import ./samples { link, named, span }
 
 fn forest_of(spans: [Span], links: [Link] = [], stopped_at: Duration? = none) -> Forest {
   Forest.of(Recording { spans, links, stopped_at })
@@ -9,6 +9,11 @@ test "ids become indexes, even if a child is listed before its parent" {
   expect forest.parents == [some(2), none, some(1)]
   expect forest.depths == [2, 0, 1]
   expect forest.links == [Edge { cause: 2, effect: 0 }]
+}
+
+test "a span whose parent is in another lane has none, but keeps its own children" {
+  forest = forest_of([span(1, 0, 9), named(span(2, 1, 8, 1), lane: "io"), span(3, 2, 7, 2)])
+  expect forest.parents == [none, none, some(1)] and forest.depths == [0, 0, 1]
 }
 
 test "an open span ends when recording stopped, or else at the latest time" {

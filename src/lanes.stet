@@ -14,7 +14,7 @@ pub type Directory { processes: Map<Text, Duration> = Map(), lanes: Map<Lane, Du
   claim every lane in 0..@lanes.size { @lanes.key_at(lane).process < @processes.size }
 
 // Returns each span's lane.
-pub fn find(spans: [Span], parents: [Size?], depths: [Int]) -> (List<Size>, Directory) {
+pub fn find_lanes(spans: [Span], parents: [Size?], depths: [Int]) -> (List<Size>, Directory) {
   proved require spans.size == parents.size, are_depths(depths, parents)
   claim result.0.size == spans.size
   claim every lane in result.0 { lane < result.1.lane_count() }

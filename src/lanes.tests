@@ -4,7 +4,7 @@ import ./samples { named, span }
 
 fn lanes_of(spans: [Span]) -> (List<Size>, Directory) {
   forest = Forest.of(Recording { spans })
-  find(spans, forest.parents, forest.depths)
+  (forest.lanes, forest.directory)
 }
 
 // Writes each span's lane as "process/lane".

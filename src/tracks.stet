@@ -1,37 +1,45 @@
 // Gives each span a track, in one sweep over the marks. A span goes either directly inside its
-// parent or on an idle track, so nesting in a viewer never suggests a parent that isn't one.
+// parent or on an idle track of its lane, so nesting in a viewer never suggests a parent that isn't
+// one.
 
-import ./ancestry { are_in_range }
+import ./forest { Forest }
+import ./lanes { ranks_by }
 import ./order { Extent, Order }
 
 // `inside` is the span that's innermost on the track when this one begins.
 pub data Place { track: Size, inside: Size? }
 
-// `idle` has every track with nothing open. It may also have some that a late child has taken
-// since, and those are skipped when they come up.
-type Tracks { innermost: List<Size?> = [], idle: Heap<Size> = Heap() }
-  claim every track in @idle.items() { track < @innermost.size }
+// `innermost` and `lanes` have an item for each track. `idle` has one for each lane, with all of
+// its tracks that have nothing open. It may also have some that a late child has taken since, and
+// those are skipped when they come up.
+type Tracks { innermost: List<Size?> = [], lanes: List<Size> = [], idle: List<Heap<Size>> }
+  claim @innermost.size == @lanes.size and every lane, heap in @idle {
+    every track in heap.items() { track < @lanes.size and @lanes[track] == lane }
+  }
 
-pub fn assign(order: Order, parents: [Size?]) -> List<Place> {
-  require parents.size == order.extents.size
-  proved require are_in_range(parents)
-  claim result.size == order.extents.size
-  claim is_stacked(order.extents, result, order.marks.size)
+// Returns each span's place, and each track's lane.
+pub fn assign(order: Order, forest: Forest) -> (List<Place>, List<Size>) {
+  require forest.parents.size == order.extents.size
+  claim result.0.size == order.extents.size
+  claim is_stacked(order.extents, result.0, order.marks.size)
 
   // No span ends while one that began later on its track is still open.
   claim every outer, a in order.extents {
     every inner, b in order.extents {
-      not (result[outer].track == result[inner].track and a.begin < b.begin < a.end < b.end)
+      not (result.0[outer].track == result.0[inner].track and a.begin < b.begin < a.end < b.end)
     }
   }
 
   // A span is only ever directly inside its own parent.
-  claim every span, place in result { place.inside is none or place.inside == parents[span] }
+  claim every span, place in result.0 {
+    place.inside is none or place.inside == forest.parents[span]
+  }
 
-  claim keeps_children(order.extents, parents, result, order.marks.size)
+  claim keeps_children(order.extents, forest.parents, result.0, order.marks.size)
 
   extents = order.extents
-  var places = List.filled(extents.size, Place { track: 0, inside: none }), tracks = Tracks {}
+  var places = List.filled(extents.size, Place { track: 0, inside: none })
+  var tracks = Tracks { idle: List.filled(forest.directory.lane_count(), Heap<Size>()) }
   for position, mark in order.marks {
     invariant every i, extent in extents {
       if extent.begin < position { places[i].track < tracks.innermost.size }
@@ -43,8 +51,8 @@ pub fn assign(order: Order, parents: [Size?]) -> List<Place> {
     span = mark.span
     match mark.side {
       :begin => {
-        place = place_with_parent(span, parents[span], extents, places, tracks.innermost)
-          else Place { track: tracks.lowest_idle(), inside: none }
+        place = place_with_parent(span, forest.parents[span], extents, places, tracks.innermost)
+          else Place { track: tracks.lowest_idle(forest.lanes[span]), inside: none }
         places[span] = place
         tracks.innermost[place.track] = span
       }
@@ -52,7 +60,12 @@ pub fn assign(order: Order, parents: [Size?]) -> List<Place> {
     }
   }
 
-  places
+  // Tracks were numbered as they were needed. Now each lane's are put together, in the same order.
+  lane_ranks = forest.directory.ranks()
+  numbers = ranks_by(tracks.lanes.size, track => lane_ranks[tracks.lanes[track]])
+  var track_lanes = copy tracks.lanes
+  for track, number in numbers { track_lanes[number] = tracks.lanes[track] }
+  (places.map(place => Place { ..place, track: numbers[place.track] }), track_lanes)
 }
 
 // Returns a place on the parent's track, if there's room as the span begins.
@@ -78,13 +91,16 @@ fn place_with_parent(
   if fits { Place { track, inside: parent } } else { none }
 }
 
-// Adds a track if none is idle.
-fn Tracks.lowest_idle(edit self) -> Size {
-  while @idle.pop(is_lower) is some(track) {
+// Adds a track if the lane has none that's idle.
+fn Tracks.lowest_idle(edit self, lane: Size) -> Size {
+  proved require lane < @idle.size
+
+  while @idle[lane].pop(is_lower) is some(track) {
     if @innermost[track] is none { return track }
   }
 
   @innermost.push(none)
+  @lanes.push(lane)
   @innermost.size - 1
 }
 
@@ -92,7 +108,7 @@ fn Tracks.leave(edit self, place: Place) {
   proved require place.track < @innermost.size
 
   @innermost[place.track] = place.inside
-  if place.inside is none { @idle.push(place.track, is_lower) }
+  if place.inside is none { @idle[@lanes[place.track]].push(place.track, is_lower) }
 }
 
 fn is_lower(a: Size, b: Size) -> Bool { a < b }
