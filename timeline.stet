@@ -28,11 +28,11 @@ pub fn to_json(recording: Recording) -> Text fails Problem {
 // Passes the same text to `emit` in chunks, so that it needn't all be in memory. A recording is
 // only refused before the first chunk. If `emit` fails, writing stops with that failure.
 pub fn write<E>(recording: Recording, emit: fn(Str) fails E) fails Problem | E {
-  trace_json.write(events_of(recording), recording.spans, emit)
+  trace_json.write(layout_of(recording), recording.spans, emit)
 }
 
-// The events that both calls write, in order. Turning them into text is only tested.
-fn events_of(recording: Recording) -> List<events.Event> fails Problem {
+// The tracks and events that both calls write, in order. Turning them into text is only tested.
+fn layout_of(recording: Recording) -> events.Layout fails Problem {
   claim terminates
 
   // A recording is refused exactly when it has a problem, and for one that it has.
@@ -41,12 +41,15 @@ fn events_of(recording: Recording) -> List<events.Event> fails Problem {
     every problem: Problem { not has_problem(recording, problem) }
   }
 
-  claim if succeeds { rules.ends_close_the_innermost(result) }
-  claim if succeeds { rules.spans_keep_their_times(result, recording) }
-  claim if succeeds { rules.arrows_join_their_spans(result, recording) }
-  claim if succeeds { rules.only_parents_enclose(result, recording.spans) }
-  claim if succeeds { rules.children_stay_when_they_fit(result, recording.spans) }
-  claim if succeeds { rules.time_runs_forward(result) }
+  claim if succeeds { rules.ends_close_the_innermost(result.events) }
+  claim if succeeds { rules.spans_keep_their_times(result.events, recording) }
+  claim if succeeds { rules.arrows_join_their_spans(result.events, recording) }
+  claim if succeeds { rules.only_parents_enclose(result.events, recording.spans) }
+  claim if succeeds {
+    rules.children_stay_when_they_fit(result.events, recording.spans)
+  }
+
+  claim if succeeds { rules.time_runs_forward(result.events) }
 
   events.lay_out(Forest.of(recording))
 }

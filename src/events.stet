@@ -4,6 +4,7 @@ part proofs/events
 
 import ./arrows { Arrow, Point, is_attached, is_between_marks, mark_slot }
 import ./forest { Forest, Interval }
+import ./lanes { Directory }
 import ./order { Order, is_in_time_order, surrounds_children }
 import ./ties { time_of }
 import ./tracks { Place, is_innermost, is_open, is_stacked, is_top, keeps_children }
@@ -14,36 +15,39 @@ pub type Kind = begin(span: Size) | end(span: Size) | tail(link: Size) | head(li
 // Events are sorted by slot, and within a slot by time.
 pub data Event { kind: Kind, track: Size, time: Duration, slot: Int }
 
-pub fn lay_out(forest: Forest) -> List<Event> {
+// `track_lanes` has each track's lane, and `directory` has that lane's names.
+pub data Layout { events: List<Event>, track_lanes: List<Size>, directory: Directory }
+
+pub fn lay_out(forest: Forest) -> Layout {
   // Every span appears once, and at its own times.
-  claim every span in 0..forest.times.size { appears_once(span, result) }
-  claim every event in result { is_on_time(event, forest.times) }
+  claim every span in 0..forest.times.size { appears_once(span, result.events) }
+  claim every event in result.events { is_on_time(event, forest.times) }
 
   // Every link has one arrow, whose tail comes before its head.
-  claim every link in 0..forest.links.size { has_one_arrow(link, result) }
-  claim has_tails_first(result)
+  claim every link in 0..forest.links.size { has_one_arrow(link, result.events) }
+  claim has_tails_first(result.events)
 
-  claim every j, later in result {
-    every i in 0..j { result[i].time <= later.time }
+  claim every j, later in result.events {
+    every i in 0..j { result.events[i].time <= later.time }
   }
 
-  claim every at, event in result {
-    is_in_place(event, innermost(event.track, result, at), forest)
+  claim every at, event in result.events {
+    is_in_place(event, innermost(event.track, result.events, at), forest)
   }
 
   // A child whose times fit is inside its parent, unless another span is already.
-  claim every at, event in result {
-    every other in result {
+  claim every at, event in result.events {
+    every other in result.events {
       if event.kind is :begin(child)
           and other.kind is :begin(parent)
           and is_within(child, parent, forest) {
-        stays_unless_blocked(parent, other.track, result, at)
+        stays_unless_blocked(parent, other.track, result.events, at)
       }
     }
   }
 
   order = Order.of(forest)
-  (places, _) = tracks.assign(order, forest)
+  (places, track_lanes) = tracks.assign(order, forest)
   routes = arrows.route(forest, order, places)
 
   var events = span_events(order, places, forest)
@@ -61,7 +65,7 @@ pub fn lay_out(forest: Forest) -> List<Event> {
 
   proof children_stay(events, order, places, forest)
 
-  events
+  Layout { events, track_lanes, directory: forest.directory }
 }
 
 fn add_arrows(

@@ -1,41 +1,109 @@
 // Writes events in the JSON Trace Event Format, one on each line.
 
 import json
-import ./events { Event }
-import ./recording { Span }
+import ./events { Event, Layout }
+import ./recording { Span, names_process_or_lane }
 
 const chunk_size = 64 * 1024
 
-pub fn write<E>(events: [Event], spans: [Span], emit: fn(Str) fails E) fails E {
-  proved require every event in events { has_its_span(event, spans) }
+// A track as the format numbers it. `in_lane` is 1 for its lane's first track, 2 for the next, and
+// so on.
+data Thread { pid: Int, tid: Int, in_lane: Int, starts_process: Bool }
 
+pub fn write<E>(layout: Layout, spans: [Span], emit: fn(Str) fails E) fails E {
+  proved require every event in layout.events {
+    has_its_span(event, spans) and event.track < layout.track_lanes.size
+  }
+
+  proved require every lane in layout.track_lanes { lane < layout.directory.lane_count() }
+
+  threads = threads_of(layout)
   var out: Text = `{"traceEvents":[`
-  for index, event in events {
-    if out.size >= chunk_size {
-      emit(out)
-      out.clear()
+  if spans.any(names_process_or_lane) {
+    for track, thread in threads {
+      emit_if_full(edit out, emit)
+      add_labels(edit out, track, thread, layout)
     }
+  }
 
+  for index, event in layout.events {
+    emit_if_full(edit out, emit)
     out.add(if index == 0 { "\n" } else { ",\n" })
-    add_event(edit out, event, spans)
+    add_event(edit out, event, threads[event.track], spans)
   }
 
   out.add("\n]}\n")
   emit(out)
 }
 
-fn add_event(edit out: Text, event: Event, spans: [Span]) {
+fn emit_if_full<E>(edit out: Text, emit: fn(Str) fails E) fails E {
+  if out.size >= chunk_size {
+    emit(out)
+    out.clear()
+  }
+}
+
+// Returns a thread for each track. They're numbered from 1, because some viewers take thread 0 for
+// the kernel's idle task.
+fn threads_of(layout: Layout) -> List<Thread> {
+  proved require every lane in layout.track_lanes { lane < layout.directory.lane_count() }
+  claim result.size == layout.track_lanes.size
+
+  (lanes, directory) = (layout.track_lanes, layout.directory)
+  var threads = List<Thread>(), pid = 0, in_lane = 0
+  for track, lane in lanes {
+    starts_process =
+      track == 0 or directory.process_of(lanes[track - 1]) != directory.process_of(lane)
+    if starts_process { pid += 1 }
+    in_lane = if track > 0 and lanes[track - 1] == lane { in_lane + 1 } else { 1 }
+    threads.push(Thread { pid, tid: track + 1, in_lane, starts_process })
+  }
+
+  threads
+}
+
+// Labels a track, and its process if it's the first there.
+fn add_labels(edit out: Text, track: Size, thread: Thread, layout: Layout) {
+  proved require track < layout.track_lanes.size
+  proved require layout.track_lanes[track] < layout.directory.lane_count()
+
+  lane = layout.track_lanes[track]
+  if thread.starts_process {
+    add_label(
+      edit out,
+      "process",
+      "\"pid\":{thread.pid}",
+      layout.directory.process_name(lane),
+      thread.pid,
+    )
+  }
+
+  var name: Text = layout.directory.lane_name(lane)
+  if thread.in_lane > 1 { name.add(" #{thread.in_lane}") }
+  add_label(edit out, "thread", "\"pid\":{thread.pid},\"tid\":{thread.tid}", name, thread.tid)
+}
+
+// Writes the two metadata events of a process or a thread. Each ends in a comma, since a span's
+// events are still to come.
+fn add_label(edit out: Text, kind: Str, ids: Str, name: Str, number: Int) {
+  out.add("\n\{\"ph\":\"M\",{ids},\"name\":\"{kind}_name\",\"args\":\{\"name\":")
+  json.quote_into(edit out, name)
+  out.add("}},\n\{\"ph\":\"M\",{ids},\"name\":\"{kind}_sort_index\",")
+  out.add("\"args\":\{\"sort_index\":{number}}},")
+}
+
+fn add_event(edit out: Text, event: Event, thread: Thread, spans: [Span]) {
   proved require has_its_span(event, spans)
 
   match event.kind {
     :begin(span) => {
-      open_event(edit out, "B", spans[span].name, event)
+      open_event(edit out, "B", spans[span].name, event.time, thread)
       add_args(edit out, spans[span])
     }
-    :end(span) => open_event(edit out, "E", spans[span].name, event)
-    :tail(link) => open_arrow(edit out, "s", link, event)
+    :end(span) => open_event(edit out, "E", spans[span].name, event.time, thread)
+    :tail(link) => open_arrow(edit out, "s", link, event.time, thread)
     :head(link) => {
-      open_arrow(edit out, "f", link, event)
+      open_arrow(edit out, "f", link, event.time, thread)
       out.add(`,"bp":"e"`)  // This attaches it to the enclosing span, and not to the next one.
     }
   }
@@ -43,17 +111,16 @@ fn add_event(edit out: Text, event: Event, spans: [Span]) {
   out.push('}')
 }
 
-// Writes the members that all events have. Tracks are threads, numbered from 1 because some viewers
-// take thread 0 for the kernel's idle task.
-fn open_event(edit out: Text, phase: Str, name: Str, event: Event) {
-  out.add("\{\"ph\":\"{phase}\",\"ts\":{event.time.micros()},\"pid\":1,\"tid\":{event.track + 1}")
+// Writes the members that all timed events have.
+fn open_event(edit out: Text, phase: Str, name: Str, time: Duration, thread: Thread) {
+  out.add("\{\"ph\":\"{phase}\",\"ts\":{time.micros()},\"pid\":{thread.pid},\"tid\":{thread.tid}")
   out.add(`,"name":`)
   json.quote_into(edit out, name)
 }
 
 // A viewer pairs an arrow's two events by their name, category and id.
-fn open_arrow(edit out: Text, phase: Str, link: Size, event: Event) {
-  open_event(edit out, phase, "link", event)
+fn open_arrow(edit out: Text, phase: Str, link: Size, time: Duration, thread: Thread) {
+  open_event(edit out, phase, "link", time, thread)
   out.add(",\"cat\":\"link\",\"id\":{link + 1}")
 }
 

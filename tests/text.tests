@@ -1,5 +1,5 @@
 import timeline { Recording, Span }
-import ../src/samples { span }
+import ../src/samples { named, span }
 import ./viewer { view }
 
 expect timeline.to_json(Recording { spans: [] }) == "\{\"traceEvents\":[\n]}\n"
@@ -15,6 +15,34 @@ test "the text of an open span and its zero-length child" {
     `{"ph":"E","ts":1000,"pid":1,"tid":1,"name":"span 1"}`,
     `]}`,
   ]
+}
+
+test "the text of two processes' labels" {
+  spans = [named(span(1, 0, 2), "api", "ui"), span(2, 1, 3, 1), named(span(3, 4, 5), "db")]
+  expect timeline.to_json(Recording { spans }).lines()[..12] == [
+    `{"traceEvents":[`,
+    `{"ph":"M","pid":1,"name":"process_name","args":{"name":"api"}},`,
+    `{"ph":"M","pid":1,"name":"process_sort_index","args":{"sort_index":1}},`,
+    `{"ph":"M","pid":1,"tid":1,"name":"thread_name","args":{"name":"ui"}},`,
+    `{"ph":"M","pid":1,"tid":1,"name":"thread_sort_index","args":{"sort_index":1}},`,
+    `{"ph":"M","pid":1,"tid":2,"name":"thread_name","args":{"name":"ui #2"}},`,
+    `{"ph":"M","pid":1,"tid":2,"name":"thread_sort_index","args":{"sort_index":2}},`,
+    `{"ph":"M","pid":2,"name":"process_name","args":{"name":"db"}},`,
+    `{"ph":"M","pid":2,"name":"process_sort_index","args":{"sort_index":2}},`,
+    `{"ph":"M","pid":2,"tid":3,"name":"thread_name","args":{"name":"main"}},`,
+    `{"ph":"M","pid":2,"tid":3,"name":"thread_sort_index","args":{"sort_index":3}},`,
+    `{"ph":"B","ts":0,"pid":1,"tid":1,"name":"span 1","args":{"id":1}},`,
+  ]
+}
+
+type Name = Text where not it.is_empty()
+
+test "any process and lane names read back" (process: Name, lane: Name) {
+  suffix = each("", "\"}},\n\\")
+  given = named(span(1, 0, 1), process + suffix, lane + suffix)
+  picture = view(timeline.to_json(Recording { spans: [given] }))
+  expect picture.process_labels.get(1) == given.process
+  expect picture.thread_labels.get((1, 1)) == given.lane
 }
 
 test "any id, name, times and counters read back" (
@@ -48,6 +76,14 @@ test "a long trace comes in chunks that make up the whole" {
   var chunks = List<Text>()
   timeline.write(long_recording(), chunk => chunks.push(chunk))
   expect chunks.size > 1 and view(chunks.join("")).bars.size == 2000
+}
+
+test "labels come in chunks too" {
+  spans = List.filled_by(2000, i => named(span(i, 0, 1), lane: "lane {i}"))
+  var chunks = List<Text>()
+  timeline.write(Recording { spans }, chunk => chunks.push(chunk))
+  expect chunks.all(chunk => chunk.size < 70_000)
+  expect view(chunks.join("")).thread_labels.size == 2000
 }
 
 test "writing stops at the first chunk that fails" {

@@ -18,6 +18,11 @@ data Event {
   bp: Text? = none,
 }
 
+// A metadata event, which has no time.
+data Label { ph: Text, pid: Int, tid: Int? = none, name: Text, args: LabelArgs }
+Label is Json
+data LabelArgs { name: Text? = none, sort_index: Int? = none }
+
 pub data Args {
   id: Int,
   parent: Int? = none,
@@ -26,7 +31,15 @@ pub data Args {
 }
 
 // A span as it's drawn. `inside` is the id of the one that it's directly nested in.
-pub data Bar { name: Text, track: Int, start: Int, end: Int?, inside: Int?, args: Args }
+pub data Bar {
+  name: Text,
+  process: Int,
+  track: Int,
+  start: Int,
+  end: Int?,
+  inside: Int?,
+  args: Args,
+}
 
 // The span that one end of an arrow is attached to, and when.
 pub data Point { span: Int, time: Int }
@@ -34,18 +47,24 @@ pub data Point { span: Int, time: Int }
 // A begin or an end, and the id of its span.
 pub data Step { span: Int, is_begin: Bool, time: Int }
 
-// Bars are keyed by their spans' ids, and tails and heads by their arrows' ids.
+// Bars are keyed by their spans' ids, and tails and heads by their arrows' ids. Labels are keyed by
+// their process's number, and a thread's by its own too.
 pub data Picture {
   bars: Map<Int, Bar> = Map(),
   tails: Map<Int, Point> = Map(),
   heads: Map<Int, Point> = Map(),
   steps: List<Step> = [],
+  process_labels: Map<Int, Text> = Map(),
+  thread_labels: Map<(Int, Int), Text> = Map(),
 }
 
 pub fn Picture.bar(self, id: Int) -> Bar { @bars.get(id) else panic("a span is missing") }
 
 pub fn view(text: Str) -> Picture {
-  events = json.decode_strict<Trace>(text).trace_events
+  // Labels are only understood before all other events.
+  lines = text.lines()
+  body = 1 + lines.count(line => line.starts_with(`{"ph":"M"`))
+  events = json.decode_strict<Trace>((lines[..1] + lines[body..]).join("\n")).trace_events
   expect events.map(event => event.ts).is_sorted()
 
   var picture = Picture {}, stacks = Map<(Int, Int), List<Int>>()
@@ -61,7 +80,31 @@ pub fn view(text: Str) -> Picture {
 
   expect stacks.all((_, stack) => stack.is_empty())
   expect picture.tails.size == picture.heads.size
+  if body > 1 { picture.label(lines[1..body]) }
   picture
+}
+
+// Each process and thread that has a span needs one name and one sort index, and no other has any.
+fn Picture.label(edit self, lines: [Str]) {
+  var seen = Set<(Text, Int, Int?)>()
+  for line in lines {
+    label = json.decode_strict<Label>(line.strip_suffix(",") else panic("a comma is missing"))
+    expect seen.add((label.name, label.pid, label.tid))
+    expect @bars.any(
+      (_, bar) => bar.process == label.pid and (label.tid is none or label.tid == bar.track)
+    )
+    match (label.name[..], label.tid, label.args.name, label.args.sort_index) {
+      ("process_name", none, some(name), none) => @process_labels[label.pid] = name
+      ("process_sort_index", none, none, some(index)) => expect index == label.pid
+      ("thread_name", some(tid), some(name), none) => @thread_labels[(label.pid, tid)] = name
+      ("thread_sort_index", some(tid), none, some(index)) => expect index == tid
+      else => panic("unknown label")
+    }
+  }
+
+  expect @process_labels.size == Set.of(@bars.map((_, bar) => bar.process)).size
+  expect @thread_labels.size == Set.of(@bars.map((_, bar) => (bar.process, bar.track))).size
+  expect lines.size == 2 * (@process_labels.size + @thread_labels.size)
 }
 
 fn Picture.begin(edit self, event: Event, edit stack: List<Int>) {
@@ -70,6 +113,7 @@ fn Picture.begin(edit self, event: Event, edit stack: List<Int>) {
   inside = stack.last()
   @bars[args.id] = Bar {
     name: event.name,
+    process: event.pid,
     track: event.tid,
     start: event.ts,
     end: none,
