@@ -1,5 +1,5 @@
 import timeline { Recording, Span }
-import ../src/samples { named, span }
+import ../src/samples { link, named, span }
 import ./viewer { view }
 
 expect timeline.to_json(Recording { spans: [] }) == "\{\"traceEvents\":[\n]}\n"
@@ -14,6 +14,30 @@ test "the text of an open span and its zero-length child" {
     `{"ph":"E","ts":3,"pid":1,"tid":1,"name":"span 2"},`,
     `{"ph":"E","ts":1000,"pid":1,"tid":1,"name":"span 1"}`,
     `]}`,
+  ]
+}
+
+test "the text of README.md's first example, which names no process or lane" {
+  rows = Map<Text, Int>.of_pairs([("rows", 42)])
+  spans = [
+    Span { id: 1, name: "request", start: 0ms, end: 90ms },
+    Span { id: 2, name: "query", start: 5ms, end: 40ms, parent: 1, counters: rows },
+    Span { id: 3, name: "upload", start: 50ms, end: none, parent: 1 },
+  ]
+
+  text = timeline.to_json(Recording { spans, links: [link(2, 3)], stopped_at: 100ms })
+  expect text.split('\n').list() == [
+    `{"traceEvents":[`,
+    `{"ph":"B","ts":0,"pid":1,"tid":1,"name":"request","args":{"id":1}},`,
+    `{"ph":"B","ts":5000,"pid":1,"tid":1,"name":"query","args":{"id":2,"parent":1,"counters":{"rows":42}}},`,
+    `{"ph":"s","ts":39999,"pid":1,"tid":1,"name":"link","cat":"link","id":1},`,
+    `{"ph":"E","ts":40000,"pid":1,"tid":1,"name":"query"},`,
+    `{"ph":"B","ts":50000,"pid":1,"tid":2,"name":"upload","args":{"id":3,"parent":1,"unfinished":true}},`,
+    `{"ph":"f","ts":50001,"pid":1,"tid":2,"name":"link","cat":"link","id":1,"bp":"e"},`,
+    `{"ph":"E","ts":90000,"pid":1,"tid":1,"name":"request"},`,
+    `{"ph":"E","ts":100000,"pid":1,"tid":2,"name":"upload"}`,
+    `]}`,
+    "",
   ]
 }
 

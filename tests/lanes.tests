@@ -1,0 +1,95 @@
+// Worked examples of processes and lanes, as a viewer shows them.
+
+import timeline { Link, Recording, Span }
+import ../src/samples { link, named, span }
+import ./rules { draw_and_check }
+import ./viewer { Picture }
+
+// A line for each thread: its process, its label and its spans. "2<1" is span 2 inside span 1.
+fn Picture.rows(self) -> List<Text> {
+  @thread_labels.map(((pid, tid), label) => {
+    bars = @bars.values().filter(bar => bar.track == tid).map(bar => {
+      if bar.inside is some(outer) { "{bar.args.id}<{outer}" } else { "{bar.args.id}" }
+    })
+
+    "{pid} {@process_labels[pid]} | {tid} {label} | {bars.join(" ")}"
+  })
+}
+
+fn draw(spans: [Span], links: [Link] = []) -> Picture { draw_and_check(Recording { spans, links }) }
+
+test "a request's tracks are together, even if another's begins between them" {
+  spans = [
+    named(span(1, 0, 100), "api", "request 7"),
+    span(2, 10, 60, 1),
+    span(3, 20, 70, 1),
+    named(span(4, 5, 50), "api", "request 8"),
+  ]
+
+  expect draw(spans).rows()
+    == ["1 api | 1 request 7 | 1 2<1", "1 api | 2 request 7 #2 | 3", "1 api | 3 request 8 | 4"]
+
+  lines = timeline.to_json(Recording { spans }).lines().map(line => line.contains(`"ph":"M"`))
+  expect lines[1..10] == List.filled(8, true) + [false]
+}
+
+test "a child in another process takes no room, and isn't in an arrow's way" {
+  spans = [
+    named(span(1, 0, 100), "api", "worker"),
+    named(span(2, 10, 60, 1), "db"),
+    span(4, 30, 40, 2),
+    span(3, 20, 70, 1),
+  ]
+
+  picture = draw(spans, [link(1, 4)])
+  expect picture.rows() == ["1 api | 1 worker | 1 3<1", "2 db | 2 main | 2 4<2"]
+  expect picture.tails[1].time == 19 and picture.heads[1].time == 31
+  expect picture.bar(2).args.parent == 1
+}
+
+test "a grandchild that comes back to a lane isn't nested in its grandparent" {
+  spans = [
+    named(span(1, 0, 100), lane: "ui"),
+    named(span(2, 10, 90, 1), lane: "io"),
+    named(span(3, 20, 30, 2), lane: "ui"),
+  ]
+
+  expect draw(spans).rows() == ["1 main | 1 ui | 1", "1 main | 2 ui #2 | 3", "1 main | 3 io | 2"]
+}
+
+test "only a late child in the same lane takes its parent's track, and main is the default" {
+  spans = [
+    named(span(1, 0, 10), lane: "a"),
+    named(span(2, 20, 30, 1), lane: "b"),
+    span(3, 25, 35, 1),
+    span(4, 40, 50),
+    named(span(5, 60, 70), "main", "main"),
+  ]
+
+  expect draw(spans).rows() == ["1 main | 1 a | 1 3", "1 main | 2 b | 2", "1 main | 3 main | 4 5"]
+}
+
+test "processes and lanes that start together go by name, however they're listed" {
+  var spans: List<Span> = [
+    named(span(1, 0, 5), "b", "x"),
+    named(span(2, 0, 5), "a", "x"),
+    named(span(3, 0, 0), "a", "Y"),
+  ]
+
+  spans.swap(0, each(0, 1, 2))
+  spans.swap(1, each(1, 2))
+  expect draw(spans).rows() == ["1 a | 1 Y | 3", "1 a | 2 x | 2", "2 b | 3 x | 1"]
+}
+
+test "an open span in a lane with quotes in its name has an arrow from another lane" {
+  spans = [named(span(1, 0, none), lane: `say "hi"`), named(span(2, 5, 5, 1), lane: "io")]
+  picture = draw_and_check(Recording { spans, links: [link(2, 1)], stopped_at: 9us })
+  expect picture.rows() == [`1 main | 1 say "hi" | 1`, "1 main | 2 io | 2"]
+  expect picture.bar(1).end == 9 and picture.bar(1).args.unfinished
+  expect picture.tails[1].span == 2 and picture.heads[1].span == 1
+}
+
+test "a recording that only spells out main is labelled" {
+  given = each(named(span(1, 0, 1), process: "main"), named(span(1, 0, 1), lane: "main"))
+  expect draw([given, span(2, 1, 2)]).rows() == ["1 main | 1 main | 1 2"]
+}
