@@ -50,6 +50,23 @@ fn random_spans(edit rng: Rng, first: Int, last: Int, last_opening: Int) -> List
   spans
 }
 
+// Gives some spans names from a small pool, so that lanes are shared, left and come back to.
+pub fn with_names(take recording: Recording, edit rng: Rng) -> Recording {
+  names: List<Text> = ["main", "io", "UI"]
+  rarity = 2 + rng.below(5)
+  for edit given in recording.spans {
+    if rng.below(2 * rarity) == 0 { given.process = names[rng.below(names.size)] }
+    if rng.below(rarity) == 0 { given.lane = names[rng.below(names.size)] }
+  }
+
+  recording
+}
+
+// Runs the test that calls it twice: on the recording as it is, and with names.
+pub fn plain_or_named(take recording: Recording, edit rng: Rng) -> Recording {
+  if each(false, true) { with_names(recording, edit rng) } else { recording }
+}
+
 fn between(edit rng: Rng, low: Int, high: Int) -> Int { low + rng.below(high - low + 1) }
 
 pub fn possible_links(recording: Recording) -> List<Link> {
@@ -68,4 +85,20 @@ pub fn drawn_end(given: Span, recording: Recording) -> Duration {
   }
 
   latest
+}
+
+pub data Home { process: Text, lane: Text }
+
+pub fn home_of(id: Int, recording: Recording) -> Home {
+  given = recording.spans.first_where(other => other.id == id) else panic("an id is unknown")
+  above = given.parent.map(parent => home_of(parent, recording))
+    else Home { process: "main", lane: "main" }
+  process = given.process else above.process
+  Home { process, lane: given.lane else if process == above.process { above.lane } else { "main" } }
+}
+
+// A span's parent, if the two share a lane.
+pub fn parent_in_lane(id: Int, recording: Recording) -> Int? {
+  parent = try recording.spans.first_where(given => given.id == id)?.parent
+  if home_of(parent, recording) == home_of(id, recording) { parent } else { none }
 }

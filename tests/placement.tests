@@ -3,8 +3,8 @@
 
 import random
 import timeline { Link, Recording, Span }
-import ../src/samples { span }
-import ./drawn { random_recording }
+import ../src/samples { named, span }
+import ./drawn { drawn_end, home_of, parent_in_lane, plain_or_named, random_recording, with_names }
 import ./rules { draw_and_check }
 import ./viewer { Picture, Point, Step }
 
@@ -22,23 +22,53 @@ fn Picture.top(self, track: Int, at: Int) -> Int? {
   open.last_where(step => @bar(step.span).track == track)?.span
 }
 
-fn Picture.expected_track(self, id: Int) -> Int {
+fn Picture.expected_track(self, id: Int, recording: Recording) -> Int {
   at = @begin_of(id)
-  if @bar(id).args.parent is some(parent) and @begin_of(parent) < at {
+  if parent_in_lane(id, recording) is some(parent) and @begin_of(parent) < at {
     track = @bar(parent).track
     top = @top(track, at)
     if top is none or (top == parent and @end_of(id) < @end_of(parent)) { return track }
   }
 
-  var track = 1
+  lane = @bars.filter((other, _) => home_of(other, recording) == home_of(id, recording))
+  var track = lane.map((_, bar) => bar.track).min() else panic("a span is in its own lane")
   while @top(track, at) is not none { track += 1 }
   track
 }
 
-test "a span takes its parent's track if it can, and otherwise the lowest idle one" (seed: u32) {
+test "a span takes its parent's track if it can, and else its lane's lowest idle one" (seed: u32) {
   var rng = random.new(seed)
-  picture = draw_and_check(random_recording(edit rng))
-  for id, bar in picture.bars { expect bar.track == picture.expected_track(id) }
+  recording = plain_or_named(random_recording(edit rng), edit rng)
+  picture = draw_and_check(recording)
+  for id, bar in picture.bars { expect bar.track == picture.expected_track(id, recording) }
+}
+
+// One lane's spans and the links among them, as a recording that has no names.
+fn lane_alone(id: Int, recording: Recording) -> Recording {
+  ids = recording.spans
+    .map(given => given.id)
+    .filter(other => home_of(other, recording) == home_of(id, recording))
+  spans = recording.spans.filter(given => ids.has(given.id)).map(given => {
+    parent = parent_in_lane(given.id, recording)
+    Span { ..named(given), parent, end: drawn_end(given, recording) }
+  })
+
+  Recording {
+    spans,
+    links: recording.links.filter(given => ids.has(given.cause) and ids.has(given.effect)),
+  }
+}
+
+test "a lane is laid out as it would be alone, if no link joins it to another" (seed: u32) {
+  var rng = random.new(seed), recording = with_names(random_recording(edit rng), edit rng)
+  recording.links = recording.links.filter(given => {
+    home_of(given.cause, recording) == home_of(given.effect, recording)
+  })
+
+  picture = draw_and_check(recording)
+  alone = draw_and_check(lane_alone(recording.spans[0].id, recording))
+  expect alone.steps == picture.steps.filter(step => alone.bars.has(step.span))
+  expect Set.of(alone.bars.map((id, bar) => picture.bar(id).track - bar.track)).size == 1
 }
 
 // Walks back from just before a step, until no child is in the way.
@@ -75,7 +105,7 @@ fn Picture.expected_times(self, link: Link) -> (Int, Int) {
 
 test "an arrow's ends are at the times that README.md gives" (seed: u32) {
   var rng = random.new(seed)
-  recording = random_recording(edit rng)
+  recording = plain_or_named(random_recording(edit rng), edit rng)
   picture = draw_and_check(recording)
   for index, link in recording.links {
     (tail, head) = picture.expected_times(link)
@@ -84,14 +114,13 @@ test "an arrow's ends are at the times that README.md gives" (seed: u32) {
 }
 
 test "an arrow with no child in its way has the same times, however spans are listed" (seed: u32) {
-  var rng = random.new(seed), recording = random_recording(edit rng)
+  var rng = random.new(seed), recording = plain_or_named(random_recording(edit rng), edit rng)
   first = draw_and_check(recording)
   rng.shuffle(edit recording.spans)
   second = draw_and_check(recording)
   for index, link in recording.links {
-    if recording.spans.any(given => given.parent == link.cause or given.parent == link.effect) {
-      continue
-    }
+    parents = recording.spans.filter_map(given => parent_in_lane(given.id, recording))
+    if parents.has(link.cause) or parents.has(link.effect) { continue }
 
     expect first.tails.get(index + 1) == second.tails.get(index + 1)
     expect first.heads.get(index + 1) == second.heads.get(index + 1)

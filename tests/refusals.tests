@@ -3,7 +3,7 @@
 import random { Rng }
 import timeline { Problem, Recording }
 import ../src/samples { link, named, span }
-import ./drawn { drawn_end, random_recording }
+import ./drawn { drawn_end, random_recording, with_names }
 import ./rules { draw_and_check }
 
 // Every reason that there is to refuse a recording.
@@ -82,6 +82,7 @@ fn check_outcome(recording: Recording) -> Problem? {
 
 fn damaged_recording(seed: u32) -> Recording {
   var rng = random.new(seed), recording = random_recording(edit rng, max_links: 4)
+  if rng.below(2) == 0 { recording = with_names(recording, edit rng) }
   for _ in 0..=rng.below(3) { damage(edit recording, edit rng) }
   recording
 }

@@ -4,7 +4,7 @@
 import random { Rng }
 import timeline { Link, Recording, Span }
 import ../src/samples { link, span }
-import ./drawn { random_recording }
+import ./drawn { parent_in_lane, plain_or_named, random_recording }
 import ./rules { draw_and_check }
 import ./viewer { Bar, Picture, Step }
 
@@ -58,17 +58,18 @@ test "they're written as they happened, if the zero-length ones are listed so" (
 }
 
 // Another order for a picture's ties, which leaves each track's own order as it is, and each
-// parent's begin and end around its child's.
-fn shuffled_ties(picture: Picture, edit rng: Rng) -> List<Step> {
+// parent's begin and end around those of a child in its lane.
+fn shuffled_ties(picture: Picture, recording: Recording, edit rng: Rng) -> List<Step> {
+  parents = Map.of(recording.spans, given => (given.id, parent_in_lane(given.id, recording)))
   var steps = copy picture.steps
   for _ in 0..20 * steps.size {
     at = rng.below(steps.size - 1)
     (first, second) = (steps[at], steps[at + 1])
     (a, b) = (picture.bar(first.span), picture.bar(second.span))
     is_nested = if first.is_begin {
-      b.args.parent == first.span
+      parents[second.span] == first.span
     } else {
-      a.args.parent == second.span
+      parents[first.span] == second.span
     }
 
     is_held = a.track == b.track or (is_nested and first.is_begin == second.is_begin)
@@ -103,9 +104,10 @@ test "links that a picture already has room for move no child out of its parent"
     random_recording(edit rng, max_links: 0)
   }
 
+  recording = plain_or_named(recording, edit rng)
   before = draw_and_check(recording)
   for _ in 0..5 {
-    recording.links = links_within(shuffled_ties(before, edit rng), edit rng)
+    recording.links = links_within(shuffled_ties(before, recording, edit rng), edit rng)
       .filter(given => not are_rivals(before.bar(given.cause), before.bar(given.effect)))
     after = draw_and_check(recording)
     for id, bar in before.bars { expect after.bar(id).inside == bar.inside }

@@ -3,7 +3,10 @@
 import random { Rng }
 import timeline { Link, Recording, Span }
 import ../src/samples { link, span }
-import ./drawn { drawn_end, possible_links, random_recording }
+import ./drawn {
+  Home, drawn_end, home_of, parent_in_lane, plain_or_named, possible_links, random_recording,
+  with_names,
+}
 import ./viewer { Bar, Picture, view }
 
 // The viewer itself checks nesting and the order of times.
@@ -24,12 +27,48 @@ pub fn draw_and_check(recording: Recording) -> Picture {
     expect picture.heads.get(index + 1)?.span == given.effect
   }
 
+  if recording.spans.all(given => given.process is none and given.lane is none) {
+    expect picture.process_labels.is_empty() and picture.bars.all((_, bar) => bar.process == 1)
+  } else {
+    check_lanes(picture, recording)
+  }
+
   picture
 }
 
-test "the rules hold for any spans and links" (seed: u32) {
+// Walks through the lanes in their order, and expects each to have the next threads to itself.
+fn check_lanes(picture: Picture, recording: Recording) {
+  lanes = picture.bars.values().group_by(bar => home_of(bar.args.id, recording))
+  homes = lanes.keys().sorted_by(home => {
+    in_process = lanes.filter((other, _) => other.process == home.process).values().join([])
+    (earliest(in_process), home.process.bytes, earliest(lanes[home]), home.lane.bytes)
+  })
+
+  var processes = List<Text>(), tid = 0
+  for home in homes {
+    processes.push_unique(home.process)
+    pid = processes.size
+    expect picture.process_labels.get(pid) == home.process
+    expect lanes[home].all(bar => bar.process == pid)
+    for index, track in Set.of(lanes[home].map(bar => bar.track)).keys().sorted() {
+      tid += 1
+      label = if index == 0 { home.lane } else { "{home.lane} #{index + 1}" }
+      expect track == tid and picture.thread_labels.get((pid, tid)) == label
+    }
+  }
+}
+
+fn earliest(bars: [Bar]) -> Int {
+  bars.map(bar => bar.start).min() else panic("a lane is empty")
+}
+
+test "the rules hold for any spans, names and links" (seed: u32) {
   var rng = random.new(seed)
-  for _ in 0..5 { _ = draw_and_check(random_recording(edit rng)) }
+  for _ in 0..5 {
+    recording = random_recording(edit rng)
+    _ = draw_and_check(recording)
+    _ = draw_and_check(with_names(recording, edit rng))
+  }
 }
 
 test "the rules hold at the ends of time, and for the largest ids" {
@@ -82,7 +121,7 @@ fn without_ties(recording: Recording, edit rng: Rng) -> Recording {
 
 test "where no times tie, every arrow joins its spans by time alone" (seed: u32) {
   var rng = random.new(seed)
-  recording = without_ties(random_recording(edit rng), edit rng)
+  recording = without_ties(plain_or_named(random_recording(edit rng), edit rng), edit rng)
   picture = draw_and_check(recording)
   for point in picture.tails.values() + picture.heads.values() {
     expect picture.span_by_time(point) == point.span
@@ -97,9 +136,10 @@ fn is_within(inner: Bar, outer: Bar) -> Bool {
 
 test "a child that fits leaves its parent only for a sibling that's in the way" (seed: u32) {
   var rng = random.new(seed)
-  bars = draw_and_check(random_recording(edit rng, max_links: 0)).bars
+  recording = plain_or_named(random_recording(edit rng, max_links: 0), edit rng)
+  bars = draw_and_check(recording).bars
   for _, child in bars {
-    id = child.args.parent else continue
+    id = parent_in_lane(child.args.id, recording) else continue
     if bars.get(id) is some(parent) and is_within(child, parent) and child.inside != id {
       expect bars.any((_, sibling) => sibling.inside == id and is_open_at(sibling, child.start))
     }
