@@ -205,7 +205,10 @@ fn tied_siblings(link: Edge, jumps: [Size], reaches: [Reach], forest: Forest) ->
   (cause, effect) = (forest.times[link.cause], forest.times[link.effect])
   if forest.parents[link.cause] == forest.parents[link.effect] {
     are_tied = cause.start == effect.start and cause.is_instant() == effect.is_instant()
-    return if are_tied { (link.cause, link.effect) } else { none }
+
+    // In different lanes, spans that have some length don't compete for a track.
+    are_apart = not cause.is_instant() and forest.lanes[link.cause] != forest.lanes[link.effect]
+    return if are_tied and not are_apart { (link.cause, link.effect) } else { none }
   }
 
   // Zero-length siblings can only take turns if the one around the cause goes first.

@@ -93,3 +93,9 @@ test "a recording that only spells out main is labelled" {
   given = each(named(span(1, 0, 1), process: "main"), named(span(1, 0, 1), lane: "main"))
   expect draw([given, span(2, 1, 2)]).rows() == ["1 main | 1 main | 1 2"]
 }
+
+test "a link to their parent doesn't reorder children that begin with it in another lane" {
+  spans = [span(1, 0, 9), named(span(2, 0, 5, 1), lane: "z"), named(span(3, 0, 7, 1), lane: "z")]
+  expect draw(spans, [link(3, 1)]).rows()
+    == ["1 main | 1 main | 1", "1 main | 2 z | 2", "1 main | 3 z #2 | 3"]
+}

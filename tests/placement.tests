@@ -4,7 +4,9 @@
 import random
 import timeline { Link, Recording, Span }
 import ../src/samples { named, span }
-import ./drawn { drawn_end, home_of, parent_in_lane, plain_or_named, random_recording, with_names }
+import ./drawn {
+  drawn_end, home_of, parent_in_lane, plain_or_named, possible_links, random_recording, with_names,
+}
 import ./rules { draw_and_check }
 import ./viewer { Picture, Point, Step }
 
@@ -69,6 +71,18 @@ test "a lane is laid out as it would be alone, if no link joins it to another" (
   alone = draw_and_check(lane_alone(recording.spans[0].id, recording))
   expect alone.steps == picture.steps.filter(step => alone.bars.has(step.span))
   expect Set.of(alone.bars.map((id, bar) => picture.bar(id).track - bar.track)).size == 1
+}
+
+test "a link across lanes moves no span, unless its effect ends as its cause starts" (seed: u32) {
+  var rng = random.new(seed)
+  var recording = with_names(random_recording(edit rng, max_links: 0), edit rng)
+  before = draw_and_check(recording)
+  recording.links = possible_links(recording).filter(given => {
+    home_of(given.cause, recording) != home_of(given.effect, recording)
+      and before.bar(given.effect).end != before.bar(given.cause).start
+  })
+
+  expect draw_and_check(recording).bars == before.bars
 }
 
 // Walks back from just before a step, until no child is in the way.
