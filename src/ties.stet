@@ -249,20 +249,43 @@ fn required_waits(forest: Forest) -> List<Wait> {
   waits
 }
 
-// Keeps the marks of a span's children in their preferred order, even if one is pulled forward.
+// Keeps the marks of a span's children in their preferred order, even if one is pulled forward. So
+// too for a lane's outermost spans, where it's another lane that pulls, or one could begin before
+// the last had ended, and take a track that the lane doesn't need.
 fn sibling_turns(forest: Forest, preferred: [Mark]) -> List<Wait> {
   proved require has_every_mark(preferred, forest)
   claim every wait in result { is_tied(wait, forest) }
 
   var waits = List<Wait>()
   var latest_under: List<Mark?> = List.filled(forest.times.size, none)
+  var latest_in: List<Mark?> = List.filled(forest.directory.lane_count(), none)
+  pulls = pulls_across_lanes(forest)
   for mark in preferred {
-    parent = forest.parents[mark.span] else continue
-    if latest_under[parent] is some(previous) { add_if_tied(edit waits, forest, previous, mark) }
-    latest_under[parent] = mark
+    lane = forest.lanes[mark.span]
+    var latest: Mark? = none
+    if forest.parents[mark.span] is some(parent) {
+      latest = replace(edit latest_under[parent], mark)
+    } else if pulls.has((lane, mark.time(forest.times))) {
+      latest = replace(edit latest_in[lane], mark)
+    }
+
+    if latest is some(previous) { add_if_tied(edit waits, forest, previous, mark) }
   }
 
   waits
+}
+
+// The lanes and instants at which a cause has to begin before an effect in another lane can end.
+fn pulls_across_lanes(forest: Forest) -> Set<(Size, Duration)> {
+  var pulls = Set<(Size, Duration)>()
+  for link in forest.links {
+    (lane, start) = (forest.lanes[link.cause], forest.times[link.cause].start)
+    if lane != forest.lanes[link.effect] and start == forest.times[link.effect].end {
+      pulls.add((lane, start))
+    }
+  }
+
+  pulls
 }
 
 fn add_if_tied(edit waits: List<Wait>, forest: Forest, earlier: Mark, later: Mark) {

@@ -99,3 +99,9 @@ test "a link to their parent doesn't reorder children that begin with it in anot
   expect draw(spans, [link(3, 1)]).rows()
     == ["1 main | 1 main | 1", "1 main | 2 z | 2", "1 main | 3 z #2 | 3"]
 }
+
+test "a link to another lane doesn't make a span overlap the one before it" {
+  start = each(0, 5)
+  spans = [span(1, start, 5), named(span(2, start, 5), lane: "z"), named(span(3, 5, 9), lane: "z")]
+  expect draw(spans, [link(3, 1)]).rows() == ["1 main | 1 main | 1", "1 main | 2 z | 2 3"]
+}

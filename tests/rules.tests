@@ -147,15 +147,17 @@ test "a child that fits leaves its parent only for a sibling that's in the way" 
 }
 
 // Three threads make nested calls and signal each other, under a clock that seldom ticks.
-test "ordinary calls stay in their callers, however coarse the clock" (seed: u32) {
-  var rng = random.new(seed), spans = List<Span>(), links = List<Link>(), now = 0
+fn three_threads(edit rng: Rng, has_lanes: Bool) -> Recording {
+  var spans = List<Span>(), links = List<Link>(), now = 0
   var threads = List.filled(3, List<Int>())
   for _ in 0..120 {
-    edit calls = threads[rng.below(threads.size)]
+    thread = rng.below(threads.size)
+    edit calls = threads[thread]
     match rng.below(9) {
       0 => now += 1
       1..=3 => {
         spans.push(span(spans.size, now, none, calls.last()))
+        if has_lanes and calls.is_empty() { spans[spans.size - 1].lane = "thread {thread}" }
         calls.push(spans.size - 1)
       }
       4..=6 => if calls.pop() is some(id) { spans[id].end = now * 1us }
@@ -165,6 +167,17 @@ test "ordinary calls stay in their callers, however coarse the clock" (seed: u32
     }
   }
 
-  picture = draw_and_check(Recording { spans, links, stopped_at: now * 1us })
+  Recording { spans, links, stopped_at: now * 1us }
+}
+
+test "ordinary calls stay in their callers, however coarse the clock" (seed: u32) {
+  var rng = random.new(seed)
+  picture = draw_and_check(three_threads(edit rng, each(false, true)))
   expect picture.bars.all((_, bar) => bar.inside == bar.args.parent)
+}
+
+test "threads that each have a lane take one track each, however they signal" (seed: u32) {
+  var rng = random.new(seed)
+  picture = draw_and_check(three_threads(edit rng, has_lanes: true))
+  expect picture.thread_labels.all((_, label) => not label.contains("#"))
 }
