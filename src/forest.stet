@@ -46,8 +46,6 @@ pub fn Forest.of(recording: Recording) -> Forest fails Problem {
     fail :own_ancestor(recording.spans[cycle.span].id)
   }
 
-  if recording.spans.first_where(has_empty_name) is some(span) { fail :empty_name(span.id) }
-
   (lanes, directory) = find_lanes(recording.spans, parents, depths)
   var forest = Forest { times, parents, depths, lanes, links, directory }
   prove every problem: Problem { not has_problem(recording, problem) } by {
@@ -141,8 +139,6 @@ fn resolve(link: Link, indexes: Map<Int, Size>, times: [Interval]) -> Edge fails
   if times[effect].end < times[cause].start { fail :effect_before_cause(link) }
   Edge { cause, effect }
 }
-
-fn has_empty_name(span: Span) -> Bool { span.process == "" or span.lane == "" }
 
 // Whether the forest has a recording's spans and links, in the order that they're listed.
 pub spec fn Forest.stands_for(self, recording: Recording) -> Bool {

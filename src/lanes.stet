@@ -2,7 +2,7 @@
 // on, a lane is known by its position in a Directory.
 
 import ./ancestry { are_depths, parents_first }
-import ./recording { Span }
+import ./recording { Problem, Span }
 
 const default_name = "main"
 
@@ -10,22 +10,41 @@ const default_name = "main"
 data Lane { process: Size, name: Text }
 
 // Every process and lane that has a span, with the earliest start among its spans.
-pub type Directory { processes: Map<Text, Duration> = Map(), lanes: Map<Lane, Duration> = Map() }
+pub type Directory {
+  processes: Map<Text, Duration> = Map(),
+  lanes: Map<Lane, Duration> = Map(),
+  // Whether any span names a process or a lane.
+  pub readonly has_names: Bool,
+}
   claim every lane in 0..@lanes.size { @lanes.key_at(lane).process < @processes.size }
 
 // Returns each span's lane.
-pub fn find_lanes(spans: [Span], parents: [Size?], depths: [Int]) -> (List<Size>, Directory) {
+pub fn find_lanes(spans: [Span], parents: [Size?], depths: [Int]) -> (List<Size>, Directory)
+    fails Problem {
   proved require spans.size == parents.size, are_depths(depths, parents)
-  claim result.0.size == spans.size
-  claim every lane in result.0 { lane < result.1.lane_count() }
+  claim if succeeds { result.0.size == spans.size }
+  claim if succeeds {
+    every lane in result.0 { lane < result.1.lane_count() }
+  }
 
-  var lanes: List<Size> = List.filled(spans.size, 0), directory = Directory {}
+  has_names = spans.any(span => span.process is not none or span.lane is not none)
+  var lanes: List<Size> = List.filled(spans.size, 0), directory = Directory { has_names }
+
+  // With no names there's only one lane, so any span can stand for them all.
+  if not has_names {
+    if spans.first() is some(span) { _ = directory.enter(span, none) }
+    return (lanes, directory)
+  }
+
+  if spans.first_where(has_empty_name) is some(span) { fail :empty_name(span.id) }
   for span in parents_first(depths) {
     lanes[span] = directory.enter(spans[span], parents[span].map(parent => lanes[parent]))
   }
 
   (lanes, directory)
 }
+
+fn has_empty_name(span: Span) -> Bool { span.process == "" or span.lane == "" }
 
 // Returns a span's lane, given its parent's, and adds that lane if it's new.
 fn Directory.enter(edit self, span: Span, parent_lane: Size?) -> Size {

@@ -15,10 +15,6 @@ pub data Span {
   lane: Text? = none,
 }
 
-pub fn names_process_or_lane(span: Span) -> Bool {
-  span.process is not none or span.lane is not none
-}
-
 // An arrow between two spans, by their ids.
 pub data Link { cause: Int, effect: Int }
 

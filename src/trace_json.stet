@@ -2,7 +2,7 @@
 
 import json
 import ./events { Event, Layout }
-import ./recording { Span, names_process_or_lane }
+import ./recording { Span }
 
 const chunk_size = 64 * 1024
 
@@ -19,7 +19,7 @@ pub fn write<E>(layout: Layout, spans: [Span], emit: fn(Str) fails E) fails E {
 
   threads = threads_of(layout)
   var out: Text = `{"traceEvents":[`
-  if spans.any(names_process_or_lane) {
+  if layout.directory.has_names {
     for track, thread in threads {
       emit_if_full(edit out, emit)
       add_labels(edit out, track, thread, layout)
