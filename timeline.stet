@@ -8,6 +8,7 @@ must only panic explicitly
 
 import ./src/events
 import ./src/forest { Forest }
+import ./src/lanes
 import ./src/meaning { has_problem }
 import ./src/recording as input
 import ./src/rules
@@ -46,10 +47,15 @@ fn layout_of(recording: Recording) -> events.Layout fails Problem {
   claim if succeeds { rules.arrows_join_their_spans(result.events, recording) }
   claim if succeeds { rules.only_parents_enclose(result.events, recording.spans) }
   claim if succeeds {
-    rules.children_stay_when_they_fit(result.events, recording.spans)
+    rules.children_stay_when_they_fit(result.events, result.homes(), recording.spans)
   }
 
   claim if succeeds { rules.time_runs_forward(result.events) }
+  claim if succeeds {
+    rules.spans_are_in_their_lanes(result.events, result.homes(), recording.spans)
+  }
 
-  events.lay_out(Forest.of(recording))
+  forest = Forest.of(recording)
+  proof lanes.homes_differ(forest.directory)
+  events.lay_out(forest)
 }

@@ -59,11 +59,20 @@ pub fn count_ancestors(parents: [Size?]) -> List<Int> fails Cycle {
 }
 
 pub fn parents_first(depths: [Int]) -> List<Size> {
-  claim every span in result { span < depths.size }
+  claim is_by_depth(result, depths)
 
   var spans: List<Size> = List.filled_by(depths.size, span => span)
   spans.sort_by_int(span => depths[span])
   spans
+}
+
+// Whether these are all the spans, with none after a deeper one.
+pub spec fn is_by_depth(spans: [Size], depths: [Int]) -> Bool {
+  (every span in spans { span < depths.size })
+    and (every span in 0..depths.size { spans.has(span) })
+    and every j, later in spans {
+      every i in 0..j { depths[spans[i]] <= depths[later] }
+    }
 }
 
 pub spec fn are_in_range(parents: [Size?]) -> Bool {

@@ -5,6 +5,7 @@ part proofs/events
 import ./arrows { Arrow, Point, is_attached, is_between_marks, mark_slot }
 import ./forest { Forest, Interval }
 import ./lanes { Directory }
+import ./meaning { Home }
 import ./order { Order, is_in_time_order, surrounds_children }
 import ./ties { time_of }
 import ./tracks { Place, is_innermost, is_open, is_stacked, is_top, keeps_children }
@@ -22,6 +23,16 @@ pub fn lay_out(forest: Forest) -> Layout {
   // Every span appears once, and at its own times.
   claim every span in 0..forest.times.size { appears_once(span, result.events) }
   claim every event in result.events { is_on_time(event, forest.times) }
+
+  // Every span is on a track of its own lane.
+  claim identical(result.directory, forest.directory)
+  claim every lane in result.track_lanes { lane < forest.directory.lane_count() }
+  claim every event in result.events {
+    event.track < result.track_lanes.size
+      and if event.kind is :begin(span) {
+        forest.lanes.get(span) == result.track_lanes[event.track]
+      }
+  }
 
   // Every link has one arrow, whose tail comes before its head.
   claim every link in 0..forest.links.size { has_one_arrow(link, result.events) }
@@ -126,6 +137,9 @@ fn span_events(order: Order, places: [Place], forest: Forest) -> List<Event> {
 fn arrow_event(kind: Kind, track: Size, point: Point) -> Event {
   Event { kind, track, time: point.time, slot: point.slot() }
 }
+
+// The names that each track is written with.
+pub spec fn Layout.homes(self) -> [Home] { @track_lanes.map(lane => @directory.home(lane)) }
 
 pub spec fn appears_once(span: Size, events: [Event]) -> Bool {
   events.count(event => event.kind == :begin(span)) == 1

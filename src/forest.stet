@@ -4,8 +4,8 @@
 part proofs/forest
 
 import ./ancestry { ancestor, are_depths, count_ancestors }
-import ./lanes { Directory, find_lanes }
-import ./meaning { ancestor_id, has_problem, is_drawn_end }
+import ./lanes { Directory, are_given_lanes, find_lanes }
+import ./meaning { ancestor_id, has_problem, home_of, is_drawn_end }
 import ./recording { Link, Problem, Recording, Span }
 
 pub data Interval { start: Duration, end: Duration } where start <= end
@@ -27,6 +27,9 @@ pub type Forest {
 }
   claim @times.size == @parents.size == @lanes.size and are_depths(@depths, @parents)
   claim every lane in @lanes { lane < @directory.lane_count() }
+  claim every span, lane in @lanes {
+    if @parents[span] is some(parent) { @lanes[parent] == lane }
+  }
   claim every link in @links { runs_forward(link, @times) }
 
 pub fn Forest.of(recording: Recording) -> Forest fails Problem {
@@ -40,28 +43,41 @@ pub fn Forest.of(recording: Recording) -> Forest fails Problem {
 
   indexes = index_by_id(recording.spans)
   times = intervals(recording)
-  parents = find_parents(recording, indexes)
+  var parents = find_parents(recording, indexes)
   links = resolve_links(recording, indexes, times)
-  depths = count_ancestors(parents) catch cycle {
+  var depths = count_ancestors(parents) catch cycle {
     fail :own_ancestor(recording.spans[cycle.span].id)
   }
 
   (lanes, directory) = find_lanes(recording.spans, parents, depths)
-  var forest = Forest { times, parents, depths, lanes, links, directory }
   prove every problem: Problem { not has_problem(recording, problem) } by {
-    has_no_problem(forest, recording, problem)
+    has_no_problem(times, parents, depths, links, recording, problem)
   }
 
-  if forest.directory.lane_count() > 1 { forest.cut_between_lanes() }
-  forest
+  if directory.lane_count() > 1 { cut_between_lanes(edit parents, edit depths, lanes) }
+  Forest { times, parents, depths, lanes, links, directory }
 }
 
-fn Forest.cut_between_lanes(edit self) {
-  for span, lane in @lanes {
-    if @parents[span] is some(parent) and @lanes[parent] != lane { @parents[span] = none }
+fn cut_between_lanes(edit parents: List<Size?>, edit depths: List<Int>, lanes: [Size]) {
+  proved require are_depths(depths, parents), lanes.size == parents.size
+  claim are_depths(depths, parents) and parents.size == lanes.size
+  claim every span, lane in lanes {
+    parents[span]
+      == if (old parents)[span] is some(parent) and lanes[parent] == lane {
+        some(parent)
+      } else {
+        none
+      }
   }
 
-  @depths = count_ancestors(@parents) catch _ { never }
+  for span, lane in lanes {
+    if parents[span] is some(parent) and lanes[parent] != lane { parents[span] = none }
+  }
+
+  depths = count_ancestors(parents) catch cycle {
+    proof has_no_cycle(cycle.span, parents, depths)
+    never
+  }
 }
 
 fn index_by_id(spans: [Span]) -> Map<Int, Size> fails Problem {
@@ -144,7 +160,8 @@ fn resolve(link: Link, indexes: Map<Int, Size>, times: [Interval]) -> Edge fails
 pub spec fn Forest.stands_for(self, recording: Recording) -> Bool {
   has_unique_ids(recording.spans)
     and has_given_times(@times, recording)
-    and has_given_parents(@parents, recording.spans)
+    and has_given_homes(@lanes, @directory, recording.spans)
+    and has_parents_in_lanes(@parents, @lanes, recording.spans)
     and has_given_links(@links, recording)
 }
 
@@ -166,6 +183,24 @@ spec fn has_given_parents(parents: [Size?], spans: [Span]) -> Bool {
       parent < spans.size and span.parent == spans[parent].id
     } else {
       span.parent is none
+    }
+  }
+}
+
+spec fn has_given_homes(lanes: [Size], directory: Directory, spans: [Span]) -> Bool {
+  lanes.size == spans.size and every index, span in spans {
+    home = directory.home(lanes[index])
+    (span.parent is not none or home == home_of(span, none)) and every parent, other in spans {
+      if span.parent == other.id { home == home_of(span, directory.home(lanes[parent])) }
+    }
+  }
+}
+
+// Whether each span has the parent that it was given if they share a lane, and otherwise none.
+spec fn has_parents_in_lanes(parents: [Size?], lanes: [Size], spans: [Span]) -> Bool {
+  parents.size == lanes.size == spans.size and every index, span in spans {
+    every parent, other in spans {
+      (parents[index] == parent) == (span.parent == other.id and lanes[index] == lanes[parent])
     }
   }
 }

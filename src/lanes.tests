@@ -14,7 +14,7 @@ fn names_of(spans: [Span]) -> List<Text> {
 }
 
 // How many lanes are shown before each span's.
-fn ranks_of(spans: [Span]) -> List<Int> {
+fn span_ranks(spans: [Span]) -> List<Int> {
   (lanes, directory) = lanes_of(spans)
   lanes.map(lane => Int(directory.ranks()[lane]))
 }
@@ -42,7 +42,7 @@ test "a child has its parent's process, and its lane only within that process" {
 test "names are compared exactly, within their process, and main is the default" {
   names = [("main", "main"), ("main", "Main"), ("main", "main "), ("z", "main"), ("z", "main")]
   spans = names.map(((process, lane)) => named(span(0, 0, 1), process, lane)) + [span(0, 0, 1)]
-  expect ranks_of(List.filled_by(6, id => Span { ..spans[id], id })) == [1, 0, 2, 3, 3, 1]
+  expect span_ranks(List.filled_by(6, id => Span { ..spans[id], id })) == [1, 0, 2, 3, 3, 1]
 }
 
 test "processes and their lanes go by their earliest start, even if that's a child's" {
@@ -53,7 +53,7 @@ test "processes and their lanes go by their earliest start, even if that's a chi
     span(4, 2, 9, 3),
   ]
 
-  expect ranks_of(spans) == [2, 1, 0, 0]
+  expect span_ranks(spans) == [2, 1, 0, 0]
 }
 
 test "ties go by UTF-8 bytes, and not by case or by UTF-16" {
@@ -67,5 +67,5 @@ test "ties go by UTF-8 bytes, and not by case or by UTF-16" {
     }
   })
 
-  expect ranks_of(spans) == [6, 5, 4, 3, 2, 1, 0]
+  expect span_ranks(spans) == [6, 5, 4, 3, 2, 1, 0]
 }

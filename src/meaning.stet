@@ -61,3 +61,13 @@ pub spec fn ancestor_id(id: Int, generations: Int, spans: [Span]) -> Int? {
   index = try spans.find_where(span => span.id == below)
   if spans[index].parent is some(parent) { parent } else { none }
 }
+
+// The names of a process, and of a lane in it.
+pub data Home { process: Text, lane: Text }
+
+// Where a span belongs, given where its parent does if it has one.
+pub spec fn home_of(span: Span, parent: Home?) -> Home {
+  outer = parent else Home { process: "main", lane: "main" }
+  process = span.process else outer.process
+  Home { process, lane: span.lane else if process == outer.process { outer.lane } else { "main" } }
+}

@@ -1,8 +1,9 @@
 // The rules in NOTES.md, as they're claimed of the events that get written for a recording. They
-// use the caller's own ids and times, and nothing that the layout works out.
+// use the caller's own ids and times, and nothing that the layout works out. `homes` has the names
+// of each track's process and lane.
 
 import ./events { Event, appears_once, has_one_arrow, has_tails_first }
-import ./meaning { is_drawn_end }
+import ./meaning { Home, home_of, is_drawn_end }
 import ./recording { Recording, Span }
 import ./viewing { innermost, stays_unless_blocked }
 
@@ -45,7 +46,7 @@ pub spec fn only_parents_enclose(events: [Event], spans: [Span]) -> Bool {
   }
 }
 
-pub spec fn children_stay_when_they_fit(events: [Event], spans: [Span]) -> Bool {
+pub spec fn children_stay_when_they_fit(events: [Event], homes: [Home], spans: [Span]) -> Bool {
   every at, event in events {
     every other in events {
       if event.kind is :begin(child)
@@ -53,6 +54,7 @@ pub spec fn children_stay_when_they_fit(events: [Event], spans: [Span]) -> Bool 
           and child < spans.size
           and parent < spans.size
           and spans[child].parent == spans[parent].id
+          and homes.get(event.track) == homes.get(other.track)
           and other.time <= event.time
           and ends_no_later(child, parent, events) {
         stays_unless_blocked(parent, other.track, events, at)
@@ -63,6 +65,26 @@ pub spec fn children_stay_when_they_fit(events: [Event], spans: [Span]) -> Bool 
 
 pub spec fn time_runs_forward(events: [Event]) -> Bool {
   every at in 1..events.size { events[at - 1].time <= events[at].time }
+}
+
+// Parents are held to this too, so it fixes each span's names from the top down. A track has only
+// one home, so it can't hold spans of two lanes.
+pub spec fn spans_are_in_their_lanes(events: [Event], homes: [Home], spans: [Span]) -> Bool {
+  every event in events {
+    event.track < homes.size
+      and if event.kind is :begin(span) {
+        span < spans.size
+          and (spans[span].parent is not none or homes[event.track] == home_of(spans[span], none))
+          and every other in events {
+            if other.kind is :begin(parent)
+                and parent < spans.size
+                and spans[span].parent == spans[parent].id {
+              other.track < homes.size
+                and homes[event.track] == home_of(spans[span], homes[other.track])
+            }
+          }
+      }
+  }
 }
 
 spec fn ends_no_later(first: Size, second: Size, events: [Event]) -> Bool {

@@ -1,7 +1,7 @@
 // A rule that accepted anything would be proved too, so these try each one on events that break it.
 
 import ./events { Kind }
-import ./samples { link, span }
+import ./samples { link, named, span }
 
 // Each event is a kind, a track and a time.
 fn sequence(rows: [(Kind, Size, Int)]) -> List<Event> {
@@ -10,6 +10,11 @@ fn sequence(rows: [(Kind, Size, Int)]) -> List<Event> {
 
 fn family() -> Recording {
   Recording { spans: [span(10, 0, none), span(20, 1, 2, 10)], links: [link(10, 20)] }
+}
+
+// Homes for two tracks. The first is the default one.
+fn homes(process: Str = "main", lane: Str = "main") -> List<Home> {
+  [Home { process: "main", lane: "main" }, Home { process, lane }]
 }
 
 fn good() -> List<Event> {
@@ -33,7 +38,8 @@ test "a good sequence keeps every rule" {
   claim ends_close_the_innermost(good()) and time_runs_forward(good())
   claim spans_keep_their_times(good(), family()) and arrows_join_their_spans(good(), family())
   claim only_parents_enclose(good(), family().spans)
-  claim children_stay_when_they_fit(good(), family().spans)
+  claim children_stay_when_they_fit(good(), homes(), family().spans)
+  claim spans_are_in_their_lanes(good(), homes(), family().spans)
 }
 
 test "events that are out of order break them" {
@@ -57,8 +63,24 @@ test "so does an event that's lost, repeated or late" {
   claim not spans_keep_their_times(late, family())
 }
 
+// The child is on the second track.
+fn moved() -> List<Event> {
+  var events = good()
+  for at in 2..=4 { events[at].track = 1 }
+  events
+}
+
 test "so does a child that moves away for no reason" {
-  var moved = good()
-  for at in 2..=4 { moved[at].track = 1 }
-  claim ends_close_the_innermost(moved) and not children_stay_when_they_fit(moved, family().spans)
+  claim ends_close_the_innermost(moved())
+  claim not children_stay_when_they_fit(moved(), homes(), family().spans)
+}
+
+test "so does a child on a track of the wrong process or lane" {
+  claim not spans_are_in_their_lanes(moved(), homes(process: "db"), family().spans)
+  claim not spans_are_in_their_lanes(moved(), homes(lane: "io"), family().spans)
+
+  spans = [span(10, 0, none), named(span(20, 1, 2, 10), lane: "io")]
+  claim not spans_are_in_their_lanes(good(), homes(lane: "io"), spans)
+  claim spans_are_in_their_lanes(moved(), homes(lane: "io"), spans)
+  claim children_stay_when_they_fit(moved(), homes(lane: "io"), spans)
 }

@@ -3,7 +3,7 @@
 // one.
 
 import ./forest { Forest }
-import ./lanes { ranks_by }
+import ./lanes { ranks_of }
 import ./order { Extent, Order }
 
 // `inside` is the span that's innermost on the track when this one begins.
@@ -13,6 +13,7 @@ pub data Place { track: Size, inside: Size? }
 // its tracks that have nothing open. It may also have some that a late child has taken since, and
 // those are skipped when they come up.
 type Tracks { innermost: List<Size?> = [], lanes: List<Size> = [], idle: List<Heap<Size>> }
+  claim every lane in @lanes { lane < @idle.size }
   claim @innermost.size == @lanes.size and every lane, heap in @idle {
     every track in heap.items() { track < @lanes.size and @lanes[track] == lane }
   }
@@ -22,6 +23,10 @@ pub fn assign(order: Order, forest: Forest) -> (List<Place>, List<Size>) {
   require forest.parents.size == order.extents.size
   claim result.0.size == order.extents.size
   claim is_stacked(order.extents, result.0, order.marks.size)
+
+  // Every span is on a track of its own lane.
+  claim every span, place in result.0 { result.1.get(place.track) == forest.lanes[span] }
+  claim every lane in result.1 { lane < forest.directory.lane_count() }
 
   // No span ends while one that began later on its track is still open.
   claim every outer, a in order.extents {
@@ -42,8 +47,10 @@ pub fn assign(order: Order, forest: Forest) -> (List<Place>, List<Size>) {
   var tracks = Tracks { idle: List.filled(forest.directory.lane_count(), Heap<Size>()) }
   for position, mark in order.marks {
     invariant every i, extent in extents {
-      if extent.begin < position { places[i].track < tracks.innermost.size }
+      if extent.begin < position { tracks.lanes.get(places[i].track) == forest.lanes[i] }
     }
+
+    invariant tracks.idle.size == forest.directory.lane_count()
 
     invariant every track, top in tracks.innermost { is_top(top, track, position, extents, places) }
     invariant is_stacked(extents, places, position)
@@ -62,7 +69,7 @@ pub fn assign(order: Order, forest: Forest) -> (List<Place>, List<Size>) {
 
   // Tracks were numbered as they were needed. Now each lane's are put together, in the same order.
   lane_ranks = forest.directory.ranks()
-  numbers = ranks_by(tracks.lanes.size, track => lane_ranks[tracks.lanes[track]])
+  numbers = ranks_of(tracks.lanes.map(lane => lane_ranks[lane]))
   var track_lanes = copy tracks.lanes
   for track, number in numbers { track_lanes[number] = tracks.lanes[track] }
   (places.map(place => Place { ..place, track: numbers[place.track] }), track_lanes)
@@ -96,6 +103,8 @@ fn Tracks.lowest_idle(edit self, lane: Size) -> Size {
   proved require lane < @idle.size
 
   while @idle[lane].pop(is_lower) is some(track) {
+    decreases @idle[lane].size
+
     if @innermost[track] is none { return track }
   }
 
