@@ -36,21 +36,51 @@ Save the output as trace.json, and open that in a viewer. The query is drawn ins
 - **Times** are Durations from an origin that you choose, as in `Clock.monotonic() - began`, and are written as exact microseconds. Choose an origin before the first span, since a viewer may drop negative times.
 - **An open span** has `end: none`. It's drawn up to `stopped_at`, which by default is the latest time in any span.
 - **A begin event's `args`** has the span's `id`, its `parent` and `counters` if it has them, and `"unfinished": true` if it has `end: none`.
-- **Tracks** are threads 1, 2, 3… of process 1. A span is only ever nested directly in its own parent.
-- **An arrow** points at its effect's start if the cause started first, from the latest moment of the cause until then. If the effect started first and outlasts the cause, the arrow is at the cause's end. Otherwise it's at the cause's start. Where a child is in the way, a tail moves to just before the child, and a head to just after it, even if that child only ends or begins at the arrow's instant. Each end then moves a microsecond further from that begin or end, if its span has that time to itself, so that it's strictly inside.
+- **Tracks** are threads 1, 2, 3…, all of process 1 unless you [name processes](#processes-and-lanes). A span is only ever nested directly in its own parent.
+- **An arrow** points at its effect's start if the cause started first, from the latest moment of the cause until then. If the effect started first and outlasts the cause, the arrow is at the cause's end. Otherwise it's at the cause's start. Where a child on the same track is in the way, a tail moves to just before the child, and a head to just after it, even if that child only ends or begins at the arrow's instant. Each end then moves a microsecond further from that begin or end, if its span has that time to itself, so that it's strictly inside.
 - **Ties** rely on the viewer keeping events that share a timestamp in the order written. Chrome's viewer (chrome://tracing) goes by time alone, so it may attach an arrow to the wrong span if that microsecond isn't there, as when the span has no length, or a child begins or ends with it. A coarse clock makes that common. It also draws a zero-length span inside a neighbor that it touches, and rounds ids and counters beyond 2^53.
+- **Tangled links** get no search. Where several meet at one instant, a child may move to another track, or a lane may take an extra one, though another order of the ties had room.
+- **A counter** is a whole number on a span, and not a graph over time.
 
-Both calls fail with a `Problem`, before any text is written, if an id is repeated or unknown, a span ends before it starts or is its own ancestor, an open span starts after `stopped_at`, or an effect ends before its cause starts.
+Both calls fail with a `Problem`, before any text is written, if an id is repeated or unknown, a span ends before it starts or is its own ancestor, an open span starts after `stopped_at`, an effect ends before its cause starts, or a process or a lane has an empty name.
 
-A million spans with a million links take about 600 MB with `write`, counting the recording itself. They take half a second to a second if they're listed in order, and up to five seconds if they're shuffled and linked at random.
+A million spans with a million links take about 650 MB with `write`, counting the recording itself. They take half a second to a second if they're listed in order, and up to five seconds if they're shuffled and linked at random. Spreading them over 100,000 lanes adds about a second.
+
+## Processes and lanes
+
+A span may name its `process`, such as a service, and its `lane`, such as a thread or a request:
+
+```stet
+spans: [
+  Span { id: 1, name: "GET /orders", start: 0ms, end: 90ms, process: "api", lane: "request 7" },
+  Span { id: 2, name: "load user", start: 5ms, end: 40ms, parent: 1 },
+  Span { id: 3, name: "load orders", start: 10ms, end: 60ms, parent: 1 },
+  Span { id: 4, name: "select", start: 15ms, end: 55ms, parent: 3, process: "db" },
+  Span { id: 5, name: "GET /health", start: 8ms, end: 9ms, process: "api", lane: "request 8" },
+],
+```
+
+| Process | Thread | Spans |
+|-|-|-|
+| 1, api | 1, request 7 | GET /orders, with load user inside |
+| | 2, request 7 #2 | load orders |
+| | 3, request 8 | GET /health |
+| 2, db | 4, main | select |
+
+- **Defaults.** A span that names no process has its parent's, or "main" if it has no parent. One that names no lane has its parent's if the two are in the same process, and otherwise "main".
+- **Names** are any text but the empty one, and are compared exactly. A lane belongs to its process, so "io" in two processes is two lanes.
+- **Each lane has its own tracks.** A child in another lane than its parent's is placed there as if it had no parent, and takes no room from its siblings. It still records its parent's id. A link may join any two spans.
+- **Order.** Processes go by their earliest span's start, and so do the lanes within one. Ties go by the names' UTF-8 bytes. Processes are numbered from 1, and threads from 1 through the whole trace, so a lane's tracks are adjacent.
+- **Labels** are metadata events, before all others: a name and a sort index for each process and each track. A lane's tracks are "name", "name #2" and so on. There are none if no span names a process or a lane, and spelling out "main" counts as naming one.
 
 ## What's proved, and what isn't
 
-Proved, for every recording, of the sequence of events that both calls turn into text. The claims are in timeline.stet, and src/rules.stet spells them out in your own ids and times, for a viewer that keeps a stack for each track.
+Proved, for every recording, of the tracks and the sequence of events that both calls turn into text. The claims are in timeline.stet, and src/rules.stet spells them out in your own ids and times, for a viewer that keeps a stack for each track.
 - On every track, each end closes the most recent open span.
 - Every span has exactly one begin and one end, zero-length spans included, and there are no others. They have the times that you gave. An open span ends at `stopped_at`, or by default at the latest time in any span.
 - Every link has exactly one arrow. Its tail comes while its cause is innermost on that track, and its head comes later in the sequence, while its effect is.
-- A span is directly inside its parent, or inside nothing. A child whose times are within its parent's goes inside, unless a sibling is open there as it begins.
+- A span is directly inside its parent, or inside nothing. A child that shares its parent's lane, and whose times are within its parent's, goes inside, unless a sibling is open there as it begins.
+- Every track belongs to one lane of one process, and every span is on a track of the process and lane that it names or inherits.
 - Time never runs backward from one event to the next.
 - A recording is refused exactly when it has one of the problems listed above, and the `Problem` is true of it.
 - Working out the sequence always finishes.
@@ -61,8 +91,9 @@ The proofs take the claims of Stet's standard library and its graph package as g
 
 Only tested:
 - **The text:** that it spells out those events, with their names, ids, counters and unfinished marks, that its chunks make up the whole, and that none is written for a refused recording.
-- **Which track** a span takes when it isn't inside its parent.
+- **Numbers and labels:** the order of processes and lanes, that a lane's tracks are adjacent, and that the text gives each track its process's number and the right labels.
+- **Which of its lane's tracks** a span takes when it isn't inside its parent.
 - **When an arrow leaves and arrives,** within its spans. So it's only tested that a viewer that goes by time alone attaches every arrow, where all begins and ends are at least 2 µs apart.
-- **The order of siblings that tie.** So it's only tested that one which ends as another begins has made room for it, and that links don't take that room needlessly. NOTES.md says when they still can.
+- **The order of siblings that tie.** So it's only tested that one which ends as another begins has made room for it, and that links don't take that room needlessly, unless they tangle. The same goes for a child in another lane taking none of it.
 
-The tests read the text back with a small viewer of their own, and compare it with slow models, on generated recordings that are full of ties. Those have negative times, open spans, spans that outlast the stop, and every reason to be refused. test/large.stet writes a million spans in six shapes. The output has been tried by hand in the importer of Chrome's viewer, and not in Perfetto.
+The tests read the text back with a small viewer of their own, and compare it with slow models, on generated recordings that are full of ties. Those have processes and lanes or none, negative times, open spans, spans that outlast the stop, and every reason to be refused. test/large.stet writes a million spans in six shapes, with no names, with inherited ones and in 100,000 lanes. Output with no names has been tried by hand in the importer of Chrome's viewer, and not in Perfetto. Output with processes and labels hasn't been tried in either.

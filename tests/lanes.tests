@@ -105,3 +105,20 @@ test "a link to another lane doesn't make a span overlap the one before it" {
   spans = [span(1, start, 5), named(span(2, start, 5), lane: "z"), named(span(3, 5, 9), lane: "z")]
   expect draw(spans, [link(3, 1)]).rows() == ["1 main | 1 main | 1", "1 main | 2 z | 2 3"]
 }
+
+test "the example in README.md" {
+  spans = [
+    named(span(1, 0, 90), "api", "request 7"),
+    span(2, 5, 40, 1),
+    span(3, 10, 60, 1),
+    named(span(4, 15, 55, 3), "db"),
+    named(span(5, 8, 9), "api", "request 8"),
+  ]
+
+  expect draw(spans).rows() == [
+    "1 api | 1 request 7 | 1 2<1",
+    "1 api | 2 request 7 #2 | 3",
+    "1 api | 3 request 8 | 5",
+    "2 db | 4 main | 4",
+  ]
+}
