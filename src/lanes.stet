@@ -117,10 +117,6 @@ pub fn ranks_of<K: Ordered>(keys: [K]) -> List<Size> {
     ranks[item] = rank
   }
 
-  prove every item in 0..count { ranks[item] < count and sorted[ranks[item]] == item } by {
-    prove sorted.has(item)
-  }
-
   ranks
 }
 

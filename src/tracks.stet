@@ -3,7 +3,7 @@
 // one.
 
 import ./forest { Forest }
-import ./lanes { ranks_of }
+import ./lanes { Directory, ranks_of }
 import ./order { Extent, Order }
 
 // `inside` is the span that's innermost on the track when this one begins.
@@ -51,7 +51,6 @@ pub fn assign(order: Order, forest: Forest) -> (List<Place>, List<Size>) {
     }
 
     invariant tracks.idle.size == forest.directory.lane_count()
-
     invariant every track, top in tracks.innermost { is_top(top, track, position, extents, places) }
     invariant is_stacked(extents, places, position)
 
@@ -67,12 +66,29 @@ pub fn assign(order: Order, forest: Forest) -> (List<Place>, List<Size>) {
     }
   }
 
-  // Tracks were numbered as they were needed. Now each lane's are put together, in the same order.
-  lane_ranks = forest.directory.ranks()
-  numbers = ranks_of(tracks.lanes.map(lane => lane_ranks[lane]))
-  var track_lanes = copy tracks.lanes
-  for track, number in numbers { track_lanes[number] = tracks.lanes[track] }
+  // This is quicker to prove before the tracks are renumbered.
+  prove keeps_children(extents, forest.parents, places, order.marks.size)
+
+  (numbers, track_lanes) = group_by_lane(tracks.lanes, forest.directory)
   (places.map(place => Place { ..place, track: numbers[place.track] }), track_lanes)
+}
+
+// Tracks are numbered as they're needed. This returns a new number for each, which puts a lane's
+// together in the same order, and then the lane of each new number.
+fn group_by_lane(lanes: [Size], directory: Directory) -> (List<Size>, List<Size>) {
+  proved require every lane in lanes { lane < directory.lane_count() }
+  claim result.0.size == result.1.size == lanes.size
+  claim every track, number in result.0 {
+    result.1.get(number) == lanes[track] and every other in 0..track { result.0[other] != number }
+  }
+
+  claim every lane in result.1 { lane < directory.lane_count() }
+
+  lane_ranks = directory.ranks()
+  numbers = ranks_of(lanes.map(lane => lane_ranks[lane]))
+  var grouped = copy lanes
+  for track, number in numbers { grouped[number] = lanes[track] }
+  (numbers, grouped)
 }
 
 // Returns a place on the parent's track, if there's room as the span begins.

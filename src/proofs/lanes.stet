@@ -41,8 +41,5 @@ proof fn parent_is_done(
     is_given_lane(parent, lanes, directory, spans, parents)
   }
 
-  if parents[order[at]] is some(parent) {
-    prove order.has(parent)
-    if order.find(parent) is some(before) { prove before < at }
-  }
+  if parents[order[at]] is some(parent) { prove order.has(parent) }
 }
