@@ -122,3 +122,19 @@ test "the example in README.md" {
     "2 db | 4 main | 4",
   ]
 }
+
+test "zero-length spans go causes first across lanes too, so that each lane needs one track" {
+  spans = [
+    span(1, 5, 5),
+    span(2, 5, 5),
+    named(span(3, 5, 5), lane: "z"),
+    named(span(4, 5, 5), lane: "z"),
+  ]
+  expect draw(spans, [link(4, 1), link(2, 3)]).rows()
+    == ["1 main | 1 main | 1 2", "1 main | 2 z | 4 3"]
+}
+
+// Making them take turns would change the text of recordings that have no names.
+test "a link within a lane doesn't make spans that have no parent take turns" {
+  expect draw([span(1, 5, 9), span(2, 5, 9), span(3, 5, 5, 2)], [link(2, 3)]).bar(2).track == 1
+}
