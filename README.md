@@ -44,7 +44,7 @@ Save the output as trace.json, and open that in a viewer. The query is drawn ins
 
 Both calls fail with a `Problem`, before any text is written, if an id is repeated or unknown, a span ends before it starts or is its own ancestor, an open span starts after `stopped_at`, an effect ends before its cause starts, or a process or a lane has an empty name.
 
-A million spans with a million links take about 650 MB with `write`, counting the recording itself. They take half a second to a second if they're listed in order, and up to five seconds if they're shuffled and linked at random. Spreading them over 100,000 lanes adds about a second.
+A million spans with a million links take about 650 MB with `write`, counting the recording itself. They take about a second if they're listed in order, and up to five seconds if they're shuffled and linked at random. Spreading them over 100,000 named lanes adds about a second and 100 MB.
 
 ## Processes and lanes
 
@@ -94,6 +94,6 @@ Only tested:
 - **Numbers and labels:** the order of processes and lanes, that a lane's tracks are adjacent, and that the text gives each track its process's number and the right labels.
 - **Which of its lane's tracks** a span takes when it isn't inside its parent.
 - **When an arrow leaves and arrives,** within its spans. So it's only tested that a viewer that goes by time alone attaches every arrow, where all begins and ends are at least 2 µs apart.
-- **The order of siblings that tie.** So it's only tested that one which ends as another begins has made room for it, and that links don't take that room needlessly, unless they tangle. The same goes for a child in another lane taking none of it.
+- **The order of siblings that tie.** So it's only tested that one which ends as another begins has made room for it, and that links don't take that room needlessly, unless they tangle.
 
 The tests read the text back with a small viewer of their own, and compare it with slow models, on generated recordings that are full of ties. Those have processes and lanes or none, negative times, open spans, spans that outlast the stop, and every reason to be refused. test/large.stet writes a million spans in six shapes, with no names, with inherited ones and in 100,000 lanes. Output with no names has been tried by hand in the importer of Chrome's viewer, and not in Perfetto. Output with processes and labels hasn't been tried in either.
