@@ -96,4 +96,4 @@ Only tested:
 - **When an arrow leaves and arrives,** within its spans. So it's only tested that a viewer that goes by time alone attaches every arrow, where all begins and ends are at least 2 µs apart.
 - **The order of siblings that tie.** So it's only tested that one which ends as another begins has made room for it, and that links don't take that room needlessly, unless they tangle.
 
-The tests read the text back with a small viewer of their own, and compare it with slow models, on generated recordings that are full of ties. Those have processes and lanes or none, negative times, open spans, spans that outlast the stop, and every reason to be refused. test/large.stet writes a million spans in six shapes, with no names, with inherited ones and in 100,000 lanes. Output with no names has been tried by hand in the importer of Chrome's viewer, and not in Perfetto. Output with processes and labels hasn't been tried in either.
+The tests read the text back with a small viewer of their own, and compare it with slow models, on generated recordings that are full of ties. Those have processes and lanes or none, negative times, open spans, spans that outlast the stop, and every reason to be refused. test/large.stet writes a million spans in six shapes, with no names and in 100,000 lanes. Output with no names has been tried by hand in the importer of Chrome's viewer, and not in Perfetto. Output with processes and labels hasn't been tried in either.

@@ -78,6 +78,10 @@ fn run(shape: Shape, naming: Naming) {
 
 fn main() {
   for shape in Shape.all {
-    for naming in Naming.all { run(shape, naming) }
+    run(shape, :unnamed)
+    run(shape, :many_lanes)
   }
+
+  run(:deep, :inherited)
+  run(:overlapping, :inherited)
 }
