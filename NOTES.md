@@ -1,7 +1,7 @@
 # Notes
 
 ## Open questions
-- **Is a recording labelled if the only name that it spells out is "main"?** It's taken to be, since a span does name a process or a lane. Its spans are placed as if none did. The alternative is to write no labels there.
+- **Should a child get a parent arrow if it's over before its parent begins?** The ticket gives one to every child that's drawn elsewhere, but this one would have to arrive before it left, against rule 3. So it gets none, and the recording isn't refused. The same goes for one that ends just as its parent starts, if the arrow would take moving a span, against rule 8. The alternative is an arrow from the child to the parent.
 
 ## Rules that must always hold
 1. On every track, each end closes the most recent open span.
@@ -11,6 +11,8 @@
 5. A child stays inside its parent when there's room, and no span looks like the child of one that isn't its parent. A child has room in its parent only if they share a lane.
 6. Time never runs backward from one event to the next.
 7. Every span is on a track of its own process and lane, and no track holds spans of two lanes.
+8. The switch for parent arrows only adds arrows. Every span keeps its track, and every link keeps its arrow.
+9. Each parent arrow joins a parent to a child of its own that isn't drawn inside it, and no child has two.
 
 ## Other rules
 - The output is the JSON Trace Event Format. Viewers are taken to keep ties in the order written, and to attach an arrow to the innermost open span. No child moves for the sake of one that doesn't.
@@ -29,4 +31,7 @@
 - A span that names no process has its parent's, or "main" if it has no parent. One that names no lane has its parent's if they're in the same process, and otherwise "main". Names are compared exactly, and a lane belongs to its process.
 - An empty process or lane name is refused, with its span's id. A span's own name may be empty.
 - Processes, and the lanes within each, go by their earliest span's start, and then by their names' UTF-8 bytes. Processes are numbered from 1, and so are threads, through the whole trace.
-- Each process and track is labelled, before all other events, unless no span names a process or a lane. Labels needn't differ: a lane named "io #2" reads like the second track of "io".
+- Each process and track is labelled, before all other events, unless no span names a process or a lane. Spelling out "main" counts as naming one. Labels needn't differ: a lane named "io #2" reads like the second track of "io".
+- Parent arrows are off by default. With them on, a child that isn't drawn inside its parent gets one, unless it has a link from that parent. A link the other way doesn't count.
+- A parent arrow leaves and arrives where a link would, and its name and category are "parent". Links keep their ids, and parent arrows take the next ones, with no gaps, in the order that their children are listed.
+- A child that ends before its parent starts gets no parent arrow. One that ends at that very instant gets one if the two can be open at once with no span or link changed: not if they follow each other on one track, or arrows tangle there. To open both, that instant's events on different tracks may change places in the text.
