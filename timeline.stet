@@ -29,7 +29,7 @@ pub fn to_json(recording: Recording) -> Text fails Problem {
 // Passes the same text to `emit` in chunks, so that it needn't all be in memory. A recording is
 // only refused before the first chunk. If `emit` fails, writing stops with that failure.
 pub fn write<E>(recording: Recording, emit: fn(Str) fails E) fails Problem | E {
-  trace_json.write(layout_of(recording), recording.spans, emit)
+  trace_json.write(layout_of(recording), recording, emit)
 }
 
 // The tracks and events that both calls write, in order. Turning them into text is only tested.

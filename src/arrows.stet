@@ -17,14 +17,12 @@ pub data Point { passed: Size, time: Duration }
 pub data Arrow { tail: Point, head: Point }
 
 // Returns an arrow for each link.
-pub fn route(forest: Forest, order: Order, places: [Place]) -> List<Arrow> {
+pub fn route(links: [Edge], forest: Forest, order: Order, places: [Place]) -> List<Arrow> {
   proved require is_stacked(order.extents, places, order.marks.size)
   proved require order.extents.size == forest.times.size, is_in_time_order(order.marks, forest)
-  proved require has_room_for_arrows(order.extents, forest.links)
-  claim result.size == forest.links.size
-  claim every index, link in forest.links {
-    is_attached(result[index], link, order, places, forest)
-  }
+  proved require has_room_for_arrows(order.extents, links)
+  claim result.size == links.size
+  claim every index, link in links { is_attached(result[index], link, order, places, forest) }
 
   covers = find_covers(order, places)
   prove every span, extent in order.extents {
@@ -38,7 +36,7 @@ pub fn route(forest: Forest, order: Order, places: [Place]) -> List<Arrow> {
   }
 
   clock = order.marks.map(mark => mark.time(forest.times))
-  forest.links.map(link => route_link(link, order.extents, covers, clock))
+  links.map(link => route_link(link, order.extents, covers, clock))
 }
 
 // For each span, the extents of those that are directly inside it, in order.

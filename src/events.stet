@@ -3,7 +3,7 @@
 part proofs/events
 
 import ./arrows { Arrow, Point, is_attached, is_between_marks, mark_slot }
-import ./forest { Forest, Interval }
+import ./forest { Edge, Forest, Interval }
 import ./lanes { Directory }
 import ./meaning { Home }
 import ./order { Order, is_in_time_order, surrounds_children }
@@ -11,7 +11,13 @@ import ./ties { time_of }
 import ./tracks { Place, is_innermost, is_open, is_stacked, is_top, keeps_children }
 import ./viewing { innermost, open_spans, stays_unless_blocked }
 
-pub type Kind = begin(span: Size) | end(span: Size) | tail(link: Size) | head(link: Size)
+pub type Kind =
+  | begin(span: Size)
+  | end(span: Size)
+  | tail(link: Size)
+  | head(link: Size)
+  | parent_tail(child: Size)
+  | parent_head(child: Size)
 
 // Events are sorted by slot, and within a slot by time.
 pub data Event { kind: Kind, track: Size, time: Duration, slot: Int }
@@ -59,10 +65,11 @@ pub fn lay_out(forest: Forest) -> Layout {
 
   order = Order.of(forest)
   (places, track_lanes) = tracks.assign(order, forest)
-  routes = arrows.route(forest, order, places)
+  routes = arrows.route(forest.links, forest, order, places)
 
   var events = span_events(order, places, forest)
   add_arrows(edit events, routes, places, forest, proof_only(order))
+  add_parent_arrows(edit events, order, places, forest)
 
   // The sort is stable, so a tail stays ahead of a head that shares its slot and its time.
   spec unsorted = events
@@ -109,6 +116,31 @@ fn add_arrows(
   }
 }
 
+// These come once the order and the tracks are settled, so unlike links they can't move a span.
+fn add_parent_arrows(edit events: List<Event>, order: Order, places: [Place], forest: Forest) {
+  edges = find_strays(order, places, forest)
+  if edges.is_empty() { return }
+
+  for index, arrow in arrows.route(edges, forest, order, places) {
+    Edge { cause, effect } = edges[index]
+    events.push(arrow_event(:parent_tail(effect), places[cause].track, arrow.tail))
+    events.push(arrow_event(:parent_head(effect), places[effect].track, arrow.head))
+  }
+}
+
+// Returns an edge from its parent to each child that's to have a parent arrow.
+fn find_strays(order: Order, places: [Place], forest: Forest) -> List<Edge> {
+  var edges = List<Edge>()
+  for child, place in places {
+    parent = forest.arrow_parent(child) else continue
+    if place.inside is none and order.extents[parent].begin < order.extents[child].end {
+      edges.push(Edge { cause: parent, effect: child })
+    }
+  }
+
+  edges
+}
+
 // Returns an event for each mark.
 fn span_events(order: Order, places: [Place], forest: Forest) -> List<Event> {
   proved require order.extents.size == places.size == forest.times.size
@@ -150,7 +182,7 @@ spec fn is_on_time(event: Event, times: [Interval]) -> Bool {
   match event.kind {
     :begin(span) => times.get(span)?.start == event.time
     :end(span) => times.get(span)?.end == event.time
-    :tail(_) | :head(_) => true
+    :tail(_) | :head(_) | :parent_tail(_) | :parent_head(_) => true
   }
 }
 
@@ -174,6 +206,8 @@ spec fn is_in_place(event: Event, top: Size?, forest: Forest) -> Bool {
     :end(span) => top == span
     :tail(link) => link < forest.links.size and top == forest.links[link].cause
     :head(link) => link < forest.links.size and top == forest.links[link].effect
+    :parent_tail(child) => top is not none and top == forest.arrow_parent(child)
+    :parent_head(child) => top == child
   }
 }
 

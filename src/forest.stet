@@ -24,6 +24,8 @@ pub type Forest {
   pub readonly lanes: List<Size>,
   pub readonly links: List<Edge>,
   pub readonly directory: Directory,
+  // This is empty unless the recording asks for parent arrows.
+  arrow_parents: List<Size?>,
 }
   claim @times.size == @parents.size == @lanes.size and are_depths(@depths, @parents)
   claim every lane in @lanes { lane < @directory.lane_count() }
@@ -31,6 +33,9 @@ pub type Forest {
     if @parents[span] is some(parent) { @lanes[parent] == lane }
   }
   claim every link in @links { runs_forward(link, @times) }
+  claim every child, parent in @arrow_parents {
+    if parent is some(cause) { runs_forward(Edge { cause, effect: child }, @times) }
+  }
 
 pub fn Forest.of(recording: Recording) -> Forest fails Problem {
   claim if succeeds { result.stands_for(recording) }
@@ -54,8 +59,35 @@ pub fn Forest.of(recording: Recording) -> Forest fails Problem {
     has_no_problem(times, parents, depths, links, recording, problem)
   }
 
+  arrow_parents = if recording.parent_arrows {
+    find_arrow_parents(parents, links, times)
+  } else {
+    []
+  }
+
   if directory.lane_count() > 1 { cut_between_lanes(edit parents, edit depths, lanes) }
-  Forest { times, parents, depths, lanes, links, directory }
+  Forest { times, parents, depths, lanes, links, directory, arrow_parents }
+}
+
+// The parent, in any lane, that's to have an arrow to a child if the child isn't drawn inside it.
+pub fn Forest.arrow_parent(self, child: Size) -> Size? {
+  if child < @arrow_parents.size { @arrow_parents[child] } else { none }
+}
+
+// Each span's parent, unless a link already leads from it, or the arrow would run back in time.
+fn find_arrow_parents(parents: [Size?], links: [Edge], times: [Interval]) -> List<Size?> {
+  var found = copy parents
+  for child, maybe_parent in parents {
+    if maybe_parent is some(parent) and times[child].end < times[parent].start {
+      found[child] = none
+    }
+  }
+
+  for link in links {
+    if parents[link.effect] == link.cause { found[link.effect] = none }
+  }
+
+  found
 }
 
 fn cut_between_lanes(edit parents: List<Size?>, edit depths: List<Int>, lanes: [Size]) {

@@ -16,6 +16,15 @@ test "a span whose parent is in another lane has none, but keeps its own childre
   expect forest.parents == [none, none, some(1)] and forest.depths == [0, 0, 1]
 }
 
+test "a parent in any lane may have an arrow, unless it has a link or starts too late" {
+  children = [named(span(2, 6, 7, 1), lane: "io"), span(3, 6, 7, 1), span(4, 0, 4, 1)]
+  spans = [span(1, 5, 9), span(5, 0, 5, 1)][..] + children
+  parent_arrows = each(false, true)
+  forest = Forest.of(Recording { spans, links: [link(1, 3), link(2, 1)], parent_arrows })
+  first: Size? = if parent_arrows { 0 } else { none }
+  expect List.filled_by(5, child => forest.arrow_parent(child)) == [none, first, first, none, none]
+}
+
 test "an open span ends when recording stopped, or else at the latest time" {
   expect forest_of([span(1, 0, none), span(2, 1, 7)], stopped_at: 20us).times[0].end == 20us
   expect forest_of([span(1, 0, none), span(2, 1, 7)]).times[0].end == 7us

@@ -24,6 +24,8 @@ pub data Recording {
   links: List<Link> = [],
   // Where open spans end. By default, that's the latest start or end of any span.
   stopped_at: Duration? = none,
+  // Whether to draw an arrow from a parent to each child that isn't drawn inside it.
+  parent_arrows: Bool = false,
 }
 
 pub type Problem =

@@ -19,7 +19,7 @@ pub spec fn spans_keep_their_times(events: [Event], recording: Recording) -> Boo
     match event.kind {
       :begin(span) => span < spans.size and event.time == spans[span].start
       :end(span) => span < spans.size and is_drawn_end(event.time, spans[span], recording)
-      :tail(_) | :head(_) => true
+      :tail(_) | :head(_) | :parent_tail(_) | :parent_head(_) => true
     }
   }
 }
@@ -33,7 +33,7 @@ pub spec fn arrows_join_their_spans(events: [Event], recording: Recording) -> Bo
       match event.kind {
         :tail(link) => link < links.size and top == links[link].cause
         :head(link) => link < links.size and top == links[link].effect
-        :begin(_) | :end(_) => true
+        :begin(_) | :end(_) | :parent_tail(_) | :parent_head(_) => true
       }
     }
 }

@@ -2,7 +2,7 @@
 
 import json
 import ./events { Event, Layout }
-import ./recording { Span }
+import ./recording { Recording, Span }
 
 const chunk_size = 64 * 1024
 
@@ -10,14 +10,15 @@ const chunk_size = 64 * 1024
 // so on.
 data Thread { pid: Int, tid: Int, in_lane: Int, starts_process: Bool }
 
-pub fn write<E>(layout: Layout, spans: [Span], emit: fn(Str) fails E) fails E {
+pub fn write<E>(layout: Layout, recording: Recording, emit: fn(Str) fails E) fails E {
   proved require every event in layout.events {
-    has_its_span(event, spans) and event.track < layout.track_lanes.size
+    has_its_span(event, recording.spans) and event.track < layout.track_lanes.size
   }
 
   proved require every lane in layout.track_lanes { lane < layout.directory.lane_count() }
 
   threads = threads_of(layout)
+  ids = parent_arrow_ids(layout.events, recording)
   var out: Text = `{"traceEvents":[`
   if layout.directory.has_names {
     for track, thread in threads {
@@ -29,7 +30,7 @@ pub fn write<E>(layout: Layout, spans: [Span], emit: fn(Str) fails E) fails E {
   for index, event in layout.events {
     emit_if_full(edit out, emit)
     out.add(if index == 0 { "\n" } else { ",\n" })
-    add_event(edit out, event, threads[event.track], spans)
+    add_event(edit out, event, threads[event.track], recording.spans, ids)
   }
 
   out.add("\n]}\n")
@@ -62,6 +63,24 @@ fn threads_of(layout: Layout) -> List<Thread> {
   threads
 }
 
+// The id of each child's parent arrow. They follow the links' ids, as the children are listed.
+fn parent_arrow_ids(events: [Event], recording: Recording) -> List<Int> {
+  if not recording.parent_arrows { return [] }
+
+  var has_arrow = List.filled(recording.spans.size, false)
+  for event in events {
+    if event.kind is :parent_tail(child) { has_arrow[child] = true }
+  }
+
+  var ids = List<Int>(), latest: Int = recording.links.size
+  for has_one in has_arrow {
+    if has_one { latest += 1 }
+    ids.push(latest)
+  }
+
+  ids
+}
+
 // Labels a track, and its process if it's the first there.
 fn add_labels(edit out: Text, track: Size, thread: Thread, layout: Layout) {
   proved require track < layout.track_lanes.size
@@ -92,7 +111,7 @@ fn add_label(edit out: Text, kind: Str, ids: Str, name: Str, number: Int) {
   out.add("\"args\":\{\"sort_index\":{number}}},")
 }
 
-fn add_event(edit out: Text, event: Event, thread: Thread, spans: [Span]) {
+fn add_event(edit out: Text, event: Event, thread: Thread, spans: [Span], ids: [Int]) {
   proved require has_its_span(event, spans)
 
   match event.kind {
@@ -101,11 +120,10 @@ fn add_event(edit out: Text, event: Event, thread: Thread, spans: [Span]) {
       add_args(edit out, spans[span])
     }
     :end(span) => open_event(edit out, "E", spans[span].name, event.time, thread)
-    :tail(link) => open_arrow(edit out, "s", link, event.time, thread)
-    :head(link) => {
-      open_arrow(edit out, "f", link, event.time, thread)
-      out.add(`,"bp":"e"`)  // This attaches it to the enclosing span, and not to the next one.
-    }
+    :tail(link) => open_arrow(edit out, "s", "link", link + 1, event.time, thread)
+    :head(link) => open_arrow(edit out, "f", "link", link + 1, event.time, thread)
+    :parent_tail(child) => open_arrow(edit out, "s", "parent", ids[child], event.time, thread)
+    :parent_head(child) => open_arrow(edit out, "f", "parent", ids[child], event.time, thread)
   }
 
   out.push('}')
@@ -119,9 +137,12 @@ fn open_event(edit out: Text, phase: Str, name: Str, time: Duration, thread: Thr
 }
 
 // A viewer pairs an arrow's two events by their name, category and id.
-fn open_arrow(edit out: Text, phase: Str, link: Size, time: Duration, thread: Thread) {
-  open_event(edit out, phase, "link", time, thread)
-  out.add(",\"cat\":\"link\",\"id\":{link + 1}")
+fn open_arrow(edit out: Text, phase: Str, name: Str, id: Int, time: Duration, thread: Thread) {
+  open_event(edit out, phase, name, time, thread)
+  out.add(",\"cat\":\"{name}\",\"id\":{id}")
+
+  // This attaches a head to the enclosing span, and not to the next one.
+  if phase == "f" { out.add(`,"bp":"e"`) }
 }
 
 // Counters have an object of their own, so that none can pass for the id or the unfinished mark.
@@ -139,7 +160,7 @@ fn add_args(edit out: Text, span: Span) {
 
 spec fn has_its_span(event: Event, spans: [Span]) -> Bool {
   match event.kind {
-    :begin(span) | :end(span) => span < spans.size
+    :begin(span) | :end(span) | :parent_tail(span) | :parent_head(span) => span < spans.size
     :tail(_) | :head(_) => true
   }
 }

@@ -15,7 +15,7 @@ pub spec fn open_spans(track: Int, events: [Event], at: Int) -> [Size] {
   match events[at - 1].kind {
     :begin(span) => open + [span]
     :end(_) => open[..max(open.size - 1, 0)]
-    :tail(_) | :head(_) => open
+    :tail(_) | :head(_) | :parent_tail(_) | :parent_head(_) => open
   }
 }
 

@@ -12,7 +12,7 @@ import ./viewer { Bar, Picture, view }
 // The viewer itself checks nesting and the order of times.
 pub fn draw_and_check(recording: Recording) -> Picture {
   picture = view(timeline.to_json(recording))
-  expect picture.bars.size == recording.spans.size and picture.heads.size == recording.links.size
+  expect picture.bars.size == recording.spans.size
 
   for given in recording.spans {
     bar = picture.bars.get(given.id) else panic("a span is missing")
@@ -25,7 +25,10 @@ pub fn draw_and_check(recording: Recording) -> Picture {
   for index, given in recording.links {
     expect picture.tails.get(index + 1)?.span == given.cause
     expect picture.heads.get(index + 1)?.span == given.effect
+    expect picture.arrow_names.get(index + 1) == "link"
   }
+
+  check_parent_arrows(picture, recording)
 
   if recording.spans.all(given => given.process is none and given.lane is none) {
     expect picture.process_labels.is_empty() and picture.bars.all((_, bar) => bar.process == 1)
@@ -34,6 +37,26 @@ pub fn draw_and_check(recording: Recording) -> Picture {
   }
 
   picture
+}
+
+// Expects every arrow after the links' to be a parent arrow, with its children in their order.
+fn check_parent_arrows(picture: Picture, recording: Recording) {
+  var id: Int = recording.links.size
+  for child in recording.spans {
+    parent = child.parent else continue
+    is_stray =
+      picture.bar(child.id).inside != parent and not recording.links.has(link(parent, child.id))
+    if not recording.parent_arrows or not is_stray { continue }
+
+    if picture.heads.get(id + 1)?.span == child.id {
+      id += 1
+      expect picture.tails[id].span == parent and picture.arrow_names[id] == "parent"
+    } else {
+      expect drawn_end(child, recording).micros() <= picture.bar(parent).start
+    }
+  }
+
+  expect picture.heads.size == id
 }
 
 // Walks through the lanes in their order, and expects each to have the next threads to itself.

@@ -17,7 +17,7 @@ test "the text of an open span and its zero-length child" {
   ]
 }
 
-test "the text of README.md's first example, which names no process or lane" {
+fn first_example() -> Recording {
   rows = Map<Text, Int>.of_pairs([("rows", 42)])
   spans = [
     Span { id: 1, name: "request", start: 0ms, end: 90ms },
@@ -25,7 +25,11 @@ test "the text of README.md's first example, which names no process or lane" {
     Span { id: 3, name: "upload", start: 50ms, end: none, parent: 1 },
   ]
 
-  text = timeline.to_json(Recording { spans, links: [link(2, 3)], stopped_at: 100ms })
+  Recording { spans, links: [link(2, 3)], stopped_at: 100ms }
+}
+
+test "the text of README.md's first example, which names no process or lane" {
+  text = timeline.to_json(first_example())
   expect text.split('\n').list() == [
     `{"traceEvents":[`,
     `{"ph":"B","ts":0,"pid":1,"tid":1,"name":"request","args":{"id":1}},`,
@@ -39,6 +43,17 @@ test "the text of README.md's first example, which names no process or lane" {
     `]}`,
     "",
   ]
+}
+
+test "parent arrows add just two lines to that" {
+  plain = timeline.to_json(first_example())
+  text = timeline.to_json(Recording { ..first_example(), parent_arrows: true })
+  var lines = text.split('\n').list()
+  expect lines.remove(8)
+    == `{"ph":"f","ts":50001,"pid":1,"tid":2,"name":"parent","cat":"parent","id":2,"bp":"e"},`
+  expect lines.remove(5)
+    == `{"ph":"s","ts":49999,"pid":1,"tid":1,"name":"parent","cat":"parent","id":2},`
+  expect lines.join("\n") == plain
 }
 
 test "the text of two processes' labels" {

@@ -47,12 +47,13 @@ pub data Point { span: Int, time: Int }
 // A begin or an end, and the id of its span.
 pub data Step { span: Int, is_begin: Bool, time: Int }
 
-// Bars are keyed by their spans' ids, and tails and heads by their arrows' ids. Labels are keyed by
-// their process's number, and a thread's by its own too.
+// Bars are keyed by their spans' ids, and tails, heads and names by their arrows' ids. Labels are
+// keyed by their process's number, and a thread's by its own too.
 pub data Picture {
   bars: Map<Int, Bar> = Map(),
   tails: Map<Int, Point> = Map(),
   heads: Map<Int, Point> = Map(),
+  arrow_names: Map<Int, Text> = Map(),
   steps: List<Step> = [],
   process_labels: Map<Int, Text> = Map(),
   thread_labels: Map<(Int, Int), Text> = Map(),
@@ -134,14 +135,16 @@ fn Picture.end(edit self, event: Event, edit stack: List<Int>) {
 }
 
 fn Picture.attach(edit self, event: Event, stack: [Int]) {
-  expect event.name == "link" and event.cat == "link"
+  expect event.cat == event.name
   id = event.id else panic("an arrow has no id")
   span = stack.last() else panic("an arrow has nothing to attach to")
   if event.ph == "s" {
     expect not @tails.has(id)
     @tails[id] = Point { span, time: event.ts }
+    @arrow_names[id] = event.name
   } else {
     expect @tails.has(id) and not @heads.has(id) and event.bp == "e"
+    expect @arrow_names[id] == event.name
     @heads[id] = Point { span, time: event.ts }
   }
 }

@@ -23,7 +23,7 @@ spec fn is_mark(
     and match event.kind {
       :begin(span) => order.marks[position].side is :begin and order.marks[position].span == span
       :end(span) => order.marks[position].side is :end and order.marks[position].span == span
-      :tail(_) | :head(_) => false
+      :tail(_) | :head(_) | :parent_tail(_) | :parent_head(_) => false
     }
 }
 
@@ -48,6 +48,9 @@ spec fn is_sound(event: Event, order: Order, places: [Place], forest: Forest) ->
       and is_arrow_end(event, forest.links[link].cause, order, places, forest)
     :head(link) => link < forest.links.size
       and is_arrow_end(event, forest.links[link].effect, order, places, forest)
+    :parent_tail(child) => forest.arrow_parent(child) is some(parent)
+      and is_arrow_end(event, parent, order, places, forest)
+    :parent_head(child) => is_arrow_end(event, child, order, places, forest)
   }
 }
 
@@ -74,6 +77,7 @@ spec fn is_gathered(
       :head(link) => at == order.marks.size + 2 * link + 1
         and link < routes.size
         and (event.slot, event.time) == routes[link].head.key()
+      :parent_tail(_) | :parent_head(_) => true
     }
   }
 }

@@ -1,0 +1,87 @@
+// Worked examples of parent arrows, as a viewer shows them.
+
+import timeline { Link, Recording, Span }
+import ../src/samples { link, named, span }
+import ./rules { draw_and_check }
+import ./viewer { Picture }
+
+fn draw(spans: [Span], links: [Link] = []) -> Picture {
+  draw_and_check(Recording { spans, links, parent_arrows: true })
+}
+
+// A line for each arrow, in the order of their ids. "1@9" is span 1 at 9us.
+fn Picture.arrows(self) -> List<Text> {
+  @tails.keys().sorted().map(id => {
+    (tail, head) = (@tails[id], @heads[id])
+    "{@arrow_names[id]} {id}: {tail.span}@{tail.time} to {head.span}@{head.time}"
+  })
+}
+
+fn overlapping() -> List<Span> { [span(1, 0, 100), span(2, 10, 60, 1), span(3, 20, 70, 1)] }
+
+test "a child on another track gets an arrow, and one that's inside its parent doesn't" {
+  picture = draw(overlapping())
+  expect picture.bar(2).inside == 1 and picture.bar(3).track == 2
+  expect picture.arrows() == ["parent 1: 1@9 to 3@21"]
+}
+
+test "there are none by default" {
+  expect draw_and_check(Recording { spans: overlapping() }).arrows().is_empty()
+}
+
+test "a child in another process gets one, and its own child doesn't" {
+  picture =
+    draw([named(span(1, 0, 100), "api"), named(span(2, 10, 60, 1), "db"), span(3, 30, 40, 2)])
+  expect picture.arrows() == ["parent 1: 1@9 to 2@11"]
+  expect picture.bar(1).process == 1 and picture.bar(2).process == 2 and picture.bar(3).inside == 2
+}
+
+test "a child on its parent's track gets one if the parent has ended" {
+  picture = draw([span(1, 0, 10), span(2, 20, 30, 1)])
+  expect picture.bar(1).track == 1 and picture.bar(2).track == 1
+  expect picture.arrows() == ["parent 1: 1@9 to 2@21"]
+}
+
+test "a child that has a link from its parent gets no other arrow" {
+  off = Recording { spans: overlapping(), links: [link(1, 3)] }
+  expect draw(off.spans, off.links).arrows() == ["link 1: 1@9 to 3@21"]
+  expect timeline.to_json(Recording { ..off, parent_arrows: true }) == timeline.to_json(off)
+}
+
+test "a link the other way doesn't count" {
+  expect draw(overlapping(), [link(3, 1)]).arrows()
+    == ["link 1: 3@69 to 1@71", "parent 2: 1@9 to 3@21"]
+}
+
+test "they take the ids after the links', in the order that their children are listed" {
+  spans = [
+    span(1, 0, 100),
+    named(span(3, 50, 60, 1), lane: "b"),
+    named(span(2, 10, 20, 1), lane: "a"),
+  ]
+
+  expect draw(spans, [link(2, 3)]).arrows()
+    == ["link 1: 2@19 to 3@51", "parent 2: 1@49 to 3@51", "parent 3: 1@9 to 2@11"]
+}
+
+test "one reaches a zero-length child between its begin and its end" {
+  expect draw([span(1, 0, 100), named(span(2, 40, 40, 1), lane: "io")]).arrows()
+    == ["parent 1: 1@39 to 2@40"]
+}
+
+test "one reaches a child that was running before its parent began" {
+  expect draw([span(1, 10, 20), span(2, 0, 15, 1)]).arrows() == ["parent 1: 1@11 to 2@11"]
+  expect draw([span(1, 10, 20), span(2, 0, 30, 1)]).arrows() == ["parent 1: 1@19 to 2@21"]
+}
+
+test "a child that ends before its parent starts gets none, takes no id and isn't refused" {
+  early = named(span(2, 0, 9, 1), lane: each(none, some("io")))
+  expect draw([span(1, 10, 20), early, span(3, 30, 40, 1)]).arrows() == ["parent 1: 1@19 to 3@31"]
+}
+
+test "a child that its parent follows on one track gets none, since a link would move one" {
+  spans = [span(1, 10, 20), span(2, 0, 10, 1)]
+  picture = draw(spans)
+  expect picture.arrows().is_empty() and picture.bar(1).track == 1 and picture.bar(2).track == 1
+  expect draw(spans, [link(1, 2)]).bar(1).track == 2
+}
