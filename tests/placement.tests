@@ -127,6 +127,19 @@ test "an arrow's ends are at the times that README.md gives" (seed: u32) {
   }
 }
 
+test "a parent arrow has the times that a link in its place would" (seed: u32) {
+  var rng = random.new(seed)
+  recording = plain_or_named(random_recording(edit rng), edit rng)
+  picture = draw_and_check(Recording { ..recording, parent_arrows: true })
+  next = recording.links.size + 1
+  for id in next..=picture.heads.size {
+    (tail, head) = (picture.tails[id], picture.heads[id])
+    links = recording.links + [Link { cause: tail.span, effect: head.span }]
+    linked = draw_and_check(Recording { ..recording, links })
+    expect linked.tails[next] == tail and linked.heads[next] == head
+  }
+}
+
 test "an arrow with no child in its way has the same times, however spans are listed" (seed: u32) {
   var rng = random.new(seed), recording = plain_or_named(random_recording(edit rng), edit rng)
   first = draw_and_check(recording)

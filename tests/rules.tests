@@ -2,7 +2,7 @@
 
 import random { Rng }
 import timeline { Link, Recording, Span }
-import ../src/samples { link, span }
+import ../src/samples { link, named, span }
 import ./drawn {
   Home, drawn_end, home_of, parent_in_lane, plain_or_named, possible_links, random_recording,
   with_names,
@@ -94,6 +94,29 @@ test "the rules hold for any spans, names and links" (seed: u32) {
   }
 }
 
+// Draws a recording with parent arrows and without, and returns the picture that has them.
+pub fn draw_with_parents(recording: Recording) -> Picture {
+  plain = draw_and_check(Recording { ..recording, parent_arrows: false })
+  picture = draw_and_check(Recording { ..recording, parent_arrows: true })
+  expect picture.bars == plain.bars and picture.steps == plain.steps
+  expect picture.process_labels == plain.process_labels
+  expect picture.thread_labels == plain.thread_labels
+  for id in 1..=recording.links.size {
+    expect picture.tails[id] == plain.tails[id] and picture.heads[id] == plain.heads[id]
+  }
+
+  picture
+}
+
+test "the switch for parent arrows only adds arrows" (seed: u32) {
+  var rng = random.new(seed)
+  for max_links in [0, 4, 24] {
+    recording = random_recording(edit rng, max_links)
+    _ = draw_with_parents(recording)
+    _ = draw_with_parents(with_names(recording, edit rng))
+  }
+}
+
 test "the rules hold at the ends of time, and for the largest ids" {
   last = Duration.from_seconds(Int.max_value())
   (low, high) = (Int.min_value(), Int.max_value())
@@ -124,6 +147,28 @@ test "the rules hold for all families of three spans, with each link and with al
         links = possible_links(Recording { spans })
         for only in links { _ = draw_and_check(Recording { spans, links: [only] }) }
         _ = draw_and_check(Recording { spans, links })
+      }
+    }
+  }
+}
+
+test "they hold with parent arrows too, wherever the three are put in two lanes" {
+  set_time_limit(120s)
+  times = [(0, 0), (0, 1), (1, 1), (1, 2)]
+  lanes: List<Text> = ["a", each("a", "b"), each("a", "b")]
+  third_parent = each(1, 2)
+  for a in times {
+    for b in times {
+      for c in times {
+        spans = [
+          named(span(3, c.0, c.1, third_parent), lane: lanes[2]),
+          named(span(1, a.0, a.1), lane: lanes[0]),
+          named(span(2, b.0, b.1, 1), lane: lanes[1]),
+        ]
+        _ = draw_with_parents(Recording { spans })
+        for only in possible_links(Recording { spans }) {
+          _ = draw_with_parents(Recording { spans, links: [only] })
+        }
       }
     }
   }
@@ -166,6 +211,15 @@ test "a child that fits leaves its parent only for a sibling that's in the way" 
     if bars.get(id) is some(parent) and is_within(child, parent) and child.inside != id {
       expect bars.any((_, sibling) => sibling.inside == id and is_open_at(sibling, child.start))
     }
+  }
+}
+
+test "where no times tie, every parent arrow joins its spans by time alone" (seed: u32) {
+  var rng = random.new(seed)
+  recording = without_ties(plain_or_named(random_recording(edit rng), edit rng), edit rng)
+  picture = draw_with_parents(Recording { spans: recording.spans })
+  for point in picture.tails.values() + picture.heads.values() {
+    expect picture.span_by_time(point) == point.span
   }
 }
 
