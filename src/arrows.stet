@@ -4,8 +4,8 @@
 // its track, so it has to come while its own span is open and no child is covering it. Some viewers
 // judge that by the order of events and others by time alone, so it suits both where it can.
 
-import ./forest { Edge, Forest }
-import ./order { Extent, Order, has_room_for_arrows, is_in_time_order }
+import ./forest { Edge, Forest, runs_forward }
+import ./order { Extent, Order, is_in_time_order }
 import ./ties { time_of }
 import ./tracks { Place, is_innermost, is_open, is_stacked }
 
@@ -16,11 +16,12 @@ data Anchor { position: Size, is_after: Bool }
 pub data Point { passed: Size, time: Duration }
 pub data Arrow { tail: Point, head: Point }
 
-// Returns an arrow for each link.
+// Returns an arrow for each link. If an effect has ended by the time that its cause begins, the
+// head is before the tail, and the caller has to put that right.
 pub fn route(links: [Edge], forest: Forest, order: Order, places: [Place]) -> List<Arrow> {
   proved require is_stacked(order.extents, places, order.marks.size)
   proved require order.extents.size == forest.times.size, is_in_time_order(order.marks, forest)
-  proved require has_room_for_arrows(order.extents, links)
+  proved require every link in links { runs_forward(link, forest.times) }
   claim result.size == links.size
   claim every index, link in links { is_attached(result[index], link, order, places, forest) }
 
@@ -36,7 +37,13 @@ pub fn route(links: [Edge], forest: Forest, order: Order, places: [Place]) -> Li
   }
 
   clock = order.marks.map(mark => mark.time(forest.times))
-  links.map(link => route_link(link, order.extents, covers, clock))
+  links.map(link => {
+    (begin, end) = (order.extents[link.cause].begin, order.extents[link.effect].end)
+    if begin < end { return route_link(link, order.extents, covers, clock) }
+
+    // They only share an instant, and these places leave the least to put right.
+    Arrow { tail: after(begin).point(clock), head: before(end).point(clock) }
+  })
 }
 
 // For each span, the extents of those that are directly inside it, in order.

@@ -3,6 +3,7 @@
 part proofs/events
 
 import ./arrows { Arrow, Point, is_attached, is_between_marks, mark_slot }
+import ./delays
 import ./forest { Edge, Forest, Interval }
 import ./lanes { Directory }
 import ./meaning { Home }
@@ -69,7 +70,10 @@ pub fn lay_out(forest: Forest) -> Layout {
 
   var events = span_events(order, places, forest)
   add_arrows(edit events, routes, places, forest, proof_only(order))
-  add_parent_arrows(edit events, order, places, forest)
+  strays = find_strays(order, places, forest)
+  if not strays.is_empty() {
+    add_parent_arrows(edit events, strays, order, places, forest)
+  }
 
   // The sort is stable, so a tail stays ahead of a head that shares its slot and its time.
   spec unsorted = events
@@ -82,6 +86,11 @@ pub fn lay_out(forest: Forest) -> Layout {
   }
 
   proof children_stay(events, order, places, forest)
+
+  if strays.any(edge => is_backward(edge, order)) {
+    parent_tracks = forest.parents.map(parent => parent.map(span => places[span].track))
+    events = delays.put_tails_first(events, parent_tracks, track_lanes.size)
+  }
 
   Layout { events, track_lanes, directory: forest.directory }
 }
@@ -117,14 +126,25 @@ fn add_arrows(
 }
 
 // These come once the order and the tracks are settled, so unlike links they can't move a span.
-fn add_parent_arrows(edit events: List<Event>, order: Order, places: [Place], forest: Forest) {
-  edges = find_strays(order, places, forest)
-  if edges.is_empty() { return }
+fn add_parent_arrows(
+  edit events: List<Event>,
+  strays: [Edge],
+  order: Order,
+  places: [Place],
+  forest: Forest,
+) {
+  routes = arrows.route(strays, forest, order, places)
+  for index, edge in strays {
+    events.push(
+      arrow_event(:parent_tail(edge.effect), places[edge.cause].track, routes[index].tail)
+    )
+  }
 
-  for index, arrow in arrows.route(edges, forest, order, places) {
-    Edge { cause, effect } = edges[index]
-    events.push(arrow_event(:parent_tail(effect), places[cause].track, arrow.tail))
-    events.push(arrow_event(:parent_head(effect), places[effect].track, arrow.head))
+  // The heads go last, so that one which has to wait doesn't hold up a tail in its slot.
+  for index, edge in strays {
+    events.push(
+      arrow_event(:parent_head(edge.effect), places[edge.effect].track, routes[index].head)
+    )
   }
 }
 
@@ -133,12 +153,18 @@ fn find_strays(order: Order, places: [Place], forest: Forest) -> List<Edge> {
   var edges = List<Edge>()
   for child, place in places {
     parent = forest.arrow_parent(child) else continue
-    if place.inside is none and order.extents[parent].begin < order.extents[child].end {
-      edges.push(Edge { cause: parent, effect: child })
-    }
+    edge = Edge { cause: parent, effect: child }
+
+    // A parent that follows its child on one track can never be open with it.
+    follows = is_backward(edge, order) and places[parent].track == place.track
+    if place.inside is none and not follows { edges.push(edge) }
   }
 
   edges
+}
+
+fn is_backward(edge: Edge, order: Order) -> Bool {
+  order.extents[edge.effect].end < order.extents[edge.cause].begin
 }
 
 // Returns an event for each mark.

@@ -246,7 +246,7 @@ spec fn has_given_links(links: [Edge], recording: Recording) -> Bool {
   }
 }
 
-spec fn runs_forward(link: Edge, times: [Interval]) -> Bool {
+pub spec fn runs_forward(link: Edge, times: [Interval]) -> Bool {
   link.cause < times.size
     and link.effect < times.size
     and times[link.cause].start <= times[link.effect].end

@@ -8,7 +8,8 @@ import graph { Graph }
 const unreached = Int.max_value()
 
 // Numbers the strongly connected components, by Kosaraju's algorithm. Nodes have the same level if
-// they're on a cycle together, which is only tested.
+// they're on a cycle together, which is only tested. So is that levels rise with the nodes'
+// numbers, except where an edge leads to a higher number.
 pub fn levels(graph: Graph) -> List<Int> {
   proved require every from in 0..graph.node_count {
     every to: u32 {
@@ -19,7 +20,7 @@ pub fn levels(graph: Graph) -> List<Int> {
   claim result.size == graph.node_count
   claim every from in 0..graph.node_count { leads_no_higher(from, graph, result) }
 
-  nodes: List<Int> = List.filled_by(graph.node_count, node => node)
+  nodes: List<Int> = List.filled_by(graph.node_count, node => graph.node_count - 1 - node)
   starts = graph.reversed().postorder(nodes).reversed()
 
   var levels = List.filled(graph.node_count, unreached), pending = List<u32>()

@@ -14,6 +14,10 @@ test "nodes share a level exactly when each reaches the other" (edges: List<(Nod
   }
 }
 
+test "levels keep the nodes' order where edges only lead back" (edges: List<(Node, Node)>) {
+  expect levels(graph_of(edges.filter(((from, to)) => to < from))).is_sorted()
+}
+
 test "the order is the graph package's" (edges: List<(Node, Node)>, first: List<Node>) {
   graph = graph_of(edges.filter(((from, to)) => to < from))
   starts = first.map(node => Int(node)) + List.filled_by(7, node => 6 - node)

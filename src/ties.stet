@@ -12,8 +12,8 @@ import ./order { Mark }
 import ./room { Room }
 import ./search { Rank, Search, Visit, is_ranked }
 
-// Two marks, as nodes of a graph. The first has to come after the second.
-type Wait = (Int, Int)
+// Two marks or events, as nodes of a graph. The first has to come after the second.
+pub type Wait = (Int, Int)
 
 pub fn sorted_marks(forest: Forest) -> List<Mark> {
   claim has_every_mark(result, forest)
@@ -139,7 +139,7 @@ fn awaited(node: u32, room: Room, forest: Forest) -> u32? {
   if other.time(forest.times) == mark.time(forest.times) { u32(to_node(other)) } else { none }
 }
 
-fn levels_of(node_count: Size, waits: [Wait]) -> List<Int> {
+pub fn levels_of(node_count: Size, waits: [Wait]) -> List<Int> {
   proved require every wait in waits { 0 <= wait.0 < node_count and 0 <= wait.1 < node_count }
   claim result.size == node_count
   claim every wait in waits { result[wait.1] <= result[wait.0] }
@@ -299,7 +299,7 @@ fn add_if_tied(edit waits: List<Wait>, forest: Forest, earlier: Mark, later: Mar
 fn graph_of(node_count: Size, edges: [(Int, Int)]) -> Graph {
   proved require every edge in edges { 0 <= edge.0 < node_count and 0 <= edge.1 < node_count }
 
-  if max(node_count, edges.size) > 1 << 30 { panic("a graph holds at most 2^30 marks or waits") }
+  if max(node_count, edges.size) > 1 << 30 { panic("a graph holds at most 2^30 nodes or waits") }
   Graph.from_edges(node_count, edges) else never
 }
 

@@ -2,11 +2,11 @@
 
 import timeline { Link, Recording, Span }
 import ../src/samples { link, named, span }
-import ./rules { draw_and_check }
+import ./rules { draw_and_check, draw_with_parents }
 import ./viewer { Picture }
 
 fn draw(spans: [Span], links: [Link] = []) -> Picture {
-  draw_and_check(Recording { spans, links, parent_arrows: true })
+  draw_with_parents(Recording { spans, links })
 }
 
 // A line for each arrow, in the order of their ids. "1@9" is span 1 at 9us.
@@ -84,4 +84,51 @@ test "a child that its parent follows on one track gets none, since a link would
   picture = draw(spans)
   expect picture.arrows().is_empty() and picture.bar(1).track == 1 and picture.bar(2).track == 1
   expect draw(spans, [link(1, 2)]).bar(1).track == 2
+}
+
+test "a child in another lane gets one if it ends as its parent starts, whichever is listed first" {
+  (start, end) = (each(0, 10), each(10, 20))
+  var spans: List<Span> = [span(1, 10, end), named(span(2, start, 10, 1), lane: "io")]
+  if each(false, true) { spans.reverse() }
+  expect draw(spans).arrows() == ["parent 1: 1@10 to 2@10"]
+}
+
+test "so does one on another track of its parent's lane" {
+  picture = draw([span(1, 0, 30), span(2, 10, 20, 1), span(3, 5, 10, 2)])
+  expect picture.bar(2).inside == 1 and picture.arrows() == ["parent 1: 2@10 to 3@10"]
+}
+
+test "so does a call that comes back to the first lane in that instant" {
+  var spans: List<Span> = [
+    named(span(1, 10, 20), lane: "ui"),
+    named(span(2, 10, 10, 1), lane: "io"),
+    named(span(3, 10, 10, 2), lane: "ui"),
+  ]
+
+  if each(false, true) { spans.reverse() }
+  picture = draw(spans)
+  expect picture.heads.size == 2 and picture.thread_labels.size == 2
+}
+
+test "a link keeps its arrow if it leaves from a track that has to wait" {
+  spans = [
+    named(span(1, 10, 20), lane: "a"),
+    named(span(2, 0, 10, 1), lane: "b"),
+    named(span(3, 10, 15), lane: "b"),
+    named(span(4, 10, 10), lane: "c"),
+  ]
+
+  expect draw(spans, [link(3, 4)]).arrows() == ["link 1: 3@10 to 4@10", "parent 2: 1@10 to 2@10"]
+}
+
+test "arrows that would each have to wait for the other are left out, and take no ids" {
+  spans = [
+    named(span(1, 10, 20), lane: "a"),
+    named(span(2, 10, 20), lane: "b"),
+    named(span(3, 0, 10, 1), lane: "b"),
+    named(span(4, 0, 10, 2), lane: "a"),
+    named(span(5, 0, 10, 1), lane: "c"),
+  ]
+
+  expect draw(spans).arrows() == ["parent 1: 1@10 to 5@10"]
 }

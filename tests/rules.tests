@@ -7,7 +7,7 @@ import ./drawn {
   Home, drawn_end, home_of, parent_in_lane, plain_or_named, possible_links, random_recording,
   with_names,
 }
-import ./viewer { Bar, Picture, view }
+import ./viewer { Bar, Picture, Step, view }
 
 // The viewer itself checks nesting and the order of times.
 pub fn draw_and_check(recording: Recording) -> Picture {
@@ -98,7 +98,7 @@ test "the rules hold for any spans, names and links" (seed: u32) {
 pub fn draw_with_parents(recording: Recording) -> Picture {
   plain = draw_and_check(Recording { ..recording, parent_arrows: false })
   picture = draw_and_check(Recording { ..recording, parent_arrows: true })
-  expect picture.bars == plain.bars and picture.steps == plain.steps
+  expect picture.bars == plain.bars and settled_steps(picture) == settled_steps(plain)
   expect picture.process_labels == plain.process_labels
   expect picture.thread_labels == plain.thread_labels
   for id in 1..=recording.links.size {
@@ -108,12 +108,42 @@ pub fn draw_with_parents(recording: Recording) -> Picture {
   picture
 }
 
+// The begins and ends in order. Where a child ends as its parent starts on another track, one track
+// may have had to wait for another, so each track's steps of that instant are put together.
+fn settled_steps(picture: Picture) -> List<Step> {
+  touches = picture.bars.filter_map((_, child) => {
+    parent = picture.bar(try child.args.parent)
+    if child.end == parent.start and child.track != parent.track { parent.start } else { none }
+  })
+
+  picture.steps.sorted_by(step => {
+    (step.time, if touches.has(step.time) { picture.bar(step.span).track } else { 0 })
+  })
+}
+
 test "the switch for parent arrows only adds arrows" (seed: u32) {
   var rng = random.new(seed)
   for max_links in [0, 4, 24] {
     recording = random_recording(edit rng, max_links)
     _ = draw_with_parents(recording)
     _ = draw_with_parents(with_names(recording, edit rng))
+  }
+}
+
+fn depth_of(id: Int, recording: Recording) -> Int {
+  parent = recording.spans.first_where(given => given.id == id)?.parent else return 0
+  depth_of(parent, recording) + 1
+}
+
+test "where calls only go down a chain of services, no tie costs a child its arrow" (seed: u32) {
+  var rng = random.new(seed)
+  for _ in 0..5 {
+    drawn = random_recording(edit rng, max_links: 0)
+    spans = drawn.spans.map(given => named(given, "service {depth_of(given.id, drawn)}"))
+    picture = draw_with_parents(Recording { ..drawn, spans })
+    expect picture.heads.size == spans.count(child => {
+      child.parent is some(parent) and picture.bar(parent).start <= drawn_end(child, drawn).micros()
+    })
   }
 }
 
