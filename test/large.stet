@@ -1,5 +1,6 @@
 // Writes a million spans and links in each of the shapes that would expose a quadratic step or a
-// deep recursion, with and without names, and prints how long each took.
+// deep recursion, with and without names, and some with parent arrows. It prints how long each
+// took.
 
 import timeline { Link, Recording, Span }
 
@@ -7,7 +8,7 @@ const count = 1_000_000
 const lane_count = 100_000
 const process_count = 1_000
 
-type Shape = deep | deep_instant | forked_instant | in_turn | overlapping | one_instant
+type Shape = deep | deep_instant | forked_instant | in_turn | overlapping | one_instant | at_start
 
 // `inherited` names only the root, at a length that would be slow to copy or hash for each span.
 type Naming = unnamed | inherited | many_lanes
@@ -22,6 +23,8 @@ fn make_span(shape: Shape, id: Int) -> Span {
     :in_turn => (id, id + 1, 0)
     :overlapping => (id, id + count, 0)
     :one_instant => (0, 0, 0)
+    // The root lasts, so children in other lanes end before it begins.
+    :at_start => (0, Int(id == 1), 0)
   }
 
   Span { id, name: "work", start: start * 1us, end: end * 1us, parent }
@@ -44,16 +47,19 @@ fn make_link(shape: Shape, id: Int) -> Link {
   Link { cause: id, effect: if shape is :in_turn { 0 } else { (id + 1) % count } }
 }
 
-fn run(shape: Shape, naming: Naming) {
+// Parent arrows are turned on if the caller says how many to expect.
+fn run(shape: Shape, naming: Naming, parent_arrows: Int? = none) {
   recording = Recording {
     spans: List.filled_by(count, id => with_names(make_span(shape, id), naming)),
     links: List.filled_by(count, id => make_link(shape, id)),
+    parent_arrows: parent_arrows is not none,
   }
 
   started = Clock.monotonic()
-  var lines = 0, labels = 0, processes = 0, extra_tracks = 0
+  var lines = 0, labels = 0, processes = 0, extra_tracks = 0, parent_events = 0
   timeline.write(recording, chunk => {
     lines += chunk.count("\n")
+    if recording.parent_arrows { parent_events += chunk.count(`"cat":"parent"`) }
     if naming is not :unnamed {
       labels += chunk.count(`"ph":"M"`)
       processes += chunk.count(`"process_name"`)
@@ -61,10 +67,13 @@ fn run(shape: Shape, naming: Naming) {
     }
   })
 
-  Console.print("{shape}, {naming}: {Clock.monotonic() - started}")
+  Console.print(
+    "{shape}, {naming}, {parent_events / 2} parent arrows: {Clock.monotonic() - started}"
+  )
 
   // Each span and each link has two events, and there's a line before and after them all.
-  if lines != 4 * count + labels + 2 { panic("events were lost or repeated") }
+  if lines != 4 * count + labels + parent_events + 2 { panic("events were lost or repeated") }
+  if parent_events != 2 * (parent_arrows else 0) { panic("parent arrows were lost or repeated") }
 
   lanes = labels / 2 - processes - extra_tracks
   expected = match naming {
@@ -78,10 +87,17 @@ fn run(shape: Shape, naming: Naming) {
 
 fn main() {
   for shape in Shape.all {
+    if shape is :at_start { continue }  // It's only unlike :one_instant with parent arrows.
+
     run(shape, :unnamed)
     run(shape, :many_lanes)
   }
 
   run(:deep, :inherited)
   run(:overlapping, :inherited)
+
+  // The root gets none, and nor does its first child, which it links to. With many lanes, neither
+  // do the others in the root's own.
+  run(:overlapping, :unnamed, parent_arrows: count - 2)
+  run(:at_start, :many_lanes, parent_arrows: count - 1 - count / lane_count)
 }
