@@ -45,6 +45,15 @@ fn layout_of(recording: Recording) -> events.Layout fails Problem {
   claim if succeeds { rules.ends_close_the_innermost(result.events) }
   claim if succeeds { rules.spans_keep_their_times(result.events, recording) }
   claim if succeeds { rules.arrows_join_their_spans(result.events, recording) }
+  claim if succeeds {
+    rules.parent_arrows_join_their_spans(result.events, recording.spans)
+  }
+
+  claim if succeeds {
+    rules.only_strays_have_parent_arrows(result.events, recording)
+  }
+
+  claim if succeeds { rules.strays_have_parent_arrows(result.events, recording) }
   claim if succeeds { rules.only_parents_enclose(result.events, recording.spans) }
   claim if succeeds {
     rules.children_stay_when_they_fit(result.events, result.homes(), recording.spans)

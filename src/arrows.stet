@@ -175,7 +175,7 @@ fn Anchor.marks_passed(self) -> Int { @position + Int(@is_after) }
 fn before(position: Size) -> Anchor { Anchor { position, is_after: false } }
 fn after(position: Size) -> Anchor { Anchor { position, is_after: true } }
 
-// Whether a viewer would draw this arrow from the link's cause to its effect.
+// Whether a viewer would draw this arrow from the link's cause to its effect, if its tail is first.
 pub spec fn is_attached(
   arrow: Arrow,
   link: Edge,
@@ -187,7 +187,11 @@ pub spec fn is_attached(
     and is_innermost(link.effect, arrow.head.passed, order.extents, places)
     and is_between_marks(arrow.tail.time, arrow.tail.passed, order, forest)
     and is_between_marks(arrow.head.time, arrow.head.passed, order, forest)
-    and arrow.tail.key() <= arrow.head.key()
+    and if order.extents[link.cause].begin < order.extents[link.effect].end {
+      arrow.tail.key() <= arrow.head.key()
+    } else {
+      arrow.tail.time == arrow.head.time
+    }
 }
 
 // Whether a time is no earlier than the last mark that has passed, and no later than the next.

@@ -5,40 +5,76 @@
 // track waits instead, until the arrow has left the parent. No track's own events change order, so
 // a viewer draws the same spans, and attaches the other arrows as it would have.
 
-import ./events { Event, Kind }
+part proofs/delays
+
+import ./events { Event, Kind, has_parent_tails_first, has_tails_first }
 import ./ties { Wait, levels_of }
+import ./viewing { open_spans }
 
 // Returns the events with each head after its tail. A parent arrow is left out if its tail in turn
 // has to wait for its head. `parent_tracks` has an item for each span.
 pub fn put_tails_first(events: [Event], parent_tracks: [Size?], track_count: Size) -> List<Event> {
+  proved require are_in_range(events, parent_tracks, track_count), can_be_delayed(events)
+  claim are_delayed(result, events, parent_tracks)
+
   tails = find_tails(events)
-  levels = levels_of(events.size, find_waits(events, tails, parent_tracks, track_count))
-
-  var tangled = Set<Size>()
-  for at, event in events {
-    if event.kind is :parent_head(child)
-        and tails.get(event.kind) is some(tail)
-        and at < tail
-        and levels[at] == levels[tail] {
-      tangled.add(child)
-    }
-  }
-
-  var sources: List<Size> = List.filled_by(events.size, at => at)
-  sources.retain(at => not is_among(events[at].kind, tangled))
-  sources.sort_by(at => (events[at].time, levels[at], at))
-  sources.map(at => events[at])
+  levels = find_levels(events, tails, parent_tracks, track_count)
+  tangled = find_tangled(events, tails, levels)
+  sources = in_order(events, levels, tangled)
+  delayed = sources.map(at => events[at])
+  proof sorting_delays(delayed, sources, events, levels, tangled, parent_tracks)
+  delayed
 }
 
 // For each kind of head, the position of its tail.
 fn find_tails(events: [Event]) -> Map<Kind, Size> {
+  proved require has_no_repeats(events)
+  claim are_tails(result, events, events.size)
+
   var tails = Map<Kind, Size>()
   for at, event in events {
-    if event.kind is :tail(link) { tails[:head(link)] = at }
-    if event.kind is :parent_tail(child) { tails[:parent_head(child)] = at }
+    invariant are_tails(tails, events, at)
+
+    if head_for(event.kind) is some(head) { tails[head] = at }
   }
 
   tails
+}
+
+fn head_for(kind: Kind) -> Kind? {
+  match kind {
+    :tail(link) => :head(link)
+    :parent_tail(child) => :parent_head(child)
+    :begin(_) | :end(_) | :head(_) | :parent_head(_) => none
+  }
+}
+
+// Returns a level for each event, which is no lower than those of the events that it waits for.
+fn find_levels(
+  events: [Event],
+  tails: Map<Kind, Size>,
+  parent_tracks: [Size?],
+  track_count: Size,
+) -> List<Int> {
+  proved require are_in_range(events, parent_tracks, track_count),
+    are_tails(tails, events, events.size)
+  claim are_levels(result, events, parent_tracks)
+
+  waits = find_waits(events, tails, parent_tracks, track_count)
+  levels = levels_of(events.size, waits)
+  prove every j, later in events {
+    every i in 0..j {
+      every track: Size {
+        if has_turn(events[i], track, parent_tracks) and has_turn(later, track, parent_tracks) {
+          levels[i] <= levels[j]
+        }
+      }
+    }
+  } by {
+    turns_rise(i, j, track, levels, waits, events, parent_tracks)
+  }
+
+  levels
 }
 
 // An event waits for the one before it on its track, and a head for its tail. A child's begin has a
@@ -49,8 +85,23 @@ fn find_waits(
   parent_tracks: [Size?],
   track_count: Size,
 ) -> List<Wait> {
+  proved require are_in_range(events, parent_tracks, track_count),
+    are_tails(tails, events, events.size)
+  claim are_waits(result, events, parent_tracks, events.size)
+  claim every at, event in events {
+    if tails.get(event.kind) is some(tail) { result.has((at, tail)) }
+  }
+
   var waits = List<Wait>(), latest: List<Size?> = List.filled(track_count, none)
   for at, event in events {
+    invariant are_waits(waits, events, parent_tracks, at)
+    invariant every i in 0..at {
+      if tails.get(events[i].kind) is some(tail) { waits.has((i, tail)) }
+    }
+
+    invariant latest.size == track_count
+      and every track, turn in latest { turn == last_turn(track, at, events, parent_tracks) }
+
     if tails.get(event.kind) is some(tail) { waits.push((at, tail)) }
     take_turn(edit waits, edit latest, event.track, at)
     if event.kind is :begin(span) and parent_tracks[span] is some(track) and track != event.track {
@@ -62,7 +113,49 @@ fn find_waits(
 }
 
 fn take_turn(edit waits: List<Wait>, edit latest: List<Size?>, track: Size, at: Size) {
+  proved require track < latest.size
+
   if replace(edit latest[track], at) is some(previous) { waits.push((at, previous)) }
+}
+
+// The children whose arrows' heads are before their tails, and on a cycle with them.
+fn find_tangled(events: [Event], tails: Map<Kind, Size>, levels: [Int]) -> Set<Size> {
+  proved require are_tails(tails, events, events.size), levels.size == events.size
+  claim are_tangled(result, events, levels, events.size)
+
+  var tangled = Set<Size>()
+  for at, event in events {
+    invariant are_tangled(tangled, events, levels, at)
+
+    if event.kind is :parent_head(child)
+        and tails.get(event.kind) is some(tail)
+        and at < tail
+        and levels[at] == levels[tail] {
+      tangled.add(child)
+    }
+  }
+
+  tangled
+}
+
+// Returns the positions of the events that are kept, in their new order.
+fn in_order(events: [Event], levels: [Int], tangled: Set<Size>) -> List<Size> {
+  proved require levels.size == events.size
+  claim are_sources(result, events, levels, tangled)
+
+  var sources = List<Size>()
+  for at, event in events {
+    invariant every j, source in sources {
+      source < at and every i in 0..j { sources[i] < source }
+    }
+
+    invariant every i in 0..at { sources.has(i) == not is_among(events[i].kind, tangled) }
+
+    if not is_among(event.kind, tangled) { sources.push(at) }
+  }
+
+  sources.sort_by(at => (events[at].time, levels[at], at))
+  sources
 }
 
 fn is_among(kind: Kind, children: Set<Size>) -> Bool {
@@ -70,4 +163,65 @@ fn is_among(kind: Kind, children: Set<Size>) -> Bool {
     :parent_tail(child) | :parent_head(child) => children.has(child)
     :begin(_) | :end(_) | :tail(_) | :head(_) => false
   }
+}
+
+pub spec fn has_kind(events: [Event], kind: Kind) -> Bool {
+  any event in events { event.kind == kind }
+}
+
+pub spec fn has_no_repeats(events: [Event]) -> Bool {
+  every j, later in events {
+    every i in 0..j { events[i].kind != later.kind }
+  }
+}
+
+// Whether the events are in time order, and the only heads that are early are parent arrows',
+// within an instant.
+pub spec fn can_be_delayed(events: [Event]) -> Bool {
+  has_no_repeats(events) and has_tails_first(events) and every j, later in events {
+    every i in 0..j {
+      events[i].time <= later.time
+        and if head_for(later.kind) == events[i].kind { events[i].time == later.time }
+    }
+  }
+}
+
+// Whether each event finds the same spans open as it did, and all that's lost is parent arrows
+// whose heads were early.
+pub spec fn are_delayed(delayed: [Event], events: [Event], parent_tracks: [Size?]) -> Bool {
+  has_no_repeats(delayed)
+    and has_tails_first(delayed)
+    and has_parent_tails_first(delayed)
+    and (every j, later in delayed {
+      every i in 0..j { delayed[i].time <= later.time }
+    })
+    and (every at, event in delayed {
+      any source, original in events {
+        original == event and every track: Size {
+          if has_turn(event, track, parent_tracks) {
+            open_spans(track, delayed, at) == open_spans(track, events, source)
+          }
+        }
+      }
+    })
+    and every event in events {
+      has_kind(delayed, event.kind) or is_left_out(event.kind, delayed, events)
+    }
+}
+
+pub spec fn is_left_out(kind: Kind, delayed: [Event], events: [Event]) -> Bool {
+  kind is :parent_tail(child) | :parent_head(child)
+    and not has_kind(delayed, :parent_tail(child))
+    and not has_kind(delayed, :parent_head(child))
+    and any j, tail in events {
+      tail.kind == :parent_tail(child) and any i in 0..j { events[i].kind == :parent_head(child) }
+    }
+}
+
+pub spec fn has_turn(event: Event, track: Int, parent_tracks: [Size?]) -> Bool {
+  event.track == track
+    or (event.kind is :begin(span)
+      and span < parent_tracks.size
+      and parent_tracks[span] is some(other)
+      and other == track)
 }

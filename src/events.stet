@@ -1,13 +1,13 @@
 // Lays out a recording as the events that a viewer reads, in the order that it has to read them.
 
-part proofs/events
+part proofs/events, proofs/drawing
 
 import ./arrows { Arrow, Point, is_attached, is_between_marks, mark_slot }
-import ./delays
+import ./delays { are_delayed, has_kind, has_no_repeats, is_left_out }
 import ./forest { Edge, Forest, Interval }
 import ./lanes { Directory }
 import ./meaning { Home }
-import ./order { Order, is_in_time_order, surrounds_children }
+import ./order { Order, has_room_for_arrows, is_in_time_order, surrounds_children }
 import ./ties { time_of }
 import ./tracks { Place, is_innermost, is_open, is_stacked, is_top, keeps_children }
 import ./viewing { innermost, open_spans, stays_unless_blocked }
@@ -20,7 +20,7 @@ pub type Kind =
   | parent_tail(child: Size)
   | parent_head(child: Size)
 
-// Events are sorted by slot, and within a slot by time.
+// Events are sorted by slot, and within a slot by time, unless a track waits for a parent arrow.
 pub data Event { kind: Kind, track: Size, time: Duration, slot: Int }
 
 // `track_lanes` has each track's lane, and `directory` has that lane's names.
@@ -64,35 +64,63 @@ pub fn lay_out(forest: Forest) -> Layout {
     }
   }
 
+  // A child has at most one parent arrow, and has it if it's due.
+  claim every child in 0..forest.times.size { is_paired(child, result.events) }
+  claim has_parent_tails_first(result.events)
+  claim every at, event in result.events {
+    if event.kind is :begin(child) {
+      has_due_arrow(child, innermost(event.track, result.events, at), result.events, forest)
+    }
+  }
+
   order = Order.of(forest)
   (places, track_lanes) = tracks.assign(order, forest)
-  routes = arrows.route(forest.links, forest, order, places)
-
-  var events = span_events(order, places, forest)
-  add_arrows(edit events, routes, places, forest, proof_only(order))
   strays = find_strays(order, places, forest)
-  if not strays.is_empty() {
-    add_parent_arrows(edit events, strays, order, places, forest)
-  }
-
-  // The sort is stable, so a tail stays ahead of a head that shares its slot and its time.
-  spec unsorted = events
-  events.sort_by(event => (event.slot, event.time))
-  proof sorting_makes_layout(events, unsorted, routes, order, places, forest)
-  prove every at, event in events {
-    is_in_place(event, innermost(event.track, events, at), forest)
-  } by {
-    event_is_in_place(at, events, order, places, forest)
-  }
-
-  proof children_stay(events, order, places, forest)
-
+  var events = sorted_events(strays, order, places, forest)
   if strays.any(edge => is_backward(edge, order)) {
-    parent_tracks = forest.parents.map(parent => parent.map(span => places[span].track))
-    events = delays.put_tails_first(events, parent_tracks, track_lanes.size)
+    events = with_delays(events, track_lanes.size, places, forest, proof_only(order))
   }
 
   Layout { events, track_lanes, directory: forest.directory }
+}
+
+// A parent arrow's head may still be before its tail here, if the two share an instant.
+fn sorted_events(strays: [Edge], order: Order, places: [Place], forest: Forest) -> List<Event> {
+  proved require is_placed(order, places, forest), are_strays(strays, order, places, forest)
+  claim is_drawing(result, order, places, forest)
+  claim are_early_heads_tied(result, order, forest)
+
+  routes = arrows.route(forest.links, forest, order, places)
+  var events = span_events(order, places, forest)
+  add_arrows(edit events, routes, places, forest, proof_only(order))
+  spec plain = events
+  events.append(parent_events(strays, order, places, forest))
+  spec added = events[plain.size..]
+
+  // The sort is stable, so a tail stays ahead of a head that shares its slot and its time.
+  events.sort_by(event => (event.slot, event.time))
+  proof sorting_makes_drawing(events, plain, added, routes, order, places, forest)
+  events
+}
+
+fn with_delays(
+  events: [Event],
+  track_count: Size,
+  places: [Place],
+  forest: Forest,
+  order: ProofOnly<Order>,
+) -> List<Event> {
+  proved require is_placed(order, places, forest),
+    every place in places { place.track < track_count }
+  proved require is_drawing(events, order, places, forest),
+    are_early_heads_tied(events, order, forest)
+  claim is_drawing(result, order, places, forest) and has_parent_tails_first(result)
+
+  parent_tracks = forest.parents.map(parent => parent.map(span => places[span].track))
+  proof drawing_has_no_repeats(events, order, places, forest)
+  delayed = delays.put_tails_first(events, parent_tracks, track_count)
+  proof delays_keep_drawing(delayed, events, parent_tracks, order, places, forest)
+  delayed
 }
 
 fn add_arrows(
@@ -126,44 +154,67 @@ fn add_arrows(
 }
 
 // These come once the order and the tracks are settled, so unlike links they can't move a span.
-fn add_parent_arrows(
-  edit events: List<Event>,
-  strays: [Edge],
-  order: Order,
-  places: [Place],
-  forest: Forest,
-) {
+fn parent_events(strays: [Edge], order: Order, places: [Place], forest: Forest) -> List<Event> {
+  proved require is_placed(order, places, forest), are_strays(strays, order, places, forest)
+  claim are_parent_events(result, order, places, forest)
+
+  if strays.is_empty() { return [] }
+
   routes = arrows.route(strays, forest, order, places)
-  for index, edge in strays {
-    events.push(
-      arrow_event(:parent_tail(edge.effect), places[edge.cause].track, routes[index].tail)
-    )
-  }
+  tails = List.filled_by(strays.size, index => {
+    Edge { cause, effect } = strays[index]
+    arrow_event(:parent_tail(effect), places[cause].track, routes[index].tail)
+  })
+
+  heads = List.filled_by(strays.size, index => {
+    child = strays[index].effect
+    arrow_event(:parent_head(child), places[child].track, routes[index].head)
+  })
+
+  proof routes_make_parent_events(tails, heads, strays, routes, order, places, forest)
 
   // The heads go last, so that one which has to wait doesn't hold up a tail in its slot.
-  for index, edge in strays {
-    events.push(
-      arrow_event(:parent_head(edge.effect), places[edge.effect].track, routes[index].head)
-    )
-  }
+  tails + heads
 }
 
 // Returns an edge from its parent to each child that's to have a parent arrow.
 fn find_strays(order: Order, places: [Place], forest: Forest) -> List<Edge> {
-  var edges = List<Edge>()
-  for child, place in places {
-    parent = forest.arrow_parent(child) else continue
-    edge = Edge { cause: parent, effect: child }
+  proved require order.extents.size == places.size == forest.times.size
+  claim are_strays(result, order, places, forest)
 
-    // A parent that follows its child on one track can never be open with it.
-    follows = is_backward(edge, order) and places[parent].track == place.track
-    if place.inside is none and not follows { edges.push(edge) }
+  var edges = List<Edge>()
+  for child in 0..places.size {
+    invariant every edge in edges {
+      edge.effect < child and stray_edge(edge.effect, order, places, forest) == edge
+    }
+
+    invariant every j, edge in edges {
+      every i in 0..j { edges[i].effect < edge.effect }
+    }
+
+    invariant every other in 0..child {
+      if stray_edge(other, order, places, forest) is some(edge) { edges.has(edge) }
+    }
+
+    if stray_edge(child, order, places, forest) is some(edge) { edges.push(edge) }
   }
 
   edges
 }
 
+fn stray_edge(child: Size, order: Order, places: [Place], forest: Forest) -> Edge? {
+  proved require child < places.size, order.extents.size == places.size == forest.times.size
+
+  edge = Edge { cause: try forest.arrow_parent(child), effect: child }
+
+  // A parent that follows its child on one track can never be open with it.
+  follows = is_backward(edge, order) and places[edge.cause].track == places[child].track
+  if places[child].inside is none and not follows { edge } else { none }
+}
+
 fn is_backward(edge: Edge, order: Order) -> Bool {
+  proved require max(edge.cause, edge.effect) < order.extents.size
+
   order.extents[edge.effect].end < order.extents[edge.cause].begin
 }
 
@@ -225,6 +276,34 @@ pub spec fn has_tails_first(events: [Event]) -> Bool {
   }
 }
 
+pub spec fn has_parent_arrow(child: Size, events: [Event]) -> Bool {
+  has_kind(events, :parent_tail(child))
+}
+
+// Whether a child has one parent arrow's two events, or none.
+pub spec fn is_paired(child: Size, events: [Event]) -> Bool {
+  events.count(event => event.kind == :parent_tail(child))
+    == events.count(event => event.kind == :parent_head(child))
+    <= 1
+}
+
+pub spec fn has_parent_tails_first(events: [Event]) -> Bool {
+  every j, later in events {
+    every i in 0..j {
+      not (later.kind is :parent_tail(child) and events[i].kind == :parent_head(child))
+    }
+  }
+}
+
+// Whether a child that begins inside `top` has a parent arrow if it must, and only if it may.
+spec fn has_due_arrow(child: Size, top: Size?, events: [Event], forest: Forest) -> Bool {
+  if top is none and forest.arrow_parent(child) is some(parent) {
+    has_parent_arrow(child, events) or forest.times[child].end == forest.times[parent].start
+  } else {
+    not has_parent_arrow(child, events)
+  }
+}
+
 // Whether an event does what it's meant to, given the span that's innermost on its track.
 spec fn is_in_place(event: Event, top: Size?, forest: Forest) -> Bool {
   match event.kind {
@@ -233,7 +312,7 @@ spec fn is_in_place(event: Event, top: Size?, forest: Forest) -> Bool {
     :tail(link) => link < forest.links.size and top == forest.links[link].cause
     :head(link) => link < forest.links.size and top == forest.links[link].effect
     :parent_tail(child) => top is not none and top == forest.arrow_parent(child)
-    :parent_head(child) => top == child
+    :parent_head(child) => top == child and forest.arrow_parent(child) is not none
   }
 }
 

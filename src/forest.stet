@@ -5,7 +5,7 @@ part proofs/forest
 
 import ./ancestry { ancestor, are_depths, count_ancestors }
 import ./lanes { Directory, are_given_lanes, find_lanes }
-import ./meaning { ancestor_id, has_problem, home_of, is_drawn_end }
+import ./meaning { ancestor_id, has_link, has_problem, home_of, is_drawn_end }
 import ./recording { Link, Problem, Recording, Span }
 
 pub data Interval { start: Duration, end: Duration } where start <= end
@@ -76,6 +76,13 @@ pub fn Forest.arrow_parent(self, child: Size) -> Size? {
 
 // Each span's parent, unless a link already leads from it, or the arrow would run back in time.
 fn find_arrow_parents(parents: [Size?], links: [Edge], times: [Interval]) -> List<Size?> {
+  proved require parents.size == times.size, every link in links { link.effect < times.size }
+  proved require every parent in parents {
+    if parent is some(index) { index < times.size }
+  }
+
+  claim are_arrow_parents(result, parents, links, times)
+
   var found = copy parents
   for child, maybe_parent in parents {
     if maybe_parent is some(parent) and times[child].end < times[parent].start {
@@ -83,7 +90,9 @@ fn find_arrow_parents(parents: [Size?], links: [Edge], times: [Interval]) -> Lis
     }
   }
 
-  for link in links {
+  for at, link in links {
+    invariant are_arrow_parents(found, parents, links[..at], times)
+
     if parents[link.effect] == link.cause { found[link.effect] = none }
   }
 
@@ -195,6 +204,33 @@ pub spec fn Forest.stands_for(self, recording: Recording) -> Bool {
     and has_given_homes(@lanes, @directory, recording.spans)
     and has_parents_in_lanes(@parents, @lanes, recording.spans)
     and has_given_links(@links, recording)
+    and has_arrow_parents(self, recording)
+}
+
+spec fn has_arrow_parents(forest: Forest, recording: Recording) -> Bool {
+  every child, span in recording.spans {
+    every parent, other in recording.spans {
+      (forest.arrow_parent(child) == parent)
+        == (recording.parent_arrows
+          and span.parent == other.id
+          and not has_link(recording, other.id, span.id)
+          and runs_forward(Edge { cause: parent, effect: child }, forest.times))
+    }
+  }
+}
+
+spec fn are_arrow_parents(
+  found: [Size?],
+  parents: [Size?],
+  links: [Edge],
+  times: [Interval],
+) -> Bool {
+  found.size == parents.size and every child, parent in parents {
+    is_due = parent is some(cause)
+      and runs_forward(Edge { cause, effect: child }, times)
+      and not links.has(Edge { cause, effect: child })
+    found[child] == if is_due { parent } else { none }
+  }
 }
 
 spec fn has_unique_ids(spans: [Span]) -> Bool {

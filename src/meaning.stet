@@ -54,6 +54,10 @@ pub spec fn has_id(spans: [Span], id: Int) -> Bool {
   any span in spans { span.id == id }
 }
 
+pub spec fn has_link(recording: Recording, cause: Int, effect: Int) -> Bool {
+  any link in recording.links { link.cause == cause and link.effect == effect }
+}
+
 // The id of the span that's this many generations above another.
 pub spec fn ancestor_id(id: Int, generations: Int, spans: [Span]) -> Int? {
   if generations <= 0 { return id }

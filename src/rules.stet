@@ -2,8 +2,11 @@
 // use the caller's own ids and times, and nothing that the layout works out. `homes` has the names
 // of each track's process and lane.
 
-import ./events { Event, appears_once, has_one_arrow, has_tails_first }
-import ./meaning { Home, home_of, is_drawn_end }
+import ./events {
+  Event, appears_once, has_one_arrow, has_parent_arrow, has_parent_tails_first, has_tails_first,
+  is_paired,
+}
+import ./meaning { Home, has_link, home_of, is_drawn_end }
 import ./recording { Recording, Span }
 import ./viewing { innermost, stays_unless_blocked }
 
@@ -36,6 +39,53 @@ pub spec fn arrows_join_their_spans(events: [Event], recording: Recording) -> Bo
         :begin(_) | :end(_) | :parent_tail(_) | :parent_head(_) => true
       }
     }
+}
+
+// No child has two, and each leaves the child's parent and then reaches the child.
+pub spec fn parent_arrows_join_their_spans(events: [Event], spans: [Span]) -> Bool {
+  (every child in 0..spans.size { is_paired(child, events) })
+    and has_parent_tails_first(events)
+    and every at, event in events {
+      top = innermost(event.track, events, at)
+      match event.kind {
+        :parent_tail(child) =>
+          child < spans.size and id_of(top, spans) is some(id) and spans[child].parent == id
+        :parent_head(child) => child < spans.size and top == child
+        :begin(_) | :end(_) | :tail(_) | :head(_) => true
+      }
+    }
+}
+
+pub spec fn only_strays_have_parent_arrows(events: [Event], recording: Recording) -> Bool {
+  every at, event in events {
+    if event.kind is :begin(child) and has_parent_arrow(child, events) {
+      recording.parent_arrows and is_stray(child, at, events, recording)
+    }
+  }
+}
+
+// This leaves out a child that ends as its parent starts, or earlier.
+pub spec fn strays_have_parent_arrows(events: [Event], recording: Recording) -> Bool {
+  every at, event in events {
+    every parent in recording.spans {
+      if recording.parent_arrows
+          and event.kind is :begin(child)
+          and is_stray(child, at, events, recording)
+          and recording.spans[child].parent == parent.id
+          and (any last in events { last.kind == :end(child) and parent.start < last.time }) {
+        has_parent_arrow(child, events)
+      }
+    }
+  }
+}
+
+// Whether a child that begins at an event isn't inside its parent, and has no link from it.
+spec fn is_stray(child: Size, at: Int, events: [Event], recording: Recording) -> Bool {
+  0 <= at < events.size
+    and child < recording.spans.size
+    and recording.spans[child].parent is some(parent)
+    and id_of(innermost(events[at].track, events, at), recording.spans) != parent
+    and not has_link(recording, parent, recording.spans[child].id)
 }
 
 pub spec fn only_parents_enclose(events: [Event], spans: [Span]) -> Bool {

@@ -84,3 +84,48 @@ test "so does a child on a track of the wrong process or lane" {
   claim spans_are_in_their_lanes(moved(), homes(lane: "io"), spans)
   claim children_stay_when_they_fit(moved(), homes(lane: "io"), spans)
 }
+
+// The family's events, with a parent arrow in place of the link's.
+fn with_parent_arrow(take events: List<Event>) -> List<Event> {
+  for edit event in events {
+    if event.kind is :tail(_) { event.kind = :parent_tail(1) }
+    if event.kind is :head(_) { event.kind = :parent_head(1) }
+  }
+
+  events
+}
+
+fn unlinked_family() -> Recording { Recording { spans: family().spans, parent_arrows: true } }
+
+test "a child that has moved may have a parent arrow" {
+  events = with_parent_arrow(moved())
+  claim parent_arrows_join_their_spans(events, family().spans)
+  claim only_strays_have_parent_arrows(events, unlinked_family())
+  claim strays_have_parent_arrows(events, unlinked_family())
+}
+
+test "a parent arrow breaks the rules if it isn't called for, or is missing" {
+  events = with_parent_arrow(moved())
+  claim not only_strays_have_parent_arrows(with_parent_arrow(good()), unlinked_family())
+  claim not only_strays_have_parent_arrows(events, Recording { spans: family().spans })
+  claim not only_strays_have_parent_arrows(events, Recording { ..family(), parent_arrows: true })
+  claim not strays_have_parent_arrows(moved(), unlinked_family())
+}
+
+test "so does one that's repeated, incomplete, backward or on the wrong span" {
+  events = with_parent_arrow(moved())
+  var twice = copy events, headless = copy events, backward = copy events
+  twice.insert(3, events[3])
+  twice.insert(1, events[1])
+  _ = headless.remove(3)
+  backward.insert(3, backward.remove(1))
+
+  // Each of these has one end on the other end's span.
+  var from_child = copy events, to_parent = copy events
+  from_child.swap(1, 2)
+  from_child[2].track = 1
+  to_parent[3].track = 0
+  claim every broken in [twice, headless, backward, from_child, to_parent] {
+    not parent_arrows_join_their_spans(broken, family().spans)
+  }
+}

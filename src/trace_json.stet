@@ -12,7 +12,7 @@ data Thread { pid: Int, tid: Int, in_lane: Int, starts_process: Bool }
 
 pub fn write<E>(layout: Layout, recording: Recording, emit: fn(Str) fails E) fails E {
   proved require every event in layout.events {
-    has_its_span(event, recording.spans) and event.track < layout.track_lanes.size
+    has_its_span(event, recording) and event.track < layout.track_lanes.size
   }
 
   proved require every lane in layout.track_lanes { lane < layout.directory.lane_count() }
@@ -30,7 +30,7 @@ pub fn write<E>(layout: Layout, recording: Recording, emit: fn(Str) fails E) fai
   for index, event in layout.events {
     emit_if_full(edit out, emit)
     out.add(if index == 0 { "\n" } else { ",\n" })
-    add_event(edit out, event, threads[event.track], recording.spans, ids)
+    add_event(edit out, event, threads[event.track], recording, ids)
   }
 
   out.add("\n]}\n")
@@ -65,6 +65,9 @@ fn threads_of(layout: Layout) -> List<Thread> {
 
 // The id of each child's parent arrow. They follow the links' ids, as the children are listed.
 fn parent_arrow_ids(events: [Event], recording: Recording) -> List<Int> {
+  proved require every event in events { has_its_span(event, recording) }
+  claim result.size == if recording.parent_arrows { recording.spans.size } else { 0 }
+
   if not recording.parent_arrows { return [] }
 
   var has_arrow = List.filled(recording.spans.size, false)
@@ -111,9 +114,11 @@ fn add_label(edit out: Text, kind: Str, ids: Str, name: Str, number: Int) {
   out.add("\"args\":\{\"sort_index\":{number}}},")
 }
 
-fn add_event(edit out: Text, event: Event, thread: Thread, spans: [Span], ids: [Int]) {
-  proved require has_its_span(event, spans)
+fn add_event(edit out: Text, event: Event, thread: Thread, recording: Recording, ids: [Int]) {
+  proved require has_its_span(event, recording)
+  proved require not recording.parent_arrows or ids.size == recording.spans.size
 
+  spans = recording.spans
   match event.kind {
     :begin(span) => {
       open_event(edit out, "B", spans[span].name, event.time, thread)
@@ -158,9 +163,11 @@ fn add_args(edit out: Text, span: Span) {
   out.push('}')
 }
 
-spec fn has_its_span(event: Event, spans: [Span]) -> Bool {
+spec fn has_its_span(event: Event, recording: Recording) -> Bool {
   match event.kind {
-    :begin(span) | :end(span) | :parent_tail(span) | :parent_head(span) => span < spans.size
+    :begin(span) | :end(span) => span < recording.spans.size
+    :parent_tail(span) | :parent_head(span) =>
+      recording.parent_arrows and span < recording.spans.size
     :tail(_) | :head(_) => true
   }
 }

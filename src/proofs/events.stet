@@ -50,13 +50,15 @@ spec fn is_sound(event: Event, order: Order, places: [Place], forest: Forest) ->
       and is_arrow_end(event, forest.links[link].effect, order, places, forest)
     :parent_tail(child) => forest.arrow_parent(child) is some(parent)
       and is_arrow_end(event, parent, order, places, forest)
-    :parent_head(child) => is_arrow_end(event, child, order, places, forest)
+    :parent_head(child) =>
+      forest.arrow_parent(child) is not none and is_arrow_end(event, child, order, places, forest)
   }
 }
 
 spec fn are_routes(routes: [Arrow], order: Order, places: [Place], forest: Forest) -> Bool {
   routes.size == forest.links.size and every index, link in forest.links {
     is_attached(routes[index], link, order, places, forest)
+      and routes[index].tail.key() <= routes[index].head.key()
   }
 }
 
@@ -77,7 +79,7 @@ spec fn is_gathered(
       :head(link) => at == order.marks.size + 2 * link + 1
         and link < routes.size
         and (event.slot, event.time) == routes[link].head.key()
-      :parent_tail(_) | :parent_head(_) => true
+      :parent_tail(_) | :parent_head(_) => at >= order.marks.size
     }
   }
 }
@@ -203,15 +205,18 @@ proof fn children_stay(events: [Event], order: Order, places: [Place], forest: F
   require surrounds_children(order.extents, forest)
   require keeps_children(order.extents, forest.parents, places, order.marks.size)
   claim every at, event in events {
-    every other in events {
-      if event.kind is :begin(child)
-          and other.kind is :begin(parent)
-          and is_within(child, parent, forest) {
-        stays_unless_blocked(parent, other.track, events, at)
-      }
+    if event.kind is :begin(child)
+        and child < places.size
+        and forest.parents[child] is some(parent)
+        and is_within(child, parent, forest) {
+      stays_unless_blocked(parent, places[parent].track, events, at)
     }
   } by {
-    if other.kind is :begin(parent) { stack_is_whole(parent, at, events, order, places, forest) }
-    viewer_keeps_step(other.track, at, events, order, places, forest)
+    if event.kind is :begin(child)
+        and child < places.size
+        and forest.parents[child] is some(parent) {
+      stack_is_whole(parent, at, events, order, places, forest)
+      viewer_keeps_step(places[parent].track, at, events, order, places, forest)
+    }
   }
 }

@@ -1,0 +1,282 @@
+part of events
+
+// What `lay_out` claims has to hold once the events are sorted, and again if tracks are then
+// delayed.
+
+// What the earlier stages have settled.
+spec fn is_placed(order: Order, places: [Place], forest: Forest) -> Bool {
+  order.extents.size == places.size == forest.times.size
+    and is_in_time_order(order.marks, forest)
+    and has_room_for_arrows(order.extents, forest.links)
+    and surrounds_children(order.extents, forest)
+    and is_stacked(order.extents, places, order.marks.size)
+    and keeps_children(order.extents, forest.parents, places, order.marks.size)
+    and every span, place in places { place.inside is none or place.inside == forest.parents[span] }
+}
+
+spec fn are_strays(strays: [Edge], order: Order, places: [Place], forest: Forest) -> Bool {
+  order.extents.size == places.size == forest.times.size
+    and (every j, edge in strays {
+      edge.effect < places.size
+        and stray_edge(edge.effect, order, places, forest) == edge
+        and every i in 0..j { strays[i].effect < edge.effect }
+    })
+    and every child in 0..places.size {
+      if stray_edge(child, order, places, forest) is some(edge) { strays.has(edge) }
+    }
+}
+
+// Whether a child ends before the parent that its arrow is to leave has begun.
+spec fn ends_early(child: Size, order: Order, forest: Forest) -> Bool {
+  order.extents.size == forest.times.size
+    and forest.arrow_parent(child) is some(parent)
+    and order.extents[child].end < order.extents[parent].begin
+}
+
+// Whether a parent arrow's head is only before its tail if its child ends early, at the same
+// instant.
+spec fn are_early_heads_tied(events: [Event], order: Order, forest: Forest) -> Bool {
+  every j, later in events {
+    every i in 0..j {
+      if later.kind is :parent_tail(child) and events[i].kind == :parent_head(child) {
+        events[i].time == later.time and ends_early(child, order, forest)
+      }
+    }
+  }
+}
+
+// Whether these are a tail for each stray, and then a head for each.
+spec fn are_parent_events(events: [Event], order: Order, places: [Place], forest: Forest) -> Bool {
+  order.extents.size == places.size == forest.times.size
+    and has_no_repeats(events)
+    and has_parent_tails_first(events)
+    and (every event in events {
+      event.kind is :parent_tail(_) | :parent_head(_) and is_sound(event, order, places, forest)
+    })
+    and (every child in 0..places.size {
+      is_due = stray_edge(child, order, places, forest) is not none
+      has_kind(events, :parent_tail(child)) == is_due
+        and has_kind(events, :parent_head(child)) == is_due
+    })
+    and every tail in events {
+      every head in events {
+        if tail.kind is :parent_tail(child) and head.kind == :parent_head(child) {
+          (tail.slot, tail.time) <= (head.slot, head.time)
+            or (tail.time == head.time and ends_early(child, order, forest))
+        }
+      }
+    }
+}
+
+proof fn routes_make_parent_events(
+  tails: [Event],
+  heads: [Event],
+  strays: [Edge],
+  routes: [Arrow],
+  order: Order,
+  places: [Place],
+  forest: Forest,
+) {
+  require are_strays(strays, order, places, forest)
+  require tails.size == heads.size == routes.size == strays.size
+  require every index, edge in strays {
+    is_attached(routes[index], edge, order, places, forest)
+      and tails[index]
+        == arrow_event(:parent_tail(edge.effect), places[edge.cause].track, routes[index].tail)
+      and heads[index]
+        == arrow_event(:parent_head(edge.effect), places[edge.effect].track, routes[index].head)
+  }
+
+  claim are_parent_events(tails + heads, order, places, forest)
+}
+
+// All that's claimed of the events, except that parent arrows have their tails first.
+spec fn is_drawing(events: [Event], order: Order, places: [Place], forest: Forest) -> Bool {
+  order.extents.size == places.size == forest.times.size
+    and has_each_once(events, order, places, forest)
+    and has_tails_first(events)
+    and (every event in events { is_sound(event, order, places, forest) })
+    and (every j, later in events {
+      every i in 0..j { events[i].time <= later.time }
+    })
+    and is_stacked_as_placed(events, places, forest)
+    and keeps_children_in(events, places, forest)
+}
+
+spec fn has_each_once(events: [Event], order: Order, places: [Place], forest: Forest) -> Bool {
+  order.extents.size == places.size == forest.times.size
+    and (every link in 0..forest.links.size { has_one_arrow(link, events) })
+    and every span in 0..forest.times.size {
+      appears_once(span, events)
+        and is_paired(span, events)
+        and if has_parent_arrow(span, events) {
+          stray_edge(span, order, places, forest) is not none
+        } else {
+          stray_edge(span, order, places, forest) is none or ends_early(span, order, forest)
+        }
+    }
+}
+
+spec fn is_stacked_as_placed(events: [Event], places: [Place], forest: Forest) -> Bool {
+  every at, event in events {
+    top = innermost(event.track, events, at)
+    is_in_place(event, top, forest)
+      and if event.kind is :begin(span) { span < places.size and places[span].inside == top }
+  }
+}
+
+spec fn keeps_children_in(events: [Event], places: [Place], forest: Forest) -> Bool {
+  places.size == forest.times.size and every at, event in events {
+    if event.kind is :begin(child)
+        and child < places.size
+        and forest.parents[child] is some(parent)
+        and is_within(child, parent, forest) {
+      stays_unless_blocked(parent, places[parent].track, events, at)
+    }
+  }
+}
+
+proof fn sorting_makes_drawing(
+  events: [Event],
+  plain: [Event],
+  added: [Event],
+  routes: [Arrow],
+  order: Order,
+  places: [Place],
+  forest: Forest,
+) {
+  require is_placed(order, places, forest), are_routes(routes, order, places, forest)
+  require plain.size >= order.marks.size, is_gathered(plain, routes, order, places, forest)
+  require every event in plain { event.kind is not :parent_tail(_) | :parent_head(_) }
+  require every span in 0..forest.times.size { appears_once(span, plain) }
+  require every link in 0..forest.links.size { has_one_arrow(link, plain) }
+  require are_parent_events(added, order, places, forest)
+  require keeps_ties(events, plain + added, (a, b) => (a.slot, a.time) < (b.slot, b.time))
+  require every j, later in events {
+    every i in 0..j { (events[i].slot, events[i].time) <= (later.slot, later.time) }
+  }
+
+  claim is_drawing(events, order, places, forest) and are_early_heads_tied(events, order, forest)
+
+  sorting_makes_layout(events, plain + added, routes, order, places, forest)
+  prove is_stacked_as_placed(events, places, forest) by {
+    layout_is_stacked(events, order, places, forest)
+  }
+
+  prove has_each_once(events, order, places, forest) by {
+    sorting_keeps_counts(events, plain, added, order, places, forest)
+  }
+
+  children_stay(events, order, places, forest)
+}
+
+proof fn sorting_keeps_counts(
+  events: [Event],
+  plain: [Event],
+  added: [Event],
+  order: Order,
+  places: [Place],
+  forest: Forest,
+) {
+  require every event in plain { event.kind is not :parent_tail(_) | :parent_head(_) }
+  require every span in 0..forest.times.size { appears_once(span, plain) }
+  require every link in 0..forest.links.size { has_one_arrow(link, plain) }
+  require are_parent_events(added, order, places, forest), is_permutation(events, plain + added)
+  claim has_each_once(events, order, places, forest)
+
+  kinds_count_once(added)
+  prove every kind: Kind {
+    events.count(event => event.kind == kind)
+      == if kind is :parent_tail(_) | :parent_head(_) {
+        Int(has_kind(added, kind))
+      } else {
+        plain.count(event => event.kind == kind)
+      }
+  }
+}
+
+proof fn layout_is_stacked(events: [Event], order: Order, places: [Place], forest: Forest) {
+  require is_placed(order, places, forest), is_layout(events, order, places, forest)
+  claim every at, event in events {
+    top = innermost(event.track, events, at)
+    is_in_place(event, top, forest)
+      and if event.kind is :begin(span) { span < places.size and places[span].inside == top }
+  } by {
+    event_is_in_place(at, events, order, places, forest)
+    viewer_keeps_step(event.track, at, events, order, places, forest)
+  }
+}
+
+proof fn drawing_has_no_repeats(events: [Event], order: Order, places: [Place], forest: Forest) {
+  require is_drawing(events, order, places, forest)
+  claim every j, later in events {
+    every i in 0..j { events[i].kind != later.kind }
+  } by {
+    if events[i].kind == later.kind {
+      repeat_counts_twice(events, i, j, later.kind)
+      prove is_sound(later, order, places, forest)
+      match later.kind {
+        :begin(span) | :end(span) => prove appears_once(span, events)
+        :tail(link) | :head(link) => prove has_one_arrow(link, events)
+        :parent_tail(child) | :parent_head(child) => prove is_paired(child, events)
+      }
+    }
+  }
+}
+
+proof fn repeat_counts_twice(events: [Event], i: Int, j: Int, kind: Kind) {
+  require 0 <= i < j < events.size, events[i].kind == kind, events[j].kind == kind
+  claim events.count(event => event.kind == kind) >= 2
+
+  prove events == events[..j] + events[j..]
+  prove events[..j].count(event => event.kind == kind) >= 1 by { prove events[..j][i].kind == kind }
+  prove events[j..].count(event => event.kind == kind) >= 1 by { prove events[j..][0].kind == kind }
+}
+
+proof fn kinds_count_once(events: [Event]) {
+  require has_no_repeats(events)
+  claim every kind: Kind {
+    events.count(event => event.kind == kind) == Int(has_kind(events, kind))
+  } by {
+    kind_counts_once(events, kind)
+  }
+}
+
+proof fn kind_counts_once(events: [Event], kind: Kind) {
+  require has_no_repeats(events)
+  decreases events.size
+  claim events.count(event => event.kind == kind) == Int(has_kind(events, kind))
+
+  if events.size > 0 { kind_counts_once(events[..events.size - 1], kind) }
+}
+
+proof fn delays_keep_drawing(
+  delayed: [Event],
+  events: [Event],
+  parent_tracks: [Size?],
+  order: Order,
+  places: [Place],
+  forest: Forest,
+) {
+  require is_drawing(events, order, places, forest), are_early_heads_tied(events, order, forest)
+  require are_delayed(delayed, events, parent_tracks), has_no_repeats(events)
+  require parent_tracks.size == places.size and every child, parent in forest.parents {
+    if parent is some(span) { parent_tracks[child] == places[span].track }
+  }
+
+  claim is_drawing(delayed, order, places, forest)
+
+  prove has_each_once(delayed, order, places, forest) by {
+    kinds_count_once(events)
+    kinds_count_once(delayed)
+    prove every kind: Kind {
+      has_kind(delayed, kind) == (has_kind(events, kind) and not is_left_out(kind, delayed, events))
+    }
+
+    prove every child in 0..places.size { is_paired(child, delayed) } by {
+      prove is_paired(child, events)
+      prove has_kind(events, :parent_tail(child)) == has_kind(events, :parent_head(child))
+      prove has_kind(delayed, :parent_tail(child)) == has_kind(delayed, :parent_head(child))
+    }
+  }
+}
