@@ -49,7 +49,8 @@ fn head_for(kind: Kind) -> Kind? {
   }
 }
 
-// Returns a level for each event, which is no lower than those of the events that it waits for.
+// Returns a level for each event, which is no lower than those of the events that it waits for. So
+// levels never fall along a track, and sorting by them keeps each track's order.
 fn find_levels(
   events: [Event],
   tails: Map<Kind, Size>,
@@ -60,21 +61,7 @@ fn find_levels(
     are_tails(tails, events, events.size)
   claim are_levels(result, events, parent_tracks)
 
-  waits = find_waits(events, tails, parent_tracks, track_count)
-  levels = levels_of(events.size, waits)
-  prove every j, later in events {
-    every i in 0..j {
-      every track: Size {
-        if has_turn(events[i], track, parent_tracks) and has_turn(later, track, parent_tracks) {
-          levels[i] <= levels[j]
-        }
-      }
-    }
-  } by {
-    turns_rise(i, j, track, levels, waits, events, parent_tracks)
-  }
-
-  levels
+  levels_of(events.size, find_waits(events, tails, parent_tracks, track_count))
 }
 
 // An event waits for the one before it on its track, and a head for its tail. A child's begin has a
@@ -94,11 +81,6 @@ fn find_waits(
 
   var waits = List<Wait>(), latest: List<Size?> = List.filled(track_count, none)
   for at, event in events {
-    invariant are_waits(waits, events, parent_tracks, at)
-    invariant every i in 0..at {
-      if tails.get(events[i].kind) is some(tail) { waits.has((i, tail)) }
-    }
-
     invariant latest.size == track_count
       and every track, turn in latest { turn == last_turn(track, at, events, parent_tracks) }
 

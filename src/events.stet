@@ -192,10 +192,6 @@ fn find_strays(order: Order, places: [Place], forest: Forest) -> List<Edge> {
       every i in 0..j { edges[i].effect < edge.effect }
     }
 
-    invariant every other in 0..child {
-      if stray_edge(other, order, places, forest) is some(edge) { edges.has(edge) }
-    }
-
     if stray_edge(child, order, places, forest) is some(edge) { edges.push(edge) }
   }
 

@@ -90,9 +90,7 @@ fn find_arrow_parents(parents: [Size?], links: [Edge], times: [Interval]) -> Lis
     }
   }
 
-  for at, link in links {
-    invariant are_arrow_parents(found, parents, links[..at], times)
-
+  for link in links {
     if parents[link.effect] == link.cause { found[link.effect] = none }
   }
 

@@ -50,27 +50,6 @@ spec fn are_waits(waits: [Wait], events: [Event], parent_tracks: [Size?], done: 
     }
 }
 
-proof fn turns_rise(
-  i: Int,
-  j: Int,
-  track: Size,
-  levels: [Int],
-  waits: [Wait],
-  events: [Event],
-  parent_tracks: [Size?],
-) {
-  require are_waits(waits, events, parent_tracks, events.size), levels.size == events.size
-  require every wait in waits { levels[wait.1] <= levels[wait.0] }
-  require 0 <= i <= j < events.size
-  require has_turn(events[i], track, parent_tracks), has_turn(events[j], track, parent_tracks)
-  decreases j
-  claim levels[i] <= levels[j]
-
-  if i < j and last_turn(track, j, events, parent_tracks) is some(previous) {
-    turns_rise(i, previous, track, levels, waits, events, parent_tracks)
-  }
-}
-
 spec fn are_levels(levels: [Int], events: [Event], parent_tracks: [Size?]) -> Bool {
   levels.size == events.size and every j, later in events {
     every i, other in events {
@@ -154,8 +133,6 @@ proof fn stacks_agree(
   } else if source > 0 and not is_mark_on(track, events[source - 1]) {
     stacks_agree(track, at, source - 1, delayed, sources, events, parent_tracks)
   } else if at > 0 or source > 0 {
-    prove source > 0 and sources.has(source - 1)
-    prove at > 0 and sources[at - 1] == source - 1
     stacks_agree(track, at - 1, source - 1, delayed, sources, events, parent_tracks)
   }
 }

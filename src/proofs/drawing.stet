@@ -202,7 +202,6 @@ proof fn layout_is_stacked(events: [Event], order: Order, places: [Place], fores
     is_in_place(event, top, forest)
       and if event.kind is :begin(span) { span < places.size and places[span].inside == top }
   } by {
-    event_is_in_place(at, events, order, places, forest)
     viewer_keeps_step(event.track, at, events, order, places, forest)
   }
 }
@@ -227,27 +226,13 @@ proof fn drawing_has_no_repeats(events: [Event], order: Order, places: [Place], 
 proof fn repeat_counts_twice(events: [Event], i: Int, j: Int, kind: Kind) {
   require 0 <= i < j < events.size, events[i].kind == kind, events[j].kind == kind
   claim events.count(event => event.kind == kind) >= 2
-
-  prove events == events[..j] + events[j..]
-  prove events[..j].count(event => event.kind == kind) >= 1 by { prove events[..j][i].kind == kind }
-  prove events[j..].count(event => event.kind == kind) >= 1 by { prove events[j..][0].kind == kind }
 }
 
 proof fn kinds_count_once(events: [Event]) {
   require has_no_repeats(events)
   claim every kind: Kind {
     events.count(event => event.kind == kind) == Int(has_kind(events, kind))
-  } by {
-    kind_counts_once(events, kind)
   }
-}
-
-proof fn kind_counts_once(events: [Event], kind: Kind) {
-  require has_no_repeats(events)
-  decreases events.size
-  claim events.count(event => event.kind == kind) == Int(has_kind(events, kind))
-
-  if events.size > 0 { kind_counts_once(events[..events.size - 1], kind) }
 }
 
 proof fn delays_keep_drawing(

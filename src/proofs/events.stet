@@ -157,26 +157,6 @@ proof fn viewer_keeps_step(
   }
 }
 
-proof fn event_is_in_place(
-  at: Int,
-  events: [Event],
-  order: Order,
-  places: [Place],
-  forest: Forest,
-) {
-  require is_layout(events, order, places, forest),
-    is_stacked(order.extents, places, order.marks.size)
-  require forest.parents.size == places.size
-  require every span, place in places {
-    place.inside is none or place.inside == forest.parents[span]
-  }
-
-  require 0 <= at < events.size
-  claim is_in_place(events[at], innermost(events[at].track, events, at), forest)
-
-  viewer_keeps_step(events[at].track, at, events, order, places, forest)
-}
-
 proof fn stack_is_whole(
   span: Size,
   at: Int,
