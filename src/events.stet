@@ -76,51 +76,77 @@ pub fn lay_out(forest: Forest) -> Layout {
   order = Order.of(forest)
   (places, track_lanes) = tracks.assign(order, forest)
   strays = find_strays(order, places, forest)
-  var events = sorted_events(strays, order, places, forest)
-  if strays.any(edge => is_backward(edge, order)) {
-    events = with_delays(events, track_lanes.size, places, forest, proof_only(order))
+  needs_delays = strays.any(edge => is_backward(edge, order))
+  parent_tracks = if needs_delays { find_parent_tracks(places, forest) } else { [] }
+
+  routes = arrows.route(forest.links, forest, order, places)
+  var events = span_events(order, places, forest)
+  add_arrows(edit events, routes, places, forest, proof_only(order))
+  added = parent_events(strays, order, places, forest)
+
+  // Only proofs use the routes, the order and the places from here on, so their memory is free.
+  sort_in(edit events, added, proof_only(routes), proof_only(order), proof_only(places), forest)
+  if needs_delays {
+    events = with_delays(
+      events,
+      parent_tracks,
+      track_lanes.size,
+      proof_only(order),
+      proof_only(places),
+      forest,
+    )
   }
 
   Layout { events, track_lanes, directory: forest.directory }
 }
 
-// A parent arrow's head may still be before its tail here, if the two share an instant.
-fn sorted_events(strays: [Edge], order: Order, places: [Place], forest: Forest) -> List<Event> {
-  proved require is_placed(order, places, forest), are_strays(strays, order, places, forest)
-  claim is_drawing(result, order, places, forest)
-  claim are_early_heads_tied(result, order, forest)
+// Adds the parent arrows' events, and sorts them all. Such an arrow's head may then be before its
+// tail, if the two share an instant.
+fn sort_in(
+  edit events: List<Event>,
+  take added: List<Event>,
+  routes: ProofOnly<List<Arrow>>,
+  order: ProofOnly<Order>,
+  places: ProofOnly<List<Place>>,
+  forest: Forest,
+) {
+  proved require is_placed(order, places, forest), are_parent_events(added, order, places, forest)
+  proved require are_plain_events(events, routes, order, places, forest)
+  claim is_drawing(events, order, places, forest) and are_early_heads_tied(events, order, forest)
 
-  routes = arrows.route(forest.links, forest, order, places)
-  var events = span_events(order, places, forest)
-  add_arrows(edit events, routes, places, forest, proof_only(order))
-  spec plain = events
-  events.append(parent_events(strays, order, places, forest))
-  spec added = events[plain.size..]
+  events.append(added)
 
   // The sort is stable, so a tail stays ahead of a head that shares its slot and its time.
   events.sort_by(event => (event.slot, event.time))
-  proof sorting_makes_drawing(events, plain, added, routes, order, places, forest)
-  events
+  proof sorting_makes_drawing(events, old events, old added, routes, order, places, forest)
 }
 
+// Puts right the parent arrows whose heads are just before their tails.
 fn with_delays(
   events: [Event],
+  parent_tracks: [Size?],
   track_count: Size,
-  places: [Place],
-  forest: Forest,
   order: ProofOnly<Order>,
+  places: ProofOnly<List<Place>>,
+  forest: Forest,
 ) -> List<Event> {
-  proved require is_placed(order, places, forest),
-    every place in places { place.track < track_count }
   proved require is_drawing(events, order, places, forest),
     are_early_heads_tied(events, order, forest)
+  proved require are_parent_tracks(parent_tracks, places, forest)
+  proved require every place in places { place.track < track_count }
   claim is_drawing(result, order, places, forest) and has_parent_tails_first(result)
 
-  parent_tracks = forest.parents.map(parent => parent.map(span => places[span].track))
   proof drawing_has_no_repeats(events, order, places, forest)
   delayed = delays.put_tails_first(events, parent_tracks, track_count)
   proof delays_keep_drawing(delayed, events, parent_tracks, order, places, forest)
   delayed
+}
+
+fn find_parent_tracks(places: [Place], forest: Forest) -> List<Size?> {
+  proved require places.size == forest.times.size
+  claim are_parent_tracks(result, places, forest)
+
+  forest.parents.map(parent => parent.map(span => places[span].track))
 }
 
 fn add_arrows(
@@ -133,10 +159,7 @@ fn add_arrows(
   proved require are_routes(routes, order, places, forest)
   proved require events.size == order.marks.size, is_gathered(events, routes, order, places, forest)
   proved require every span in 0..forest.times.size { appears_once(span, events) }
-  claim events.size == order.marks.size + 2 * routes.size
-    and is_gathered(events, routes, order, places, forest)
-  claim every span in 0..forest.times.size { appears_once(span, events) }
-  claim every link in 0..forest.links.size { has_one_arrow(link, events) }
+  claim are_plain_events(events, routes, order, places, forest)
 
   for index, arrow in routes {
     invariant events.size == order.marks.size + 2 * index

@@ -45,6 +45,21 @@ spec fn are_early_heads_tied(events: [Event], order: Order, forest: Forest) -> B
   }
 }
 
+// Whether these are all the spans' and links' events, before they're sorted.
+spec fn are_plain_events(
+  events: [Event],
+  routes: [Arrow],
+  order: Order,
+  places: [Place],
+  forest: Forest,
+) -> Bool {
+  are_routes(routes, order, places, forest)
+    and events.size == order.marks.size + 2 * routes.size
+    and is_gathered(events, routes, order, places, forest)
+    and (every span in 0..forest.times.size { appears_once(span, events) })
+    and every link in 0..forest.links.size { has_one_arrow(link, events) }
+}
+
 // Whether these are a tail for each stray, and then a head for each.
 spec fn are_parent_events(events: [Event], order: Order, places: [Place], forest: Forest) -> Bool {
   order.extents.size == places.size == forest.times.size
@@ -145,11 +160,7 @@ proof fn sorting_makes_drawing(
   places: [Place],
   forest: Forest,
 ) {
-  require is_placed(order, places, forest), are_routes(routes, order, places, forest)
-  require plain.size >= order.marks.size, is_gathered(plain, routes, order, places, forest)
-  require every event in plain { event.kind is not :parent_tail(_) | :parent_head(_) }
-  require every span in 0..forest.times.size { appears_once(span, plain) }
-  require every link in 0..forest.links.size { has_one_arrow(link, plain) }
+  require is_placed(order, places, forest), are_plain_events(plain, routes, order, places, forest)
   require are_parent_events(added, order, places, forest)
   require keeps_ties(events, plain + added, (a, b) => (a.slot, a.time) < (b.slot, b.time))
   require every j, later in events {
@@ -235,6 +246,12 @@ proof fn kinds_count_once(events: [Event]) {
   }
 }
 
+spec fn are_parent_tracks(tracks: [Size?], places: [Place], forest: Forest) -> Bool {
+  tracks.size == places.size == forest.times.size and every child, parent in forest.parents {
+    tracks[child] == if parent is some(span) { some(places[span].track) } else { none }
+  }
+}
+
 proof fn delays_keep_drawing(
   delayed: [Event],
   events: [Event],
@@ -245,10 +262,7 @@ proof fn delays_keep_drawing(
 ) {
   require is_drawing(events, order, places, forest), are_early_heads_tied(events, order, forest)
   require are_delayed(delayed, events, parent_tracks), has_no_repeats(events)
-  require parent_tracks.size == places.size and every child, parent in forest.parents {
-    if parent is some(span) { parent_tracks[child] == places[span].track }
-  }
-
+  require are_parent_tracks(parent_tracks, places, forest)
   claim is_drawing(delayed, order, places, forest)
 
   prove has_each_once(delayed, order, places, forest) by {

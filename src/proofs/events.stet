@@ -62,7 +62,8 @@ spec fn are_routes(routes: [Arrow], order: Order, places: [Place], forest: Fores
   }
 }
 
-// Whether these are the marks' events in order, and then a tail and a head for each arrow so far.
+// Whether these are the marks' events in order, and then a tail and a head for each link so far.
+// Any parent arrows' events are after them all.
 spec fn is_gathered(
   events: [Event],
   routes: [Arrow],
@@ -79,7 +80,7 @@ spec fn is_gathered(
       :head(link) => at == order.marks.size + 2 * link + 1
         and link < routes.size
         and (event.slot, event.time) == routes[link].head.key()
-      :parent_tail(_) | :parent_head(_) => at >= order.marks.size
+      :parent_tail(_) | :parent_head(_) => at >= order.marks.size + 2 * routes.size
     }
   }
 }
