@@ -73,27 +73,48 @@ spans: [
 - **Order.** Processes go by their earliest span's start, and so do the lanes within one. Ties go by the names' UTF-8 bytes. Processes are numbered from 1, and threads from 1 through the whole trace, so a lane's tracks are adjacent.
 - **Labels** are metadata events, before all others: a name and a sort index for each process and each track. A lane's tracks are "name", "name #2" and so on. There are none if no span names a process or a lane, and spelling out "main" counts as naming one.
 
+## Parent arrows
+
+To see whose child a span is when it's drawn elsewhere, turn on `parent_arrows`. It's off by default.
+
+```stet
+recording = Recording { spans, links, stopped_at: 100ms, parent_arrows: true }
+```
+
+In the first example, that adds an arrow from the request to the upload. The query is inside the request, so it needs none.
+
+- **A child gets one if it isn't drawn inside its parent.** It may be on another track, in another lane or process, or on the same track after its parent has ended.
+- **It gets none if it already has a link from its parent.** A link the other way doesn't count.
+- **It gets none if it ends before its parent starts,** since the arrow would arrive before it left. One that ends at that very instant gets one, unless the parent follows it on the same track, or the spans and arrows of that instant tangle, so that each of the two tracks would have to wait for the other. Tangles get no search.
+- **The arrow** leaves and arrives where a link from the parent to the child would. Its name and category are "parent", and not "link".
+- **Ids.** Links keep theirs. Parent arrows take the next ones, in the order that their children are listed.
+- **The switch only adds arrows.** Every span keeps its track, and every link keeps its arrow. Where a child ends on another track as its parent starts, that instant's events on different tracks may change places in the text, so that both are open at once.
+
+With a million spans and links, a parent arrow for every span adds about half a second and 170 MB. If any child ends on another track just as its parent starts, they add up to four seconds and 450 MB.
+
 ## What's proved, and what isn't
 
 Proved, for every recording, of the tracks and the sequence of events that both calls turn into text. The claims are in timeline.stet, and src/rules.stet spells them out in your own ids and times, for a viewer that keeps a stack for each track.
 - On every track, each end closes the most recent open span.
 - Every span has exactly one begin and one end, zero-length spans included, and there are no others. They have the times that you gave. An open span ends at `stopped_at`, or by default at the latest time in any span.
 - Every link has exactly one arrow. Its tail comes while its cause is innermost on that track, and its head comes later in the sequence, while its effect is.
+- Each parent arrow leaves a parent and then reaches a child of its own, in the same way, and no child has two. A child only has one if the switch is on, it isn't inside its parent, and it has no link from that parent. Every such child has one if it ends after its parent starts.
 - A span is directly inside its parent, or inside nothing. A child that shares its parent's lane, and whose times are within its parent's, goes inside, unless a sibling is open there as it begins.
 - Every track belongs to one lane of one process, and every span is on a track of the process and lane that it names or inherits.
 - Time never runs backward from one event to the next.
 - A recording is refused exactly when it has one of the problems listed above, and the `Problem` is true of it.
 - Working out the sequence always finishes.
 
-It's also proved that the package's own code, including the part that writes the text, has no index out of range and no overflow. It has one panic, for a recording that needs more than 2^30 begins and ends, or that many constraints among ties. That takes over a hundred million spans and links. Nothing else is checked at run time.
+It's also proved that the package's own code, including the part that writes the text, has no index out of range and no overflow. It has one panic, for a recording that needs more than 2^30 events, or that many constraints on their order. That takes over a hundred million spans and links. Nothing else is checked at run time.
 
 The proofs take the claims of Stet's standard library and its graph package as given. They don't rule out a panic inside those, or running out of memory.
 
 Only tested:
-- **The text:** that it spells out those events, with their names, ids, counters and unfinished marks, that its chunks make up the whole, and that none is written for a refused recording.
+- **The text:** that it spells out those events, with their names, ids, counters and unfinished marks and their arrows' names and ids, that its chunks make up the whole, and that none is written for a refused recording.
+- **That the switch for parent arrows changes nothing else,** and which children get one if they end just as their parents start.
 - **Numbers and labels:** the order of processes and lanes, that a lane's tracks are adjacent, and that the text gives each track its process's number and the right labels.
 - **Which of its lane's tracks** a span takes when it isn't inside its parent.
 - **When an arrow leaves and arrives,** within its spans. So it's only tested that a viewer that goes by time alone attaches every arrow, where all begins and ends are at least 2 µs apart.
 - **The order of siblings that tie.** So it's only tested that one which ends as another begins has made room for it, and that links don't take that room needlessly, unless they tangle.
 
-The tests read the text back with a small viewer of their own, and compare it with slow models, on generated recordings that are full of ties. Those have processes and lanes or none, negative times, open spans, spans that outlast the stop, and every reason to be refused. test/large.stet writes a million spans in six shapes, with no names and in 100,000 lanes. Output with no names has been tried by hand in the importer of Chrome's viewer, and not in Perfetto. Output with processes and labels hasn't been tried in either.
+The tests read the text back with a small viewer of their own, and compare it with slow models, on generated recordings that are full of ties. Those have processes and lanes or none, negative times, open spans, spans that outlast the stop, and every reason to be refused. test/large.stet writes a million spans in six shapes, with no names and in 100,000 lanes, and in two with parent arrows. Output with no names has been tried by hand in the importer of Chrome's viewer, and not in Perfetto. Output with processes and labels, or with parent arrows, hasn't been tried in either.

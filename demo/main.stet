@@ -1,6 +1,7 @@
 // Prints the trace of a page request. Two lookups overlap, so one goes on a second track, and an
 // upload is still running when recording stops. The request has a lane in the "api" process, a
-// query runs in "db", and the upload has a lane of its own.
+// query runs in "db", and the upload has a lane of its own. Parent arrows show that the second
+// lookup and the upload belong to the request.
 
 import timeline { Link, Recording, Span }
 
@@ -22,6 +23,7 @@ fn main() {
       Link { cause: 5, effect: 6 },
     ],
     stopped_at: 100ms,
+    parent_arrows: true,
   }
 
   Console.print(timeline.to_json(recording).trim_end())
