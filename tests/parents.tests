@@ -132,3 +132,14 @@ test "arrows that would each have to wait for the other are left out, and take n
 
   expect draw(spans).arrows() == ["parent 1: 1@10 to 5@10"]
 }
+
+test "an arrow that needs no wait is kept, even if it's in a tangle" {
+  spans = [
+    named(span(1, 10, 20), lane: "a"),
+    named(span(2, 0, 10, 1), lane: "b"),
+    named(span(3, 10, 10), lane: "b"),
+    named(span(4, 10, 10, 3), lane: "a"),
+  ]
+
+  expect draw(spans).arrows() == ["parent 1: 3@10 to 4@10"]
+}
