@@ -94,12 +94,13 @@ With a million spans and links, a parent arrow for every span adds about half a 
 
 ## What's proved, and what isn't
 
-Proved, for every recording, of the tracks and the sequence of events that both calls turn into text. The claims are in timeline.stet, and src/rules.stet spells them out in your own ids and times, for a viewer that keeps a stack for each track.
+Both calls work out the tracks and a sequence of events, and then turn those into text. These rules are proved of the tracks and the sequence, for every recording. They assume that the viewer keeps tied events in the order written. The claims are in timeline.stet, and src/rules.stet spells them out.
 - On every track, each end closes the most recent open span.
 - Every span has exactly one begin and one end, zero-length spans included, and there are no others. They have the times that you gave. An open span ends at `stopped_at`, or by default at the latest time in any span.
-- Every link has exactly one arrow. Its tail comes while its cause is innermost on that track, and its head comes later in the sequence, while its effect is.
-- Each parent arrow leaves a parent and then reaches a child of its own, in the same way, and no child has two. A child only has one if the switch is on, it isn't inside its parent, and it has no link from that parent. Every such child has one if it ends after its parent starts.
-- A span is directly inside its parent, or inside nothing. A child that shares its parent's lane, and whose times are within its parent's, goes inside, unless a sibling is open there as it begins.
+- Every link has exactly one arrow, which leaves its cause and then reaches its effect. At each end, that span is the innermost one open on its track.
+- Each parent arrow leaves a parent and then reaches a child of its own, and each is innermost at that point. No child has two.
+- With the switch on, a child that ends after its parent starts has a parent arrow, unless it's inside that parent or has a link from it. No child has one in those two cases, or with the switch off.
+- A span is directly inside its parent, or inside nothing. A child that shares its parent's lane, and whose times are within its parent's, goes inside, unless a sibling is still open there as it begins. That may be a sibling that ends at the same instant.
 - Every track belongs to one lane of one process, and every span is on a track of the process and lane that it names or inherits.
 - Time never runs backward from one event to the next.
 - A recording is refused exactly when it has one of the problems listed above, and the `Problem` is true of it.
@@ -111,10 +112,11 @@ The proofs take the claims of Stet's standard library and its graph package as g
 
 Only tested:
 - **The text:** that it spells out those events, with their names, ids, counters and unfinished marks and their arrows' names and ids, that its chunks make up the whole, and that none is written for a refused recording.
-- **That the switch for parent arrows changes nothing else,** and which children get one if they end just as their parents start.
+- **That the switch for parent arrows changes nothing else,** so that every span keeps its track.
+- **Whether a child gets a parent arrow if it ends just as its parent starts.** That includes a zero-length child at its parent's start, which is common with a coarse clock.
 - **Numbers and labels:** the order of processes and lanes, that a lane's tracks are adjacent, and that the text gives each track its process's number and the right labels.
-- **Which of its lane's tracks** a span takes when it isn't inside its parent.
+- **Which of its lane's tracks** a span takes when it isn't inside its parent, and so how many tracks a lane has.
 - **When an arrow leaves and arrives,** within its spans. So it's only tested that a viewer that goes by time alone attaches every arrow, where all begins and ends are at least 2 µs apart.
-- **The order of siblings that tie.** So it's only tested that one which ends as another begins has made room for it, and that links don't take that room needlessly, unless they tangle.
+- **The order of siblings that tie:** that one which ends as another begins makes room for it, and that links don't take that room needlessly, unless they tangle.
 
 The tests read the text back with a small viewer of their own, and compare it with slow models, on generated recordings that are full of ties. Those have processes and lanes or none, negative times, open spans, spans that outlast the stop, and every reason to be refused. test/large.stet writes a million spans in six shapes, with no names and in 100,000 lanes, and in two with parent arrows. Output with no names has been tried by hand in the importer of Chrome's viewer, and not in Perfetto. Output with processes and labels, or with parent arrows, hasn't been tried in either.
