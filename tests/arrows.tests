@@ -1,5 +1,5 @@
 import timeline { Recording, Span }
-import ../src/samples { link, span }
+import ../src/samples { link, named, span }
 import ./viewer { view }
 
 // Draws one arrow, and returns when it leaves its cause and when it reaches its effect.
@@ -29,6 +29,21 @@ test "it leaves a running cause as the effect starts, or before a child that's i
 test "it reaches a waiting effect as the cause ends, or after a child that's in the way" {
   expect arrow_times([span(1, 2, 4), span(2, 0, 9)], 1, 2) == (3, 5)
   expect arrow_times([span(1, 2, 4), span(2, 0, 9), span(3, 3, 8, 2)], 1, 2) == (3, 8)
+}
+
+test "it leaves before a child that only ends as the effect starts" {
+  expect arrow_times([span(1, 0, 100), span(2, 10, 50, 1), span(3, 50, 60, 1)], 1, 3) == (9, 51)
+}
+
+test "it arrives after a child that only begins as the cause ends, and any that follow at once" {
+  spans: List<Span> = [span(1, 0, 100), span(2, 50, 80, 1), named(span(3, 10, 50), lane: "io")]
+  expect arrow_times(spans, 3, 1) == (49, 81)
+  expect arrow_times(spans + [span(4, 80, 90, 1)], 3, 1) == (49, 91)
+}
+
+test "an end stays at its own span's start or end, even if a child is there too" {
+  spans = [span(1, 0, 40), span(2, 20, 40, 1), span(3, 50, 90), span(4, 50, 70, 3)]
+  expect arrow_times(spans, 1, 3) == (40, 50)
 }
 
 test "it leaves as the cause starts if they start together, or the effect ends first" {

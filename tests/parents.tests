@@ -64,6 +64,18 @@ test "they take the ids after the links', in the order that their children are l
     == ["link 1: 2@19 to 3@51", "parent 2: 1@49 to 3@51", "parent 3: 1@9 to 2@11"]
 }
 
+test "one leaves before a sibling that ends as its child starts" {
+  spans = [span(1, 0, 100), span(2, 10, 50, 1), named(span(3, 50, 60, 1), lane: "io")]
+  expect draw(spans).arrows() == ["parent 1: 1@9 to 3@51"]
+}
+
+test "it leaves before a whole row of them, if the parent has an earlier microsecond to itself" {
+  (start, end, leaves) = each((10, 30, 9), (10, 29, 9), (0, 30, 50))
+  row: List<Span> = [span(1, 0, 100), span(2, start, end, 1), span(3, 30, 50, 1)]
+  expect draw(row + [named(span(4, 50, 60, 1), lane: "io")]).arrows()
+    == ["parent 1: 1@{leaves} to 4@51"]
+}
+
 test "one reaches a zero-length child between its begin and its end" {
   expect draw([span(1, 0, 100), named(span(2, 40, 40, 1), lane: "io")]).arrows()
     == ["parent 1: 1@39 to 2@40"]
