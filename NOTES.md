@@ -13,6 +13,7 @@
 7. Every span is on a track of its own process and lane, and no track holds spans of two lanes.
 8. The switch for parent arrows only adds arrows. Every span keeps its track, and every link keeps its arrow.
 9. Each parent arrow joins a parent to a child of its own that isn't drawn inside it, and no child has two.
+10. No arrow's end shares its microsecond with a child drawn inside its span, unless it's at that span's own start or end, or the span has no microsecond to itself earlier, for a tail, or later, for a head.
 
 ## Other rules
 - The output is the JSON Trace Event Format. Viewers are taken to keep ties in the order written, and to attach an arrow to the innermost open span. No child moves for the sake of one that doesn't.
@@ -24,6 +25,7 @@
 - A parent's begin and end go around its child's even on another track of its lane. If links leave no way to keep that order and every child inside, some move to other tracks. Tangled links get no search, so with several at one instant it isn't always the fewest.
 - If an effect ends at the very instant that its cause starts, the arrow may need both to be open at once. They, and their ancestors that share that begin or end, then count as overlapping.
 - A link to another lane doesn't make its cause overlap a span that ends in its own lane at that instant, unless links tangle.
+- A span never has its own start or end to itself, so an arrow's end isn't moved there to get clear of a child. Moving one end clear doesn't move the other.
 - A link that's given twice makes two arrows, and a span may be linked to itself.
 - An effect that ends before its cause starts is refused. An open effect ends at the stop.
 - A counter is a named whole number on a span, and not a graph over time.

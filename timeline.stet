@@ -49,6 +49,7 @@ fn layout_of(recording: Recording) -> events.Layout fails Problem {
     rules.parent_arrows_join_their_spans(result.events, recording.spans)
   }
 
+  claim if succeeds { rules.arrows_avoid_children(result.events) }
   claim if succeeds {
     rules.only_strays_have_parent_arrows(result.events, recording)
   }

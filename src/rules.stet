@@ -8,7 +8,7 @@ import ./events {
 }
 import ./meaning { Home, has_link, home_of, is_drawn_end }
 import ./recording { Recording, Span }
-import ./viewing { innermost, stays_unless_blocked }
+import ./viewing { has_child_at, innermost, stays_unless_blocked }
 
 pub spec fn ends_close_the_innermost(events: [Event]) -> Bool {
   every at, event in events {
@@ -54,6 +54,27 @@ pub spec fn parent_arrows_join_their_spans(events: [Event], spans: [Span]) -> Bo
         :begin(_) | :end(_) | :tail(_) | :head(_) => true
       }
     }
+}
+
+// An arrow's end only shares its microsecond with a child inside its span if it's at that span's
+// start or end, or if children take every earlier one, for a tail, or every later one, for a head.
+pub spec fn arrows_avoid_children(events: [Event]) -> Bool {
+  every at, event in events {
+    every first in events {
+      every last in events {
+        if event.kind is not :begin(_) | :end(_)
+            and innermost(event.track, events, at) is some(span)
+            and first.kind == :begin(span)
+            and last.kind == :end(span)
+            and first.time < event.time < last.time
+            and has_child_at(event.time.micros(), span, events) {
+          is_tail = event.kind is :tail(_) | :parent_tail(_)
+          (from, to) = if is_tail { (first.time, event.time) } else { (event.time, last.time) }
+          every micros in from.micros() + 1..to.micros() { has_child_at(micros, span, events) }
+        }
+      }
+    }
+  }
 }
 
 pub spec fn only_strays_have_parent_arrows(events: [Event], recording: Recording) -> Bool {

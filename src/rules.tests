@@ -63,6 +63,26 @@ test "so does an event that's lost, repeated or late" {
   claim not spans_keep_their_times(late, family())
 }
 
+// A span from 0 to 9, with a child from `start` to `end`, and one end of an arrow at the child's
+// end.
+fn with_arrow_end(kind: Kind, start: Int, end: Int) -> List<Event> {
+  sequence([
+    (:begin(0), 0, 0),
+    (:begin(1), 0, start),
+    (:end(1), 0, end),
+    (kind, 0, end),
+    (:end(0), 0, 9),
+  ])
+}
+
+test "so does an arrow's end that shares a child's microsecond, unless it has nowhere to go" {
+  claim not arrows_avoid_children(with_arrow_end(:tail(0), 2, 8))
+  claim not arrows_avoid_children(with_arrow_end(:parent_head(0), 1, 7))
+  claim arrows_avoid_children(with_arrow_end(:parent_tail(0), 1, 7))
+  claim arrows_avoid_children(with_arrow_end(:head(0), 2, 8))
+  claim arrows_avoid_children(with_arrow_end(:tail(0), 2, 9))
+}
+
 // The child is on the second track.
 fn moved() -> List<Event> {
   var events = good()

@@ -31,3 +31,13 @@ pub spec fn stays_unless_blocked(parent: Size, track: Int, events: [Event], at: 
     and open_spans(track, events, at).has(parent)
     and (events[at].track == track or innermost(track, events, at) != parent)
 }
+
+// Whether a child that's drawn inside a span begins, ends or is running at a microsecond.
+pub spec fn has_child_at(micros: Int, span: Size, events: [Event]) -> Bool {
+  any at, first in events {
+    first.kind is :begin(child)
+      and innermost(first.track, events, at) == span
+      and first.time.micros() <= micros
+      and any last in events { last.kind == :end(child) and micros <= last.time.micros() }
+  }
+}

@@ -117,13 +117,28 @@ fn Picture.expected_times(self, link: Link) -> (Int, Int) {
   (min(@nudged(link.cause, @steps[at].time, if outlasts { -1 } else { 1 }), head), head)
 }
 
+// Takes an end that's among a span's children to the nearest microsecond in one direction that the
+// span has to itself, if there is one.
+fn Picture.cleared(self, id: Int, time: Int, step: Int) -> Int {
+  bar = @bar(id)
+  end = bar.end else panic("a span has no end")
+  var moved = time
+  while bar.start < moved < end {
+    if @span_by_time(Point { span: id, time: moved }) == id { return moved }
+    moved += step
+  }
+
+  time
+}
+
 test "an arrow's ends are at the times that README.md gives" (seed: u32) {
   var rng = random.new(seed)
   recording = plain_or_named(random_recording(edit rng), edit rng)
   picture = draw_and_check(recording)
   for index, link in recording.links {
     (tail, head) = picture.expected_times(link)
-    expect picture.tails.get(index + 1)?.time == tail and picture.heads.get(index + 1)?.time == head
+    expect picture.tails.get(index + 1)?.time == picture.cleared(link.cause, tail, -1)
+    expect picture.heads.get(index + 1)?.time == picture.cleared(link.effect, head, 1)
   }
 }
 
