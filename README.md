@@ -37,7 +37,8 @@ Save the output as trace.json, and open that in a viewer. The query is drawn ins
 - **An open span** has `end: none`. It's drawn up to `stopped_at`, which by default is the latest time in any span.
 - **A begin event's `args`** has the span's `id`, its `parent` and `counters` if it has them, and `"unfinished": true` if it has `end: none`.
 - **Tracks** are threads 1, 2, 3…, all of process 1 unless you [name processes](#processes-and-lanes). A span is only ever nested directly in its own parent.
-- **An arrow** points at its effect's start if the cause started first, from the latest moment of the cause until then. If the effect started first and outlasts the cause, the arrow is at the cause's end. Otherwise it's at the cause's start. Where a child on the same track is in the way, a tail moves to just before the child, and a head to just after it, even if that child only ends or begins at the arrow's instant. Each end then moves a microsecond further from that begin or end, if its span has that time to itself, so that it's strictly inside.
+- **An arrow** points at its effect's start if the cause started first, from the latest moment of the cause until then. If the effect started first and outlasts the cause, the arrow is at the cause's end. Otherwise it's at the cause's start. Where a child on the same track is in the way, a tail moves to just before the child, and a head to just after it. Each end then moves a microsecond further from that begin or end, if its span has that time to itself, so that it's strictly inside.
+- **An end that still shares its microsecond with a child** inside its span moves on, even if that child only ends or begins there. A tail goes to the latest earlier microsecond that the span has to itself, and a head to the earliest later one, past any number of children in a row. It stays if there's no such microsecond, or if it's at its own span's start or end.
 - **Ties** rely on the viewer keeping events that share a timestamp in the order written. Chrome's viewer (chrome://tracing) goes by time alone, so it may attach an arrow to the wrong span if that microsecond isn't there, as when the span has no length, or a child begins or ends with it. A coarse clock makes that common. It also draws a zero-length span inside a neighbor that it touches, and rounds ids and counters beyond 2^53.
 - **Tangled links** get no search. Where several meet at one instant, a child may move to another track, or a lane may take an extra one, though another order of the ties had room.
 - **A counter** is a whole number on a span, and not a graph over time.
@@ -99,6 +100,7 @@ Both calls work out the tracks and a sequence of events, and then turn those int
 - Every span has exactly one begin and one end, zero-length spans included, and there are no others. They have the times that you gave. An open span ends at `stopped_at`, or by default at the latest time in any span.
 - Every link has exactly one arrow, which leaves its cause and then reaches its effect. At each end, that span is the innermost one open on its track.
 - Each parent arrow leaves a parent and then reaches a child of its own, and each is innermost at that point. No child has two.
+- No arrow's end shares its microsecond with a child inside its span, unless it's at that span's start or end, or the span has no microsecond to itself earlier, for a tail, or later, for a head.
 - With the switch on, a child that ends after its parent starts has a parent arrow, unless it's inside that parent or has a link from it. No child has one in those two cases, or with the switch off.
 - A span is directly inside its parent, or inside nothing. A child that shares its parent's lane, and whose times are within its parent's, goes inside, unless a sibling is still open there as it begins. That may be a sibling that ends at the same instant.
 - Every track belongs to one lane of one process, and every span is on a track of the process and lane that it names or inherits.
@@ -116,7 +118,7 @@ Only tested:
 - **Whether a child gets a parent arrow if it ends just as its parent starts.** That includes a zero-length child at its parent's start, which is common with a coarse clock.
 - **Numbers and labels:** the order of processes and lanes, that a lane's tracks are adjacent, and that the text gives each track its process's number and the right labels.
 - **Which of its lane's tracks** a span takes when it isn't inside its parent, and so how many tracks a lane has.
-- **When an arrow leaves and arrives,** within its spans. So it's only tested that a viewer that goes by time alone attaches every arrow, where all begins and ends are at least 2 µs apart.
+- **Just when an arrow leaves and arrives,** within its spans. So it's only tested that a viewer that goes by time alone attaches every arrow, where all begins and ends are at least 2 µs apart.
 - **The order of siblings that tie:** that one which ends as another begins makes room for it, and that links don't take that room needlessly, unless they tangle.
 
-The tests read the text back with a small viewer of their own, and compare it with slow models, on generated recordings that are full of ties. Those have processes and lanes or none, negative times, open spans, spans that outlast the stop, and every reason to be refused. test/large.stet writes a million spans in six shapes, with no names and in 100,000 lanes, and in two with parent arrows. Output with no names has been tried by hand in the importer of Chrome's viewer, and not in Perfetto. Output with processes and labels, or with parent arrows, hasn't been tried in either.
+The tests read the text back with a small viewer of their own, and compare it with slow models, on generated recordings that are full of ties. Those have processes and lanes or none, negative times, open spans, spans that outlast the stop, and every reason to be refused. test/large.stet writes a million spans in seven shapes, with no names and in 100,000 lanes, and in two with parent arrows. Output with no names has been tried by hand in the importer of Chrome's viewer, and not in Perfetto. Output with processes and labels, or with parent arrows, hasn't been tried in either.

@@ -4,13 +4,16 @@
 // its track, so it has to come while its own span is open and no child is covering it. Some viewers
 // judge that by the order of events and others by time alone, so it suits both where it can.
 
-import ./forest { Edge, Forest, runs_forward }
+import ./forest { Edge, Forest, Interval, runs_forward }
 import ./order { Extent, Order, is_in_time_order }
+import ./rows { are_apart, is_in_row, is_taken, row_at, rows_of }
 import ./ties { time_of }
 import ./tracks { Place, is_innermost, is_open, is_stacked }
 
 // Just before or just after the mark at a position.
 data Anchor { position: Size, is_after: Bool }
+
+pub type Direction = earlier | later
 
 // One end of an arrow, which comes once this many marks have passed.
 pub data Point { passed: Size, time: Duration }
@@ -37,12 +40,19 @@ pub fn route(links: [Edge], forest: Forest, order: Order, places: [Place]) -> Li
   }
 
   clock = order.marks.map(mark => mark.time(forest.times))
+  rows = rows_of(order, places, forest)
   links.map(link => {
-    (begin, end) = (order.extents[link.cause].begin, order.extents[link.effect].end)
-    if begin < end { return route_link(link, order.extents, covers, clock) }
+    (cause, effect) = (order.extents[link.cause], order.extents[link.effect])
+    if effect.end <= cause.begin {
+      // They only share an instant, and these places leave the least to put right.
+      return Arrow { tail: after(cause.begin).point(clock), head: before(effect.end).point(clock) }
+    }
 
-    // They only share an instant, and these places leave the least to put right.
-    Arrow { tail: after(begin).point(clock), head: before(end).point(clock) }
+    Arrow { tail, head } = route_link(link, order.extents, covers, clock)
+    Arrow {
+      tail: past_row(tail, :earlier, cause, covers[link.cause], rows[link.cause], clock),
+      head: past_row(head, :later, effect, covers[link.effect], rows[link.effect], clock),
+    }
   })
 }
 
@@ -50,6 +60,11 @@ pub fn route(links: [Edge], forest: Forest, order: Order, places: [Place]) -> Li
 fn find_covers(order: Order, places: [Place]) -> List<List<Extent>> {
   proved require is_stacked(order.extents, places, order.marks.size)
   claim lists_covers(result, order.extents, places, order.marks.size)
+  claim every outer, list in result {
+    every cover in list {
+      any child, place in places { place.inside == outer and cover == order.extents[child] }
+    }
+  }
 
   var covers = List.filled(places.size, List<Extent>())
   for position, mark in order.marks {
@@ -129,7 +144,70 @@ fn clear_of(anchor: Anchor, extent: Extent, covers: [Extent], clock: [Duration])
       and (not anchor.is_after or clock[anchor.position] < point.time)
   }
 
-  time = clock[anchor.position] + if anchor.is_after { 1us } else { -1us }
+  own_point(
+    clock[anchor.position] + if anchor.is_after { 1us } else { -1us },
+    extent,
+    covers,
+    clock,
+  )
+}
+
+// Moves a point that shares its microsecond with a child to the nearest one, in a direction, that
+// its span has to itself. It stays if there's none, or if it's at that span's start or end.
+fn past_row(
+  point: Point,
+  direction: Direction,
+  extent: Extent,
+  covers: [Extent],
+  rows: [Interval],
+  clock: [Duration],
+) -> Point {
+  proved require extent.end < clock.size, is_rising(clock), are_in_turn(covers, extent)
+  proved require are_apart(rows), is_exposed(point.passed, extent, covers), is_timely(point, clock)
+  proved require every cover in covers {
+    every micros: Int {
+      if clock[cover.begin].micros() <= micros <= clock[cover.end].micros() {
+        is_in_row(micros, rows)
+      }
+    }
+  }
+
+  claim is_exposed(result.passed, extent, covers) and is_timely(result, clock)
+  claim if direction is :earlier {
+    result.key() <= point.key()
+  } else {
+    point.key() <= result.key()
+  }
+
+  claim if clock[extent.begin] < result.time < clock[extent.end]
+      and is_in_row(result.time.micros(), rows) {
+    every micros: Int {
+      if is_beyond(micros, result.time, direction, clock[extent.begin], clock[extent.end]) {
+        is_in_row(micros, rows)
+      }
+    }
+  }
+
+  if point.time == clock[extent.begin] or point.time == clock[extent.end] { return point }
+  row = row_at(point.time, rows) else return point
+  time = if direction is :earlier { row.start - 1us } else { row.end + 1us }
+  own_point(time, extent, covers, clock) else point
+}
+
+// The point at a time, if a span has that time to itself.
+fn own_point(time: Duration, extent: Extent, covers: [Extent], clock: [Duration]) -> Point? {
+  proved require extent.end < clock.size, is_rising(clock), are_in_turn(covers, extent)
+  claim if result is some(point) {
+    point.time == time
+      and clock[extent.begin] < time < clock[extent.end]
+      and is_exposed(point.passed, extent, covers)
+      and is_timely(point, clock)
+  }
+
+  claim if result is none and clock[extent.begin] < time < clock[extent.end] {
+    any cover in covers { clock[cover.begin] <= time <= clock[cover.end] }
+  }
+
   if not (clock[extent.begin] < time < clock[extent.end]) { return none }
 
   passed = clock.partition_point(other => other < time)
@@ -187,11 +265,48 @@ pub spec fn is_attached(
     and is_innermost(link.effect, arrow.head.passed, order.extents, places)
     and is_between_marks(arrow.tail.time, arrow.tail.passed, order, forest)
     and is_between_marks(arrow.head.time, arrow.head.passed, order, forest)
+    and avoids_children(arrow.tail.time, :earlier, link.cause, places, forest)
+    and avoids_children(arrow.head.time, :later, link.effect, places, forest)
     and if order.extents[link.cause].begin < order.extents[link.effect].end {
       arrow.tail.key() <= arrow.head.key()
     } else {
       arrow.tail.time == arrow.head.time
     }
+}
+
+// Whether an arrow's end is at a time that no child takes, or is at its span's start or end, or has
+// only children beyond it.
+pub spec fn avoids_children(
+  time: Duration,
+  direction: Direction,
+  span: Size,
+  places: [Place],
+  forest: Forest,
+) -> Bool {
+  times = forest.times.get(span) else return false
+  if times.start < time < times.end and is_taken(time.micros(), span, places, forest) {
+    every micros: Int {
+      if is_beyond(micros, time, direction, times.start, times.end) {
+        is_taken(micros, span, places, forest)
+      }
+    }
+  } else {
+    true
+  }
+}
+
+// Whether a microsecond is between a time and its span's start or end, whichever is that way.
+spec fn is_beyond(
+  micros: Int,
+  time: Duration,
+  direction: Direction,
+  start: Duration,
+  end: Duration,
+) -> Bool {
+  match direction {
+    :earlier => start.micros() < micros < time.micros()
+    :later => time.micros() < micros < end.micros()
+  }
 }
 
 // Whether a time is no earlier than the last mark that has passed, and no later than the next.

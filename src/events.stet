@@ -2,15 +2,19 @@
 
 part proofs/events, proofs/drawing
 
-import ./arrows { Arrow, Point, is_attached, is_between_marks, mark_slot }
+import ./arrows {
+  Arrow, Direction, Point, avoids_children, is_attached, is_between_marks, mark_slot,
+}
 import ./delays { are_delayed, has_kind, has_no_repeats, is_left_out }
 import ./forest { Edge, Forest, Interval }
 import ./lanes { Directory }
 import ./meaning { Home }
 import ./order { Order, has_room_for_arrows, is_in_time_order, surrounds_children }
+import ./rows { is_taken }
+import ./rules { arrows_avoid_children }
 import ./ties { time_of }
 import ./tracks { Place, is_innermost, is_open, is_stacked, is_top, keeps_children }
-import ./viewing { innermost, open_spans, stays_unless_blocked }
+import ./viewing { has_child_at, innermost, open_spans, stays_unless_blocked }
 
 pub type Kind =
   | begin(span: Size)
@@ -44,6 +48,7 @@ pub fn lay_out(forest: Forest) -> Layout {
   // Every link has one arrow, whose tail comes before its head.
   claim every link in 0..forest.links.size { has_one_arrow(link, result.events) }
   claim has_tails_first(result.events)
+  claim arrows_avoid_children(result.events)
 
   claim every j, later in result.events {
     every i in 0..j { result.events[i].time <= later.time }
@@ -97,6 +102,7 @@ pub fn lay_out(forest: Forest) -> Layout {
     )
   }
 
+  proof drawing_avoids_children(events, order, places, forest)
   Layout { events, track_lanes, directory: forest.directory }
 }
 

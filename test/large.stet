@@ -8,7 +8,15 @@ const count = 1_000_000
 const lane_count = 100_000
 const process_count = 1_000
 
-type Shape = deep | deep_instant | forked_instant | in_turn | overlapping | one_instant | at_start
+type Shape =
+  | deep
+  | deep_instant
+  | forked_instant
+  | in_turn
+  | in_a_row
+  | overlapping
+  | one_instant
+  | at_start
 
 // `inherited` names only the root, at a length that would be slow to copy or hash for each span.
 type Naming = unnamed | inherited | many_lanes
@@ -21,6 +29,7 @@ fn make_span(shape: Shape, id: Int) -> Span {
     :deep_instant => (0, 0, id - 1)
     :forked_instant => (0, 0, max(id - 2, 0))  // Each link crosses between two deep branches.
     :in_turn => (id, id + 1, 0)
+    :in_a_row => (id + 1, id + 2, 0)
     :overlapping => (id, id + count, 0)
     :one_instant => (0, 0, 0)
     // The root lasts, so children in other lanes end before it begins.
@@ -44,6 +53,8 @@ fn with_names(take span: Span, naming: Naming) -> Span {
 }
 
 fn make_link(shape: Shape, id: Int) -> Link {
+  // Each of these arrows leaves before the root's first child, and so has to get past all the rest.
+  if shape is :in_a_row { return Link { cause: 0, effect: id } }
   Link { cause: id, effect: if shape is :in_turn { 0 } else { (id + 1) % count } }
 }
 

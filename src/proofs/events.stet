@@ -34,11 +34,13 @@ spec fn is_arrow_end(
   places: [Place],
   forest: Forest,
 ) -> Bool {
+  direction: Direction = if event.kind is :tail(_) | :parent_tail(_) { :earlier } else { :later }
   event.slot >= 0
     and event.slot % 2 == 0
     and is_between_marks(event.time, marks_before(event.slot), order, forest)
     and is_innermost(span, marks_before(event.slot), order.extents, places)
     and event.track == places[span].track
+    and avoids_children(event.time, direction, span, places, forest)
 }
 
 spec fn is_sound(event: Event, order: Order, places: [Place], forest: Forest) -> Bool {
