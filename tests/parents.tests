@@ -133,6 +133,35 @@ test "a link keeps its arrow if it leaves from a track that has to wait" {
   expect draw(spans, [link(3, 4)]).arrows() == ["link 1: 3@10 to 4@10", "parent 2: 1@10 to 2@10"]
 }
 
+test "a link back to a parent takes no arrow from its other children" {
+  calls: List<Span> = [named(span(2, 10, 10, 1), lane: "io"), named(span(3, 10, 10, 1), lane: "io")]
+  arrows: List<Text> = ["link 1: 3@10 to 1@10", "parent 2: 1@10 to 2@10", "parent 3: 1@10 to 3@10"]
+  picture = draw([named(span(1, 10, 50), lane: "ui")] + calls + [span(4, 10, 30, 1)], [link(3, 1)])
+  expect picture.arrows() == arrows
+  expect [1, 2, 3, 4].map(id => picture.bar(id).track) == [2, 1, 1, 2]
+  expect picture.bar(4).inside == 1
+  expect draw(calls + [named(span(1, 10, 10), lane: "ui")], [link(3, 1)]).arrows() == arrows
+}
+
+test "nor from any of 200" {
+  calls = List.filled_by(200, index => named(span(index + 3, 10, 10, 1), lane: "io"))
+  spans = [named(span(1, 10, 50), lane: "ui"), span(2, 10, 30, 1)] + calls
+  expect draw(spans, [link(202, 1)]).heads.size == 201
+}
+
+test "a call back to the first lane gets one from a grandchild, even if it's listed first" {
+  picture = draw([
+    named(span(4, 10, 10, 3), lane: "ui"),
+    named(span(1, 10, 10), lane: "ui"),
+    named(span(2, 10, 10, 1), lane: "io"),
+    span(3, 10, 10, 2),
+  ])
+
+  expect picture.arrows() == ["parent 1: 3@10 to 4@10", "parent 2: 1@10 to 2@10"]
+  expect [1, 2, 3, 4].map(id => picture.bar(id).track) == [2, 1, 1, 2]
+  expect picture.bar(3).inside == 2 and picture.bars.keys().filter(id => id is 1 | 4) == [4, 1]
+}
+
 test "arrows that would each have to wait for the other are left out, and take no ids" {
   spans = [
     named(span(1, 10, 20), lane: "a"),
