@@ -162,6 +162,18 @@ test "a call back to the first lane gets one from a grandchild, even if it's lis
   expect picture.bar(3).inside == 2 and picture.bars.keys().filter(id => id is 1 | 4) == [4, 1]
 }
 
+test "a child that ends as its parent starts gets one, if its track is later its grandparent's" {
+  picture = draw([span(1, 20, 30), span(2, 10, 40, 1), span(4, 5, 10, 2), span(3, 0, 10)])
+  expect picture.arrows() == ["parent 1: 1@29 to 2@31", "parent 2: 2@10 to 4@10"]
+  expect [1, 2, 3, 4].map(id => picture.bar(id).track) == [2, 1, 1, 2]
+}
+
+test "so does one whose grandparent has no length" {
+  picture = draw([span(1, 20, 20), span(2, 10, 20, 1), span(3, 0, 10, 2), span(4, 10, 20)])
+  expect picture.arrows() == ["parent 1: 1@20 to 2@20", "parent 2: 2@10 to 3@10"]
+  expect [1, 2, 3, 4].map(id => picture.bar(id).track) == [1, 2, 1, 1]
+}
+
 test "arrows that would each have to wait for the other are left out, and take no ids" {
   spans = [
     named(span(1, 10, 20), lane: "a"),
