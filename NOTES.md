@@ -1,7 +1,7 @@
 # Notes
 
 ## Open questions
-- **Should a child get a parent arrow if it's over before its parent begins?** The ticket gives one to every child that's drawn elsewhere, but this one would have to arrive before it left, against rule 3. So it gets none, and the recording isn't refused. The same goes for one that ends just as its parent starts, if the arrow might take moving a span or a link, against rule 8. The alternative is an arrow from the child to the parent.
+None.
 
 ## Rules that must always hold
 1. On every track, each end closes the most recent open span.
@@ -14,6 +14,7 @@
 8. The switch for parent arrows only adds arrows. Every span keeps its track, and every link keeps its arrow.
 9. Each parent arrow joins a parent to a child of its own that isn't drawn inside it, and no child has two.
 10. No arrow's end shares its microsecond with a child drawn inside its span, unless it's at that span's own start or end, or the span has no microsecond to itself earlier, for a tail, or later, for a head.
+11. If one order of an instant's events has room for all of its parent arrows between different tracks, with no span or link changed, then all of them are drawn. Such an order keeps each track's own begins and ends as they are, and each arrow's times.
 
 ## Other rules
 - The output is the JSON Trace Event Format. Viewers are taken to keep ties in the order written, and to attach an arrow to the innermost open span. No child moves for the sake of one that doesn't.
@@ -36,4 +37,5 @@
 - Each process and track is labelled, before all other events, unless no span names a process or a lane. Spelling out "main" counts as naming one. Labels needn't differ: a lane named "io #2" reads like the second track of "io".
 - Parent arrows are off by default. With them on, a child that isn't drawn inside its parent gets one, unless it has a link from that parent. A link the other way doesn't count.
 - A parent arrow leaves and arrives where a link would, and its name and category are "parent". Links keep their ids, and parent arrows take the next ones, with no gaps, in the order that their children are listed.
-- A child that ends before its parent starts gets no parent arrow. One that ends at that very instant gets one if the two can be open at once with no span or link changed: not if they follow each other on one track, or that instant's spans and arrows tangle so that each track would have to wait for the other. All the arrows that need a wait in such a tangle are left out. To open both, that instant's events on different tracks may change places in the text.
+- A child that ends before its parent starts gets no parent arrow, and the recording isn't refused. One that ends at that very instant gets one, unless they follow each other on one track, or that instant is a tangle, where no order has room for every arrow. A tangle gets no search: every child in it whose track would have to wait for its parent loses its arrow.
+- To make room for such an arrow, that instant's events on different tracks may change places in the text, even a parent's and its child's.
