@@ -20,8 +20,15 @@ pub data Point { passed: Size, time: Duration }
 pub data Arrow { tail: Point, head: Point }
 
 // Returns an arrow for each link. If an effect has ended by the time that its cause begins, the
-// head is before the tail, and the caller has to put that right.
-pub fn route(links: [Edge], forest: Forest, order: Order, places: [Place]) -> List<Arrow> {
+// head is before the tail, and the caller has to put that right. An arrow that lies within one of
+// the `crowded` instants is stretched.
+pub fn route(
+  links: [Edge],
+  crowded: Set<Duration>,
+  forest: Forest,
+  order: Order,
+  places: [Place],
+) -> List<Arrow> {
   proved require is_stacked(order.extents, places, order.marks.size)
   proved require order.extents.size == forest.times.size, is_in_time_order(order.marks, forest)
   proved require every link in links { runs_forward(link, forest.times) }
@@ -43,15 +50,21 @@ pub fn route(links: [Edge], forest: Forest, order: Order, places: [Place]) -> Li
   rows = rows_of(order, places, forest)
   links.map(link => {
     (cause, effect) = (order.extents[link.cause], order.extents[link.effect])
-    if effect.end <= cause.begin {
+    arrow = if cause.begin < effect.end {
+      Arrow { tail, head } = route_link(link, order.extents, covers, clock)
+      Arrow {
+        tail: past_row(tail, :earlier, cause, covers[link.cause], rows[link.cause], clock),
+        head: past_row(head, :later, effect, covers[link.effect], rows[link.effect], clock),
+      }
+    } else {
       // They only share an instant, and these places leave the least to put right.
-      return Arrow { tail: after(cause.begin).point(clock), head: before(effect.end).point(clock) }
+      Arrow { tail: after(cause.begin).point(clock), head: before(effect.end).point(clock) }
     }
 
-    Arrow { tail, head } = route_link(link, order.extents, covers, clock)
+    if arrow.tail.time != arrow.head.time or not crowded.has(arrow.tail.time) { return arrow }
     Arrow {
-      tail: past_row(tail, :earlier, cause, covers[link.cause], rows[link.cause], clock),
-      head: past_row(head, :later, effect, covers[link.effect], rows[link.effect], clock),
+      tail: stretched(arrow.tail, :earlier, cause, covers[link.cause], clock),
+      head: stretched(arrow.head, :later, effect, covers[link.effect], clock),
     }
   })
 }
@@ -192,6 +205,35 @@ fn past_row(
   row = row_at(point.time, rows) else return point
   time = if direction is :earlier { row.start - 1us } else { row.end + 1us }
   own_point(time, extent, covers, clock) else point
+}
+
+// Moves a point as far through its own instant as it can go and still attach to its span. A tail
+// that leaves first and a head that arrives last hold their tracks up the least.
+fn stretched(
+  point: Point,
+  direction: Direction,
+  extent: Extent,
+  covers: [Extent],
+  clock: [Duration],
+) -> Point {
+  proved require extent.end < clock.size, is_rising(clock), are_in_turn(covers, extent)
+  proved require is_exposed(point.passed, extent, covers), is_timely(point, clock)
+  claim is_exposed(result.passed, extent, covers) and is_timely(result, clock)
+  claim result.time == point.time
+  claim if direction is :earlier {
+    result.passed <= point.passed
+  } else {
+    point.passed <= result.passed
+  }
+
+  time = point.time
+  anchor = match direction {
+    :earlier =>
+      earliest_exposed(covers, max(clock.partition_point(other => other < time) - 1, extent.begin))
+    :later => latest_exposed(covers, min(clock.partition_point(other => other <= time), extent.end))
+  }
+
+  Point { passed: anchor.marks_passed(), time }
 }
 
 // The point at a time, if a span has that time to itself.

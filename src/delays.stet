@@ -11,18 +11,33 @@ import ./events { Event, Kind, has_parent_tails_first, has_tails_first }
 import ./ties { Wait, levels_of }
 import ./viewing { open_spans }
 
-// Returns the events with each head after its tail. A parent arrow is left out if its tail in turn
-// has to wait for its head. `parent_tracks` has an item for each span.
-pub fn put_tails_first(events: [Event], parent_tracks: [Size?], track_count: Size) -> List<Event> {
-  proved require are_in_range(events, parent_tracks, track_count), can_be_delayed(events)
-  claim are_delayed(result, events, parent_tracks)
+// `levels` has an item for each event. `tangled` has the children whose parent arrows can't be
+// drawn, because the tail in turn has to wait for the head.
+pub data Plan { levels: List<Int>, tangled: Set<Size> }
+
+// Works out which events have to wait. `parent_tracks` has an item for each span.
+pub fn plan(events: [Event], parent_tracks: [Size?], track_count: Size) -> Plan {
+  proved require are_in_range(events, parent_tracks, track_count), has_no_repeats(events)
+  claim is_plan(result, events, parent_tracks)
 
   tails = find_tails(events)
   levels = find_levels(events, tails, parent_tracks, track_count)
   tangled = find_tangled(events, tails, levels)
-  sources = in_order(events, levels, tangled)
+  Plan { levels, tangled }
+}
+
+// Returns the events with each head after its tail, and without the tangled arrows.
+pub fn put_tails_first(
+  events: [Event],
+  plan: Plan,
+  parent_tracks: ProofOnly<List<Size?>>,
+) -> List<Event> {
+  proved require is_plan(plan, events, parent_tracks), can_be_delayed(events)
+  claim are_delayed(result, events, parent_tracks)
+
+  sources = in_order(events, plan.levels, plan.tangled)
   delayed = sources.map(at => events[at])
-  proof sorting_delays(delayed, sources, events, levels, tangled, parent_tracks)
+  proof sorting_delays(delayed, sources, events, plan.levels, plan.tangled, parent_tracks)
   delayed
 }
 
@@ -136,7 +151,8 @@ fn in_order(events: [Event], levels: [Int], tangled: Set<Size>) -> List<Size> {
     if not is_among(event.kind, tangled) { sources.push(at) }
   }
 
-  sources.sort_by(at => (events[at].time, levels[at], at))
+  sources.sort_by_int(at => levels[at])
+  sources.sort_by_int(at => events[at].time.micros())
   sources
 }
 
@@ -145,6 +161,11 @@ fn is_among(kind: Kind, children: Set<Size>) -> Bool {
     :parent_tail(child) | :parent_head(child) => children.has(child)
     :begin(_) | :end(_) | :tail(_) | :head(_) => false
   }
+}
+
+pub spec fn is_plan(plan: Plan, events: [Event], parent_tracks: [Size?]) -> Bool {
+  are_levels(plan.levels, events, parent_tracks)
+    and are_tangled(plan.tangled, events, plan.levels, events.size)
 }
 
 pub spec fn has_kind(events: [Event], kind: Kind) -> Bool {

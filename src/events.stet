@@ -81,70 +81,82 @@ pub fn lay_out(forest: Forest) -> Layout {
   order = Order.of(forest)
   (places, track_lanes) = tracks.assign(order, forest)
   strays = find_strays(order, places, forest)
-  needs_delays = strays.any(edge => is_backward(edge, order))
-  parent_tracks = if needs_delays { find_parent_tracks(places, forest) } else { [] }
-
-  routes = arrows.route(forest.links, forest, order, places)
-  var events = span_events(order, places, forest)
-  add_arrows(edit events, routes, places, forest, proof_only(order))
-  added = parent_events(strays, order, places, forest)
-
-  // Only proofs use the routes, the order and the places from here on, so their memory is free.
-  sort_in(edit events, added, proof_only(routes), proof_only(order), proof_only(places), forest)
-  if needs_delays {
-    events = with_delays(
-      events,
-      parent_tracks,
-      track_lanes.size,
-      proof_only(order),
-      proof_only(places),
-      forest,
-    )
+  spec (given_order, given_places) = (order, places)
+  events = if strays.any(edge => is_backward(edge, order)) {
+    delayed_events(strays, order, places, track_lanes.size, forest)
+  } else {
+    sorted_events(strays, Set(), order, places, forest)
   }
 
-  proof drawing_avoids_children(events, order, places, forest)
+  proof drawing_avoids_children(events, given_order, given_places, forest)
   Layout { events, track_lanes, directory: forest.directory }
 }
 
-// Adds the parent arrows' events, and sorts them all. Such an arrow's head may then be before its
-// tail, if the two share an instant.
-fn sort_in(
-  edit events: List<Event>,
-  take added: List<Event>,
-  routes: ProofOnly<List<Arrow>>,
-  order: ProofOnly<Order>,
-  places: ProofOnly<List<Place>>,
+// Returns all the events, sorted. A parent arrow's head may be before its tail, if the two share an
+// instant. At the `crowded` instants, arrows leave as early and arrive as late as they can.
+fn sorted_events(
+  strays: [Edge],
+  crowded: Set<Duration>,
+  take order: Order,
+  take places: List<Place>,
   forest: Forest,
-) {
-  proved require is_placed(order, places, forest), are_parent_events(added, order, places, forest)
-  proved require are_plain_events(events, routes, order, places, forest)
-  claim is_drawing(events, order, places, forest) and are_early_heads_tied(events, order, forest)
+) -> List<Event> {
+  proved require is_placed(order, places, forest), are_strays(strays, order, places, forest)
+  claim is_drawing(result, order, places, forest) and are_early_heads_tied(result, order, forest)
 
+  routes = arrows.route(forest.links, crowded, forest, order, places)
+  var events = span_events(order, places, forest)
+  add_arrows(edit events, routes, places, forest, proof_only(order))
+  added = parent_events(strays, crowded, order, places, forest)
+
+  // The sort takes the most memory, so all that it doesn't need is freed first.
+  spec (plain, extra) = (events, added)
+  spec (given_routes, given_order, given_places) = (routes, order, places)
+  _ = (take routes, take order, take places)
   events.append(added)
 
   // The sort is stable, so a tail stays ahead of a head that shares its slot and its time.
-  events.sort_by(event => (event.slot, event.time))
-  proof sorting_makes_drawing(events, old events, old added, routes, order, places, forest)
+  events.sort_with((a, b) => sort_key(a, crowded) < sort_key(b, crowded))
+  proof sorting_makes_drawing(
+    events, plain, extra, crowded, given_routes, given_order, given_places, forest,
+  )
+  events
 }
 
-// Puts right the parent arrows whose heads are just before their tails.
-fn with_delays(
-  events: [Event],
-  parent_tracks: [Size?],
+// At a crowded instant a link's head goes last in its slot, so that it never holds up a tail.
+fn sort_key(event: Event, crowded: Set<Duration>) -> (Int, Duration, Bool) {
+  (event.slot, event.time, event.kind is :head(_) and crowded.has(event.time))
+}
+
+// Returns the events with every tail before its head. Most instants only need a track to wait.
+// Where that would cost an arrow, the instant is tried again with all the room that it has.
+fn delayed_events(
+  strays: [Edge],
+  take order: Order,
+  take places: List<Place>,
   track_count: Size,
-  order: ProofOnly<Order>,
-  places: ProofOnly<List<Place>>,
   forest: Forest,
 ) -> List<Event> {
-  proved require is_drawing(events, order, places, forest),
-    are_early_heads_tied(events, order, forest)
-  proved require are_parent_tracks(parent_tracks, places, forest)
+  proved require is_placed(order, places, forest), are_strays(strays, order, places, forest)
   proved require every place in places { place.track < track_count }
   claim is_drawing(result, order, places, forest) and has_parent_tails_first(result)
 
+  spec (given_order, given_places) = (order, places)
+  parent_tracks = find_parent_tracks(places, forest)
+  var events = sorted_events(strays, Set(), order, places, forest)
   proof drawing_has_no_repeats(events, order, places, forest)
-  delayed = delays.put_tails_first(events, parent_tracks, track_count)
-  proof delays_keep_drawing(delayed, events, parent_tracks, order, places, forest)
+  var plan = delays.plan(events, parent_tracks, track_count)
+
+  if not plan.tangled.is_empty() {
+    crowded = Set.of(plan.tangled.map(child => forest.times[child].end))
+    _ = (take events, take plan)
+    events = sorted_events(strays, crowded, order, places, forest)
+    proof drawing_has_no_repeats(events, given_order, given_places, forest)
+    plan = delays.plan(events, parent_tracks, track_count)
+  }
+
+  delayed = delays.put_tails_first(events, plan, proof_only(parent_tracks))
+  proof delays_keep_drawing(delayed, events, parent_tracks, given_order, given_places, forest)
   delayed
 }
 
@@ -183,13 +195,19 @@ fn add_arrows(
 }
 
 // These come once the order and the tracks are settled, so unlike links they can't move a span.
-fn parent_events(strays: [Edge], order: Order, places: [Place], forest: Forest) -> List<Event> {
+fn parent_events(
+  strays: [Edge],
+  crowded: Set<Duration>,
+  order: Order,
+  places: [Place],
+  forest: Forest,
+) -> List<Event> {
   proved require is_placed(order, places, forest), are_strays(strays, order, places, forest)
   claim are_parent_events(result, order, places, forest)
 
   if strays.is_empty() { return [] }
 
-  routes = arrows.route(strays, forest, order, places)
+  routes = arrows.route(strays, crowded, forest, order, places)
   tails = List.filled_by(strays.size, index => {
     Edge { cause, effect } = strays[index]
     arrow_event(:parent_tail(effect), places[cause].track, routes[index].tail)

@@ -17,9 +17,10 @@ type Shape =
   | overlapping
   | one_instant
   | at_start
+  | answered
 
 // `inherited` names only the root, at a length that would be slow to copy or hash for each span.
-type Naming = unnamed | inherited | many_lanes
+type Naming = unnamed | inherited | two_lanes | many_lanes
 
 fn make_span(shape: Shape, id: Int) -> Span {
   if id == 0 { return Span { id, name: "root", start: 0us, end: none } }
@@ -33,7 +34,7 @@ fn make_span(shape: Shape, id: Int) -> Span {
     :overlapping => (id, id + count, 0)
     :one_instant => (0, 0, 0)
     // The root lasts, so children in other lanes end before it begins.
-    :at_start => (0, Int(id == 1), 0)
+    :at_start | :answered => (0, Int(id == 1), 0)
   }
 
   Span { id, name: "work", start: start * 1us, end: end * 1us, parent }
@@ -43,6 +44,7 @@ fn with_names(take span: Span, naming: Naming) -> Span {
   match naming {
     :unnamed => {}
     :inherited => if span.id == 0 { span.process = "p".repeat(1_000_000) }
+    :two_lanes => if span.id > 1 { span.lane = "io" }
     :many_lanes => {
       span.process = "service {span.id % process_count}"
       span.lane = "request {span.id % lane_count}"
@@ -55,7 +57,7 @@ fn with_names(take span: Span, naming: Naming) -> Span {
 fn make_link(shape: Shape, id: Int) -> Link {
   // Each of these arrows leaves before the root's first child, and so has to get past all the rest.
   if shape is :in_a_row { return Link { cause: 0, effect: id } }
-  Link { cause: id, effect: if shape is :in_turn { 0 } else { (id + 1) % count } }
+  Link { cause: id, effect: if shape is :in_turn | :answered { 0 } else { (id + 1) % count } }
 }
 
 // Parent arrows are turned on if the caller says how many to expect.
@@ -90,6 +92,7 @@ fn run(shape: Shape, naming: Naming, parent_arrows: Int? = none) {
   expected = match naming {
     :unnamed => (0, 0)
     :inherited => (1, 1)
+    :two_lanes => (1, 2)
     :many_lanes => (process_count, lane_count)
   }
 
@@ -98,7 +101,8 @@ fn run(shape: Shape, naming: Naming, parent_arrows: Int? = none) {
 
 fn main() {
   for shape in Shape.all {
-    if shape is :at_start { continue }  // It's only unlike :one_instant with parent arrows.
+    // These are only unlike :one_instant with parent arrows.
+    if shape is :at_start | :answered { continue }
 
     run(shape, :unnamed)
     run(shape, :many_lanes)
@@ -111,4 +115,7 @@ fn main() {
   // do the others in the root's own.
   run(:overlapping, :unnamed, parent_arrows: count - 2)
   run(:at_start, :many_lanes, parent_arrows: count - 1 - count / lane_count)
+
+  // Each child links back to the root, so this instant has to be tried again.
+  run(:answered, :two_lanes, parent_arrows: count - 2)
 }

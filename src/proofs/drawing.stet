@@ -155,6 +155,7 @@ proof fn sorting_makes_drawing(
   events: [Event],
   plain: [Event],
   added: [Event],
+  crowded: Set<Duration>,
   routes: [Arrow],
   order: Order,
   places: [Place],
@@ -162,14 +163,14 @@ proof fn sorting_makes_drawing(
 ) {
   require is_placed(order, places, forest), are_plain_events(plain, routes, order, places, forest)
   require are_parent_events(added, order, places, forest)
-  require keeps_ties(events, plain + added, (a, b) => (a.slot, a.time) < (b.slot, b.time))
+  require keeps_ties(events, plain + added, (a, b) => sort_key(a, crowded) < sort_key(b, crowded))
   require every j, later in events {
-    every i in 0..j { (events[i].slot, events[i].time) <= (later.slot, later.time) }
+    every i in 0..j { sort_key(events[i], crowded) <= sort_key(later, crowded) }
   }
 
   claim is_drawing(events, order, places, forest) and are_early_heads_tied(events, order, forest)
 
-  sorting_makes_layout(events, plain + added, routes, order, places, forest)
+  sorting_makes_layout(events, plain + added, crowded, routes, order, places, forest)
   prove is_stacked_as_placed(events, places, forest) by {
     layout_is_stacked(events, order, places, forest)
   }

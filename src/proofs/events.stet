@@ -103,6 +103,7 @@ spec fn marks_passed(events: [Event], at: Int) -> Int {
 proof fn sorting_makes_layout(
   events: [Event],
   unsorted: [Event],
+  crowded: Set<Duration>,
   routes: [Arrow],
   order: Order,
   places: [Place],
@@ -110,9 +111,9 @@ proof fn sorting_makes_layout(
 ) {
   require are_routes(routes, order, places, forest)
   require unsorted.size >= order.marks.size, is_gathered(unsorted, routes, order, places, forest)
-  require keeps_ties(events, unsorted, (a, b) => (a.slot, a.time) < (b.slot, b.time))
+  require keeps_ties(events, unsorted, (a, b) => sort_key(a, crowded) < sort_key(b, crowded))
   require every j, later in events {
-    every i in 0..j { (events[i].slot, events[i].time) <= (later.slot, later.time) }
+    every i in 0..j { sort_key(events[i], crowded) <= sort_key(later, crowded) }
   }
 
   claim is_layout(events, order, places, forest) and has_tails_first(events)
