@@ -86,7 +86,8 @@ In the first example, that adds an arrow from the request to the upload. The que
 
 - **A child gets one if it isn't drawn inside its parent.** It may be on another track, in another lane or process, or on the same track after its parent has ended.
 - **It gets none if it already has a link from its parent.** A link the other way doesn't count.
-- **It gets none if it ends before its parent starts,** since the arrow would arrive before it left. One that ends at that very instant gets one, unless the parent follows it on the same track, or the spans and arrows of that instant tangle, so that each of the two tracks would have to wait for the other. Tangles get no search.
+- **It gets none if it ends before its parent starts,** since the arrow would arrive before it left. One that ends at that very instant gets one, unless the parent follows it on the same track, or that instant is a tangle.
+- **A tangle can cost most of its instant's parent arrows,** with no warning. It's an instant at which no order of the events has room for every arrow, because tracks would each have to wait for the other. It gets no search for the fewest to leave out. If a request makes 200 calls of no length as it starts, and the last calls back into the request's lane, only 2 of the 201 children may get arrows.
 - **The arrow** leaves and arrives where a link from the parent to the child would. Its name and category are "parent", and not "link".
 - **Ids.** Links keep theirs. Parent arrows take the next ones, in the order that their children are listed.
 - **The switch only adds arrows.** Every span keeps its track, and every link keeps its arrow. Where a child ends on another track as its parent starts, that instant's events on different tracks may change places in the text, so that both are open at once.
@@ -102,7 +103,7 @@ Both calls work out the tracks and a sequence of events, and then turn those int
 - Each parent arrow leaves a parent and then reaches a child of its own, and each is innermost at that point. No child has two.
 - No arrow's end shares its microsecond with a child inside its span, unless it's at that span's start or end, or the span has no microsecond to itself earlier, for a tail, or later, for a head.
 - With the switch on, a child that ends after its parent starts has a parent arrow, unless it's inside that parent or has a link from it. No child has one in those two cases, or with the switch off.
-- A span is directly inside its parent, or inside nothing. A child that shares its parent's lane, and whose times are within its parent's, goes inside, unless a sibling is still open there as it begins. That may be a sibling that ends at the same instant.
+- A span is directly inside its parent, or inside nothing. A child that shares its parent's lane, and whose times are within its parent's, goes inside, unless a sibling is there at the time that it starts. That may be a sibling that ends at the same instant. The sibling is still open in the order written too, unless parent arrows are on and some child ends just then, as its parent starts.
 - Every track belongs to one lane of one process, and every span is on a track of the process and lane that it names or inherits.
 - Time never runs backward from one event to the next.
 - A recording is refused exactly when it has one of the problems listed above, and the `Problem` is true of it.
@@ -115,10 +116,10 @@ The proofs take the claims of Stet's standard library and its graph package as g
 Only tested:
 - **The text:** that it spells out those events, with their names, ids, counters and unfinished marks and their arrows' names and ids, that its chunks make up the whole, and that none is written for a refused recording.
 - **That the switch for parent arrows changes nothing else,** so that every span keeps its track.
-- **Whether a child gets a parent arrow if it ends just as its parent starts.** That includes a zero-length child at its parent's start, which is common with a coarse clock.
+- **Whether a child gets a parent arrow if it ends just as its parent starts,** and so that only a tangle costs one. That includes a zero-length child at its parent's start, which is common with a coarse clock.
 - **Numbers and labels:** the order of processes and lanes, that a lane's tracks are adjacent, and that the text gives each track its process's number and the right labels.
 - **Which of its lane's tracks** a span takes when it isn't inside its parent, and so how many tracks a lane has.
 - **Just when an arrow leaves and arrives,** within its spans. So it's only tested that a viewer that goes by time alone attaches every arrow, where all begins and ends are at least 2 µs apart.
 - **The order of siblings that tie:** that one which ends as another begins makes room for it, and that links don't take that room needlessly, unless they tangle.
 
-The tests read the text back with a small viewer of their own, and compare it with slow models, on generated recordings that are full of ties. Those have processes and lanes or none, negative times, open spans, spans that outlast the stop, and every reason to be refused. test/large.stet writes a million spans in seven shapes, with no names and in 100,000 lanes, and in two with parent arrows. Output with no names has been tried by hand in the importer of Chrome's viewer, and not in Perfetto. Output with processes and labels, or with parent arrows, hasn't been tried in either.
+The tests read the text back with a small viewer of their own, and compare it with slow models, on generated recordings that are full of ties. Those have processes and lanes or none, negative times, open spans, spans that outlast the stop, and every reason to be refused. test/large.stet writes a million spans in seven shapes, with no names and in 100,000 lanes, and in three with parent arrows. Output with no names has been tried by hand in the importer of Chrome's viewer, and not in Perfetto. Output with processes and labels, or with parent arrows, hasn't been tried in either.

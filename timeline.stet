@@ -57,7 +57,7 @@ fn layout_of(recording: Recording) -> events.Layout fails Problem {
   claim if succeeds { rules.strays_have_parent_arrows(result.events, recording) }
   claim if succeeds { rules.only_parents_enclose(result.events, recording.spans) }
   claim if succeeds {
-    rules.children_stay_when_they_fit(result.events, result.homes(), recording.spans)
+    rules.children_stay_when_they_fit(result.events, result.homes(), recording)
   }
 
   claim if succeeds { rules.time_runs_forward(result.events) }

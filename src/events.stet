@@ -5,7 +5,7 @@ part proofs/events, proofs/drawing
 import ./arrows {
   Arrow, Direction, Point, avoids_children, is_attached, is_between_marks, mark_slot,
 }
-import ./delays { are_delayed, has_kind, has_no_repeats, is_left_out }
+import ./delays { Plan, are_delayed, has_kind, has_no_repeats, is_left_out, is_plan }
 import ./forest { Edge, Forest, Interval }
 import ./lanes { Directory }
 import ./meaning { Home }
@@ -58,13 +58,16 @@ pub fn lay_out(forest: Forest) -> Layout {
     is_in_place(event, innermost(event.track, result.events, at), forest)
   }
 
-  // A child whose times fit is inside its parent, unless another span is already.
+  // A child whose times fit is inside its parent, unless another span is there at that time. The
+  // other is already there in the order written, too, wherever no track may have to wait.
   claim every at, event in result.events {
     every other in result.events {
       if event.kind is :begin(child)
           and other.kind is :begin(parent)
           and is_within(child, parent, forest) {
-        stays_unless_blocked(parent, other.track, result.events, at)
+        has_child_at(event.time.micros(), parent, result.events)
+          and (stays_unless_blocked(parent, other.track, result.events, at)
+            or may_need_delays(event.time, forest))
       }
     }
   }
@@ -142,14 +145,16 @@ fn delayed_events(
   claim is_drawing(result, order, places, forest) and has_parent_tails_first(result)
 
   spec (given_order, given_places) = (order, places)
-  parent_tracks = find_parent_tracks(places, forest)
+  var parent_tracks = find_parent_tracks(Set(), places, forest)
   var events = sorted_events(strays, Set(), order, places, forest)
   proof drawing_has_no_repeats(events, order, places, forest)
   var plan = delays.plan(events, parent_tracks, track_count)
 
   if not plan.tangled.is_empty() {
-    crowded = Set.of(plan.tangled.map(child => forest.times[child].end))
+    proof tangles_are_tied(plan, events, parent_tracks, order, places, forest)
+    crowded = tangled_instants(plan.tangled, forest)
     _ = (take events, take plan)
+    parent_tracks = find_parent_tracks(crowded, places, forest)
     events = sorted_events(strays, crowded, order, places, forest)
     proof drawing_has_no_repeats(events, given_order, given_places, forest)
     plan = delays.plan(events, parent_tracks, track_count)
@@ -160,11 +165,26 @@ fn delayed_events(
   delayed
 }
 
-fn find_parent_tracks(places: [Place], forest: Forest) -> List<Size?> {
+fn tangled_instants(children: Set<Size>, forest: Forest) -> Set<Duration> {
+  proved require every child in children { ends_as_parent_starts(child, forest) }
+  claim every time in result { may_need_delays(time, forest) }
+
+  var instants = Set<Duration>()
+  for child in children { _ = instants.add(forest.times[child].end) }
+  instants
+}
+
+// The track on which each child's begin keeps its turn. It has none at a `crowded` instant, since
+// no viewer shows that order, and keeping it could cost an arrow.
+fn find_parent_tracks(crowded: Set<Duration>, places: [Place], forest: Forest) -> List<Size?> {
   proved require places.size == forest.times.size
+  proved require every time in crowded { may_need_delays(time, forest) }
   claim are_parent_tracks(result, places, forest)
 
-  forest.parents.map(parent => parent.map(span => places[span].track))
+  List.filled_by(places.size, child => {
+    parent = try forest.parents[child]
+    if crowded.has(forest.times[child].start) { none } else { places[parent].track }
+  })
 }
 
 fn add_arrows(
@@ -345,6 +365,16 @@ spec fn has_due_arrow(child: Size, top: Size?, events: [Event], forest: Forest) 
   } else {
     not has_parent_arrow(child, events)
   }
+}
+
+spec fn may_need_delays(time: Duration, forest: Forest) -> Bool {
+  any child, times in forest.times { times.end == time and ends_as_parent_starts(child, forest) }
+}
+
+spec fn ends_as_parent_starts(child: Size, forest: Forest) -> Bool {
+  child < forest.times.size
+    and forest.arrow_parent(child) is some(parent)
+    and forest.times[child].end == forest.times[parent].start
 }
 
 // Whether an event does what it's meant to, given the span that's innermost on its track.

@@ -117,7 +117,15 @@ pub spec fn only_parents_enclose(events: [Event], spans: [Span]) -> Bool {
   }
 }
 
-pub spec fn children_stay_when_they_fit(events: [Event], homes: [Home], spans: [Span]) -> Bool {
+// A child that fits is inside its parent, unless a sibling is there at the time that it starts.
+// That sibling is open in the order written too, unless tracks may have changed places for an
+// arrow.
+pub spec fn children_stay_when_they_fit(
+  events: [Event],
+  homes: [Home],
+  recording: Recording,
+) -> Bool {
+  spans = recording.spans
   every at, event in events {
     every other in events {
       if event.kind is :begin(child)
@@ -128,7 +136,9 @@ pub spec fn children_stay_when_they_fit(events: [Event], homes: [Home], spans: [
           and homes.get(event.track) == homes.get(other.track)
           and other.time <= event.time
           and ends_no_later(child, parent, events) {
-        stays_unless_blocked(parent, other.track, events, at)
+        has_child_at(event.time.micros(), parent, events)
+          and (stays_unless_blocked(parent, other.track, events, at)
+            or (recording.parent_arrows and child_ends_as_parent_starts(event.time, recording)))
       }
     }
   }
@@ -155,6 +165,13 @@ pub spec fn spans_are_in_their_lanes(events: [Event], homes: [Home], spans: [Spa
             }
           }
       }
+  }
+}
+
+spec fn child_ends_as_parent_starts(time: Duration, recording: Recording) -> Bool {
+  any child in recording.spans {
+    is_drawn_end(time, child, recording)
+      and any parent in recording.spans { child.parent == parent.id and parent.start == time }
   }
 }
 

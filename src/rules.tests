@@ -38,7 +38,7 @@ test "a good sequence keeps every rule" {
   claim ends_close_the_innermost(good()) and time_runs_forward(good())
   claim spans_keep_their_times(good(), family()) and arrows_join_their_spans(good(), family())
   claim only_parents_enclose(good(), family().spans)
-  claim children_stay_when_they_fit(good(), homes(), family().spans)
+  claim children_stay_when_they_fit(good(), homes(), family())
   claim spans_are_in_their_lanes(good(), homes(), family().spans)
 }
 
@@ -92,7 +92,8 @@ fn moved() -> List<Event> {
 
 test "so does a child that moves away for no reason" {
   claim ends_close_the_innermost(moved())
-  claim not children_stay_when_they_fit(moved(), homes(), family().spans)
+  claim not children_stay_when_they_fit(moved(), homes(), family())
+  claim not children_stay_when_they_fit(moved(), homes(), unlinked_family())
 }
 
 test "so does a child on a track of the wrong process or lane" {
@@ -102,7 +103,7 @@ test "so does a child on a track of the wrong process or lane" {
   spans = [span(10, 0, none), named(span(20, 1, 2, 10), lane: "io")]
   claim not spans_are_in_their_lanes(good(), homes(lane: "io"), spans)
   claim spans_are_in_their_lanes(moved(), homes(lane: "io"), spans)
-  claim children_stay_when_they_fit(moved(), homes(lane: "io"), spans)
+  claim children_stay_when_they_fit(moved(), homes(lane: "io"), Recording { spans })
 }
 
 // The family's events, with a parent arrow in place of the link's.

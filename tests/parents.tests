@@ -174,6 +174,12 @@ test "so does one whose grandparent has no length" {
   expect [1, 2, 3, 4].map(id => picture.bar(id).track) == [1, 2, 1, 1]
 }
 
+test "so does one whose parent fits in the grandparent, but has lost that place to a sibling" {
+  picture = draw([span(1, 10, 30), span(2, 10, 30, 1), span(3, 10, 20, 1), span(4, 0, 10, 3)])
+  expect picture.arrows() == ["parent 1: 1@10 to 3@11", "parent 2: 3@10 to 4@10"]
+  expect [1, 2, 3, 4].map(id => picture.bar(id).track) == [1, 1, 2, 1]
+}
+
 test "arrows that would each have to wait for the other are left out, and take no ids" {
   spans = [
     named(span(1, 10, 20), lane: "a"),

@@ -146,7 +146,9 @@ spec fn keeps_children_in(events: [Event], places: [Place], forest: Forest) -> B
         and child < places.size
         and forest.parents[child] is some(parent)
         and is_within(child, parent, forest) {
-      stays_unless_blocked(parent, places[parent].track, events, at)
+      is_taken(forest.times[child].start.micros(), parent, places, forest)
+        and (stays_unless_blocked(parent, places[parent].track, events, at)
+          or may_need_delays(forest.times[child].start, forest))
     }
   }
 }
@@ -180,6 +182,15 @@ proof fn sorting_makes_drawing(
   }
 
   children_stay(events, order, places, forest)
+  prove every child, times in forest.times {
+    if forest.parents[child] is some(parent) and is_within(child, parent, forest) {
+      is_taken(times.start.micros(), parent, places, forest)
+    }
+  } by {
+    if forest.parents[child] is some(parent) and is_within(child, parent, forest) {
+      start_is_taken(child, parent, order, places, forest)
+    }
+  }
 }
 
 proof fn sorting_keeps_counts(
@@ -249,8 +260,22 @@ proof fn kinds_count_once(events: [Event]) {
 
 spec fn are_parent_tracks(tracks: [Size?], places: [Place], forest: Forest) -> Bool {
   tracks.size == places.size == forest.times.size and every child, parent in forest.parents {
-    tracks[child] == if parent is some(span) { some(places[span].track) } else { none }
+    tracks[child] == (if parent is some(span) { some(places[span].track) } else { none })
+      or (tracks[child] is none and may_need_delays(forest.times[child].start, forest))
   }
+}
+
+proof fn tangles_are_tied(
+  plan: Plan,
+  events: [Event],
+  parent_tracks: [Size?],
+  order: Order,
+  places: [Place],
+  forest: Forest,
+) {
+  require is_placed(order, places, forest), are_early_heads_tied(events, order, forest)
+  require is_plan(plan, events, parent_tracks)
+  claim every child in plan.tangled { ends_as_parent_starts(child, forest) }
 }
 
 proof fn delays_keep_drawing(
@@ -284,6 +309,11 @@ proof fn delays_keep_drawing(
 proof fn drawing_avoids_children(events: [Event], order: Order, places: [Place], forest: Forest) {
   require is_drawing(events, order, places, forest)
   claim arrows_avoid_children(events)
+  claim every span: Size {
+    every micros: Int {
+      has_child_at(micros, span, events) == is_taken(micros, span, places, forest)
+    }
+  }
 
   prove every event in events { is_on_time(event, forest.times) }
   prove every span: Size {
@@ -306,4 +336,41 @@ proof fn children_are_as_placed(
   require every event in events { is_on_time(event, forest.times) }
   require every child in 0..places.size { appears_once(child, events) }
   claim has_child_at(micros, span, events) == is_taken(micros, span, places, forest)
+}
+
+// A child that fits is inside its parent as it starts, or else a sibling is.
+proof fn start_is_taken(child: Size, parent: Size, order: Order, places: [Place], forest: Forest) {
+  require is_placed(order, places, forest), is_within(child, parent, forest)
+  claim is_taken(forest.times[child].start.micros(), parent, places, forest)
+
+  passed = order.extents[child].begin
+  prove every other, extent in order.extents {
+    if places[other].track == places[parent].track
+        and is_open(extent, passed)
+        and order.extents[parent].begin < extent.begin {
+      is_taken(forest.times[child].start.micros(), parent, places, forest)
+    }
+  } by {
+    open_span_takes(other, parent, passed, order, places, forest)
+  }
+}
+
+proof fn open_span_takes(
+  inner: Int,
+  outer: Size,
+  passed: Int,
+  order: Order,
+  places: [Place],
+  forest: Forest,
+) {
+  require is_placed(order, places, forest), 0 <= inner < places.size, outer < places.size
+  require places[outer].track == places[inner].track
+  require is_open(order.extents[outer], passed), is_open(order.extents[inner], passed)
+  require order.extents[outer].begin < order.extents[inner].begin
+  decreases order.extents[inner].begin
+  claim is_taken(time_of(order.marks[passed], forest).micros(), outer, places, forest)
+
+  if places[inner].inside is some(middle) and middle != outer {
+    open_span_takes(middle, outer, passed, order, places, forest)
+  }
 }
