@@ -106,6 +106,24 @@ test "a link to another lane doesn't make a span overlap the one before it" {
   expect draw(spans, [link(3, 1)]).rows() == ["1 main | 1 main | 1", "1 main | 2 z | 2 3"]
 }
 
+test "nor overlap a late child that ends as it starts" {
+  spans = [
+    named(span(1, 0, 10), lane: "ui"),
+    span(2, 20, 30, 1),
+    named(span(3, 30, 40, each(none, some(2))), lane: "ui"),
+    named(span(4, 0, 30), lane: "io"),
+  ]
+
+  picture = draw(spans, [link(3, 4)])
+  expect picture.rows() == ["1 main | 1 io | 4", "1 main | 2 ui | 1 2 3"]
+  expect picture.tails[1].time == 30 and picture.heads[1].time == 30
+}
+
+test "within a lane, a link only makes its cause overlap its effect" {
+  picture = draw([span(4, 10, 20), span(1, 10, 20), span(3, 20, 30, 1)], [link(3, 4)])
+  expect [4, 1, 3].map(id => picture.bar(id).track) == [1, 2, 2]
+}
+
 test "the example in README.md" {
   spans = [
     named(span(1, 0, 90), "api", "request 7"),
