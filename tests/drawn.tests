@@ -3,7 +3,7 @@
 
 import random { Rng }
 import timeline { Link, Recording, Span }
-import ../src/samples { link, span }
+import ../src/samples { link, named, span }
 
 // A recording that can be drawn. Its times may be negative, it may not say when it stopped, and
 // spans may end, or even start, after it did.
@@ -48,6 +48,22 @@ fn random_spans(edit rng: Rng, first: Int, last: Int, last_opening: Int) -> List
 
   rng.shuffle(edit spans)
   spans
+}
+
+// A few spans in up to three lanes, most of which begin or end at 10.
+pub fn one_busy_instant(edit rng: Rng) -> Recording {
+  times = [(10, 10), (10, 10), (10, 10), (0, 10), (10, 20), (10, 30), (0, 20), (20, 30)]
+  var spans = List<Span>()
+  for id in 0..3 + rng.below(6) {
+    (start, end) = times[rng.below(times.size)]
+    given = span(id, start, end, if id == 0 { none } else { rng.below(id) })
+    spans.push(if rng.below(2) == 0 { given } else { named(given, lane: "lane {rng.below(3)}") })
+  }
+
+  rng.shuffle(edit spans)
+  var links = possible_links(Recording { spans })
+  rng.shuffle(edit links)
+  Recording { spans, links: links.first_items(rng.below(4)) }
 }
 
 // Gives some spans names from a small pool, so that lanes are shared, left and come back to.

@@ -1,10 +1,9 @@
 // Checks that only a real tangle costs a child its parent arrow. Wherever one is missing, a search
 // tries every way to interleave that instant's tracks, and expects none to have room for them all.
 
-import random { Rng }
-import timeline { Recording, Span }
-import ../src/samples { link, named, span }
-import ./drawn { drawn_end, plain_or_named, possible_links, random_recording }
+import random
+import timeline { Recording }
+import ./drawn { drawn_end, one_busy_instant, plain_or_named, random_recording }
 import ./rules { draw_with_parents }
 import ./viewer { Picture }
 
@@ -77,22 +76,6 @@ fn expect_only_tangles_cost_arrows(recording: Recording) {
     var tried = Set<(List<Int>, List<Pending>)>()
     expect not has_room(tracks, List.filled(tracks.size, 0), arrows, edit tried)
   }
-}
-
-// A few spans in up to three lanes, most of which begin or end at 10.
-fn one_busy_instant(edit rng: Rng) -> Recording {
-  times = [(10, 10), (10, 10), (10, 10), (0, 10), (10, 20), (10, 30), (0, 20), (20, 30)]
-  var spans = List<Span>()
-  for id in 0..3 + rng.below(6) {
-    (start, end) = times[rng.below(times.size)]
-    given = span(id, start, end, if id == 0 { none } else { rng.below(id) })
-    spans.push(if rng.below(2) == 0 { given } else { named(given, lane: "lane {rng.below(3)}") })
-  }
-
-  rng.shuffle(edit spans)
-  var links = possible_links(Recording { spans })
-  rng.shuffle(edit links)
-  Recording { spans, links: links.first_items(rng.below(4)) }
 }
 
 test "if an order of a busy instant has room for all its parent arrows, all are drawn" (seed: u32) {
