@@ -9,7 +9,7 @@ import ./order { Mark }
 data Family { inside: Size? = none, waiting: List<Size> = [] }
 
 // A runner-up begins together with a sibling that's ahead of it and has some length.
-type Standing = in_line | runner_up | begun
+type Standing = in_line | runner_up | begun | ended
 
 // Both lists have an item for each span.
 pub type Room { families: List<Family>, standings: List<Standing> }
@@ -55,18 +55,29 @@ pub fn Room.awaited_by(self, mark: Mark, forest: Forest) -> Mark? {
   }
 }
 
+// Whether a span is open outside any parent, or is yet to begin and will find no room in one.
+pub fn Room.needs_track(self, span: Size, forest: Forest) -> Bool {
+  proved require @span_count() == forest.times.size, span < forest.times.size
+
+  if @standings[span] is :ended { return false }
+  parent = home_of(span, forest) else return true
+  inside = @families[parent].inside
+  if @standings[span] is :begun { return inside != span }
+  inside is some(sibling) and forest.times[span].start < forest.times[sibling].end
+}
+
 // Notes that a mark has been put in order.
 pub fn Room.pass(edit self, mark: Mark, forest: Forest) {
   proved require @span_count() == forest.times.size, mark.span < forest.times.size
   claim @span_count() == forest.times.size
 
+  @standings[mark.span] = if mark.side is :begin { :begun } else { :ended }
   parent = home_of(mark.span, forest) else return
   edit family = @families[parent]
   match mark.side {
     :begin => {
-      @standings[mark.span] = :begun
       family.inside = family.inside else mark.span
-      while family.waiting.last() is some(next) and @standings[next] is :begun {
+      while family.waiting.last() is some(next) and @standings[next] is :begun | :ended {
         _ = family.waiting.pop()
       }
     }

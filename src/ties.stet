@@ -9,11 +9,15 @@ import graph { Graph }
 import ./branches { Reach }
 import ./forest { Edge, Forest }
 import ./order { Mark }
+import ./queues { Queues }
 import ./room { Room }
 import ./search { Rank, Search, Visit, is_ranked }
 
 // Two marks or events, as nodes of a graph. The first has to come after the second.
 pub type Wait = (Int, Int)
+
+// What the search needs to tell which marks should wait, though they don't have to.
+data Lookout { room: Room, queues: Queues, levels: List<Int>, pulls: Set<(Size, Duration)> }
 
 pub fn sorted_marks(forest: Forest) -> List<Mark> {
   claim has_every_mark(result, forest)
@@ -31,7 +35,8 @@ pub fn sorted_marks(forest: Forest) -> List<Mark> {
 
   // Siblings all take turns if they can. Where links would make that deadlock, they only wait as
   // they must to get inside their parent, which the search works out as it goes.
-  var turns = sibling_turns(forest, preferred)
+  pulls = pulls_across_lanes(forest)
+  var turns = sibling_turns(forest, preferred, pulls)
   levels = levels_of(node_count, turns + required)
   turns.retain(((later, earlier)) => levels[later] != levels[earlier])
 
@@ -46,7 +51,14 @@ pub fn sorted_marks(forest: Forest) -> List<Mark> {
     prove preferred.has(mark_at(node))
   }
 
-  nodes = put_in_order(waits, starts, Room.new(forest, preferred), forest, proof_only(ranks))
+  lookout = Lookout {
+    room: Room.new(forest, preferred),
+    queues: Queues.new(forest, preferred),
+    levels,
+    pulls,
+  }
+
+  nodes = put_in_order(waits, starts, lookout, forest, proof_only(ranks))
   marks = nodes.map(from_node)
   prove every j, later in marks {
     every i in 0..j { not must_wait(marks[i], later, forest) }
@@ -64,16 +76,16 @@ pub fn sorted_marks(forest: Forest) -> List<Mark> {
 // Returns every node once, after those that it waits for. The loop looks ahead through what a mark
 // has to wait for and what it should, which together may have cycles. `placed.finish` then pulls
 // forward any wait that a cycle made the loop skip, so all that's ever given up is a child's place
-// in its parent.
+// in its parent, or the use of a track that's about to be free.
 fn put_in_order(
   waits: Graph,
   starts: [u32],
-  take room: Room,
+  take lookout: Lookout,
   forest: Forest,
   ranks: ProofOnly<List<Rank>>,
 ) -> List<u32> {
   proved require is_ranked(waits, ranks), has_mark_times(ranks, forest)
-  proved require room.span_count() == forest.times.size, waits.node_count <= 1 << 30
+  proved require lookout.is_for(forest), waits.node_count <= 1 << 30
   proved require every j, start in starts {
     start < ranks.size and every i in 0..j {
       starts[i] < ranks.size and ranks[starts[i]].time <= ranks[start].time
@@ -87,16 +99,14 @@ fn put_in_order(
   var placed = Search { is_done: List.filled(waits.node_count, false) }
   var is_seen = List.filled(waits.node_count, false), path = List<Visit>()
   for at, start in starts {
-    invariant path.is_empty()
-      and is_seen.size == ranks.size
-      and room.span_count() == forest.times.size
+    invariant path.is_empty() and is_seen.size == ranks.size and lookout.is_for(forest)
     invariant placed.has_reached(if at > 0 { ranks[starts[at - 1]].time } else { 0s }, waits, ranks)
     invariant at > 0 or placed.order.is_empty()
 
     is_seen[start] = true
     path.push(Visit { node: start, edges_done: 0 })
     while path.last() is some(Visit { node, edges_done }) {
-      invariant is_seen.size == ranks.size and room.span_count() == forest.times.size
+      invariant is_seen.size == ranks.size and lookout.is_for(forest)
       invariant placed.has_reached(ranks[start].time, waits, ranks)
       invariant placed.is_done[start] or (path.size > 0 and path[0].node == start)
       invariant every visit in path {
@@ -111,12 +121,14 @@ fn put_in_order(
       } else if waits.successors(node).get(edges_done) is some(required) {
         path[path.size - 1].edges_done += 1
         next = required
-      } else if awaited(node, room, forest) is some(wanted) and not is_seen[wanted] {
+      } else if awaited(node, lookout.room, forest) is some(wanted) and not is_seen[wanted] {
+        next = wanted
+      } else if queued(node, start, edit lookout, forest) is some(wanted) and not is_seen[wanted] {
         next = wanted
       } else {
         count = placed.order.size
         placed.finish(node, waits, ranks)
-        for added in placed.order[count..] { room.pass(from_node(added), forest) }
+        for added in placed.order[count..] { lookout.room.pass(from_node(added), forest) }
         _ = path.pop()
       }
 
@@ -137,6 +149,26 @@ fn awaited(node: u32, room: Room, forest: Forest) -> u32? {
   mark = from_node(node)
   other = try room.awaited_by(mark, forest)
   if other.time(forest.times) == mark.time(forest.times) { u32(to_node(other)) } else { none }
+}
+
+// The end that a node should wait for to reuse a track, if a link may have pulled it forward. Only
+// links make an end, as `start`, wait for a span that needs a track.
+fn queued(node: u32, start: u32, edit lookout: Lookout, forest: Forest) -> u32? {
+  proved require lookout.is_for(forest), node < forest.times.size * 2 <= 1 << 30
+  claim lookout.is_for(forest)
+  claim if result is some(other) { is_tied((node, other), forest) }
+
+  mark = from_node(node)
+  time = mark.time(forest.times)
+  if from_node(start).side is :begin and not lookout.pulls.has((forest.lanes[mark.span], time)) {
+    return none
+  }
+
+  other = try lookout.queues.awaited_by(mark, lookout.room, forest)
+
+  // On the same level, that end has to wait for this node in turn.
+  is_tangled = lookout.levels[to_node(other)] == lookout.levels[node]
+  if other.time(forest.times) == time and not is_tangled { u32(to_node(other)) } else { none }
 }
 
 pub fn levels_of(node_count: Size, waits: [Wait]) -> List<Int> {
@@ -252,14 +284,13 @@ fn required_waits(forest: Forest) -> List<Wait> {
 // Keeps the marks of a span's children in their preferred order, even if one is pulled forward. So
 // too for a lane's outermost spans, where it's another lane that pulls, or one could begin before
 // the last had ended, and take a track that the lane doesn't need.
-fn sibling_turns(forest: Forest, preferred: [Mark]) -> List<Wait> {
+fn sibling_turns(forest: Forest, preferred: [Mark], pulls: Set<(Size, Duration)>) -> List<Wait> {
   proved require has_every_mark(preferred, forest)
   claim every wait in result { is_tied(wait, forest) }
 
   var waits = List<Wait>()
   var latest_under: List<Mark?> = List.filled(forest.times.size, none)
   var latest_in: List<Mark?> = List.filled(forest.directory.lane_count(), none)
-  pulls = pulls_across_lanes(forest)
   for mark in preferred {
     lane = forest.lanes[mark.span]
     var latest: Mark? = none

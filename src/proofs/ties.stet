@@ -60,3 +60,9 @@ proof fn is_listed(later: Mark, earlier: Mark, waits: [Wait], forest: Forest) {
   require must_wait(later, earlier, forest)
   claim waits.has((to_node(later), to_node(earlier)))
 }
+
+spec fn Lookout.is_for(self, forest: Forest) -> Bool {
+  @room.span_count() == forest.times.size
+    and @queues.is_for(forest)
+    and @levels.size == forest.times.size * 2
+}
