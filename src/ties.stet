@@ -179,8 +179,9 @@ pub fn levels_of(node_count: Size, waits: [Wait]) -> List<Int> {
   search.levels(graph_of(node_count, waits))
 }
 
-// At each instant, ends come first so that their tracks can be reused. Zero-length spans are next,
-// before a longer span can take their place.
+// At each instant, ends come first so that their tracks can be reused, and the last of them are
+// those that wait for a cause. Zero-length spans are next, before a longer span can take their
+// place.
 fn preferred_order(forest: Forest) -> List<Mark> {
   claim has_every_mark(result, forest)
   claim every j, later in result {
@@ -193,7 +194,10 @@ fn preferred_order(forest: Forest) -> List<Mark> {
   instant = spans.filter(span => forest.times[span].is_instant())
 
   spec pairs = instant.flat_map(span => [begin(span), end(span)])
-  var marks = lasting.map(end)
+  is_held = held_open(forest)
+  var ending = copy lasting
+  ending.sort_by_int(span => Int(is_held[span]))
+  var marks = ending.map(end)
   marks.append(instant.flat_map(span => [begin(span), end(span)]))
   marks.append(lasting.map(begin))
   prove every span in 0..forest.times.size { marks.has(begin(span)) and marks.has(end(span)) } by {
@@ -202,13 +206,35 @@ fn preferred_order(forest: Forest) -> List<Mark> {
       prove instant.has(span)
       prove pairs.has(begin(span)) and pairs.has(end(span))
     } else {
-      prove lasting.has(span)
-      prove lasting.map(end).has(end(span)) and lasting.map(begin).has(begin(span))
+      prove lasting.has(span) and ending.has(span)
+      prove ending.map(end).has(end(span)) and lasting.map(begin).has(begin(span))
     }
   }
 
   marks.sort_by_int(mark => mark.time(forest.times).micros())
   marks
+}
+
+// For each span, whether it can't end until a cause in its own lane has begun. That goes for an
+// effect that ends as its cause starts, and for the ancestors that share its end.
+fn held_open(forest: Forest) -> List<Bool> {
+  claim result.size == forest.times.size
+
+  var is_held = List.filled(forest.times.size, false)
+  for link in forest.links {
+    if forest.lanes[link.cause] != forest.lanes[link.effect] { continue }
+
+    time = forest.times[link.cause].start
+    var next: Size? = link.effect
+    while next is some(span) and forest.times[span].end == time and not is_held[span] {
+      decreases is_held.count(held => not held)
+
+      is_held[span] = true
+      next = forest.parents[span]
+    }
+  }
+
+  is_held
 }
 
 // The spans as they're listed, except that a cause moves ahead of a sibling that it ties with.

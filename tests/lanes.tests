@@ -124,6 +124,20 @@ test "within a lane, a link only makes its cause overlap its effect" {
   expect [4, 1, 3].map(id => picture.bar(id).track) == [1, 2, 2]
 }
 
+test "that's so among siblings too, and where the effect holds no track" {
+  family = [span(9, 0, 99), span(4, 10, 20, 9), span(1, 10, 20, 9), span(3, 20, 30, 1)]
+  expect draw(family, [link(3, 4)]).bar(3).track == 2
+
+  spans = [span(9, 0, 99), span(4, 10, 20, 9), span(1, 20, 20), span(3, 20, 30)]
+  expect draw(spans, [link(3, 4)]).bars.all((_, bar) => bar.track <= 2)
+}
+
+test "a link across lanes doesn't begin a span ahead of a zero-length child that needs a track" {
+  family: List<Span> = [span(1, 5, 9), span(2, 5, 9), span(3, 5, 5, 2)]
+  spans = family + [span(4, 0, 1), span(5, 5, 5, 4), named(span(6, 5, 5), lane: "z")]
+  expect draw(spans, [link(1, 6)]).thread_labels.values() == ["main", "main #2", "z"]
+}
+
 test "the example in README.md" {
   spans = [
     named(span(1, 0, 90), "api", "request 7"),
