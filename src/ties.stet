@@ -17,7 +17,10 @@ import ./search { Rank, Search, Visit, is_ranked }
 pub type Wait = (Int, Int)
 
 // What the search needs to tell which marks should wait, though they don't have to.
-data Lookout { room: Room, queues: Queues, levels: List<Int>, pulls: Set<(Size, Duration)> }
+data Lookout { room: Room, queues: Queues, pulls: Set<(Size, Duration)> }
+
+// A node that's only been visited in a trial may be visited once more, outside any.
+type Progress = unseen | tried | seen
 
 pub fn sorted_marks(forest: Forest) -> List<Mark> {
   claim has_every_mark(result, forest)
@@ -54,7 +57,6 @@ pub fn sorted_marks(forest: Forest) -> List<Mark> {
   lookout = Lookout {
     room: Room.new(forest, preferred),
     queues: Queues.new(forest, preferred),
-    levels,
     pulls,
   }
 
@@ -77,6 +79,9 @@ pub fn sorted_marks(forest: Forest) -> List<Mark> {
 // has to wait for and what it should, which together may have cycles. `placed.finish` then pulls
 // forward any wait that a cycle made the loop skip, so all that's ever given up is a child's place
 // in its parent, or the use of a track that's about to be free.
+//
+// Waiting for such a track is only a trial, which is called off if it would leave any other wait
+// unmet. `trials` has the size that the path had as each one began.
 fn put_in_order(
   waits: Graph,
   starts: [u32],
@@ -97,49 +102,100 @@ fn put_in_order(
   claim search.is_in_order(result, waits, ranks)
 
   var placed = Search { is_done: List.filled(waits.node_count, false) }
-  var is_seen = List.filled(waits.node_count, false), path = List<Visit>()
+  var progress = List.filled(waits.node_count, Progress.unseen)
+  var path = List<Visit>(), trials = List<Size>()
   for at, start in starts {
-    invariant path.is_empty() and is_seen.size == ranks.size and lookout.is_for(forest)
+    invariant path.is_empty() and progress.size == ranks.size and lookout.is_for(forest)
     invariant placed.has_reached(if at > 0 { ranks[starts[at - 1]].time } else { 0s }, waits, ranks)
     invariant at > 0 or placed.order.is_empty()
+    invariant trials.is_empty()
 
-    is_seen[start] = true
+    progress[start] = :seen
     path.push(Visit { node: start, edges_done: 0 })
     while path.last() is some(Visit { node, edges_done }) {
-      invariant is_seen.size == ranks.size and lookout.is_for(forest)
+      invariant progress.size == ranks.size and lookout.is_for(forest)
       invariant placed.has_reached(ranks[start].time, waits, ranks)
       invariant placed.is_done[start] or (path.size > 0 and path[0].node == start)
       invariant every visit in path {
         visit.node < ranks.size and ranks[visit.node].time == ranks[start].time
       }
 
-      decreases (is_seen.count(seen => not seen), path.size, search.edges_left(path, waits))
+      invariant every j, size in trials {
+        0 < size < path.size and every i in 0..j { trials[i] < size }
+      }
+
+      decreases (
+        progress.count(given => given == :unseen),
+        progress.count(given => given == :tried),
+        path.size,
+        search.edges_left(path, waits),
+      )
 
       var next: u32? = none
       if placed.is_done[node] {
         _ = path.pop()
+      } else if trials.last() is some(size)
+          and is_stuck(node, edges_done, waits, placed, progress) {
+        path.truncate(size)
       } else if waits.successors(node).get(edges_done) is some(required) {
         path[path.size - 1].edges_done += 1
         next = required
-      } else if awaited(node, lookout.room, forest) is some(wanted) and not is_seen[wanted] {
-        next = wanted
-      } else if queued(node, start, edit lookout, forest) is some(wanted) and not is_seen[wanted] {
-        next = wanted
       } else {
-        count = placed.order.size
-        placed.finish(node, waits, ranks)
-        for added in placed.order[count..] { lookout.room.pass(from_node(added), forest) }
-        _ = path.pop()
+        sibling = awaited(node, lookout.room, forest)
+        holder = queued(node, start, edit lookout, forest)
+        if sibling is some(wanted) and can_visit(progress[wanted], trials) {
+          next = wanted
+        } else if holder is some(wanted) and progress[wanted] is :unseen {
+          trials.push(path.size)
+          next = wanted
+        } else if trials.last() is some(size) and (sibling else holder) is not none {
+          path.truncate(size)
+        } else {
+          count = placed.order.size
+          placed.finish(node, waits, ranks)
+          for added in placed.order[count..] { lookout.room.pass(from_node(added), forest) }
+          _ = path.pop()
+        }
       }
 
-      if next is some(other) and not is_seen[other] {
-        is_seen[other] = true
+      if next is some(other) and can_visit(progress[other], trials) {
+        progress[other] = if trials.is_empty() { :seen } else { :tried }
         path.push(Visit { node: other, edges_done: 0 })
+      } else if trials.last() == path.size {
+        _ = trials.pop()
       }
     }
   }
 
   placed.order
+}
+
+// Whether a node has to wait for one that a trial can't visit. It only looks before the node's
+// waits are followed and after, since looking at each step would be quadratic.
+fn is_stuck(
+  node: u32,
+  edges_done: Size,
+  waits: Graph,
+  placed: Search,
+  progress: [Progress],
+) -> Bool {
+  proved require node < waits.node_count == progress.size, placed.is_done.size == progress.size
+  proved require every to: u32 {
+    if waits.has_edge(node, to) { to < progress.size }
+  }
+
+  required = waits.successors(node)
+  if 0 < edges_done < required.size { return false }
+  for other in required {
+    prove waits.has_edge(node, other)
+    if not placed.is_done[other] and progress[other] is not :unseen { return true }
+  }
+
+  false
+}
+
+fn can_visit(progress: Progress, trials: [Size]) -> Bool {
+  progress is :unseen or (progress is :tried and trials.is_empty())
 }
 
 // The node that one should wait for to get inside its parent, if that's at the same instant.
@@ -148,6 +204,7 @@ fn awaited(node: u32, room: Room, forest: Forest) -> u32? {
 
   mark = from_node(node)
   other = try room.awaited_by(mark, forest)
+  if other == mark { return none }
   if other.time(forest.times) == mark.time(forest.times) { u32(to_node(other)) } else { none }
 }
 
@@ -165,10 +222,7 @@ fn queued(node: u32, start: u32, edit lookout: Lookout, forest: Forest) -> u32? 
   }
 
   other = try lookout.queues.awaited_by(mark, lookout.room, forest)
-
-  // On the same level, that end has to wait for this node in turn.
-  is_tangled = lookout.levels[to_node(other)] == lookout.levels[node]
-  if other.time(forest.times) == time and not is_tangled { u32(to_node(other)) } else { none }
+  if other.time(forest.times) == time { u32(to_node(other)) } else { none }
 }
 
 pub fn levels_of(node_count: Size, waits: [Wait]) -> List<Int> {

@@ -138,6 +138,13 @@ test "a link across lanes doesn't begin a span ahead of a zero-length child that
   expect draw(spans, [link(1, 6)]).thread_labels.values() == ["main", "main #2", "z"]
 }
 
+test "freeing a track for one cause never pushes another out of its parent" {
+  first = [span(1, 0, 9), span(2, 0, 5, 1), span(3, 0, 5, 1), span(4, 5, 9, 1)]
+  second = [span(5, 0, 9), span(6, 5, 9, 5), span(7, 5, 8, 5)]
+  picture = draw(first[..] + second, [link(4, 3), link(7, 2)])
+  expect picture.bar(2).inside == 1 and picture.bar(4).inside == 1
+}
+
 test "the example in README.md" {
   spans = [
     named(span(1, 0, 90), "api", "request 7"),

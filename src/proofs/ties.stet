@@ -62,7 +62,5 @@ proof fn is_listed(later: Mark, earlier: Mark, waits: [Wait], forest: Forest) {
 }
 
 spec fn Lookout.is_for(self, forest: Forest) -> Bool {
-  @room.span_count() == forest.times.size
-    and @queues.is_for(forest)
-    and @levels.size == forest.times.size * 2
+  @room.span_count() == forest.times.size and @queues.is_for(forest)
 }
