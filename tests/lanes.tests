@@ -135,7 +135,7 @@ test "that's so among siblings too, and where the effect holds no track" {
 test "a link across lanes doesn't begin a span ahead of a zero-length child that needs a track" {
   family: List<Span> = [span(1, 5, 9), span(2, 5, 9), span(3, 5, 5, 2)]
   spans = family + [span(4, 0, 1), span(5, 5, 5, 4), named(span(6, 5, 5), lane: "z")]
-  expect draw(spans, [link(1, 6)]).thread_labels.values() == ["main", "main #2", "z"]
+  expect draw(spans, [link(each(1, 5), 6)]).thread_labels.values() == ["main", "main #2", "z"]
 }
 
 test "freeing a track for one cause never pushes another out of its parent" {
@@ -143,6 +143,18 @@ test "freeing a track for one cause never pushes another out of its parent" {
   second = [span(5, 0, 9), span(6, 5, 9, 5), span(7, 5, 8, 5)]
   picture = draw(first[..] + second, [link(4, 3), link(7, 2)])
   expect picture.bar(2).inside == 1 and picture.bar(4).inside == 1
+}
+
+test "nor does it push out a zero-length child of the span that it waits for" {
+  spans = [
+    span(1, 0, 5),
+    named(span(5, 0, 5), lane: "z"),
+    span(2, 5, 5, 1),
+    span(3, 0, 5, 1),
+    span(4, 5, 9, 1),
+  ]
+
+  expect draw(spans, [link(2, 5), link(4, 3)]).bar(2).inside == 1
 }
 
 test "the example in README.md" {

@@ -162,6 +162,20 @@ test "a call back to the first lane gets one from a grandchild, even if it's lis
   expect picture.bar(3).inside == 2 and picture.bars.keys().filter(id => id is 1 | 4) == [4, 1]
 }
 
+test "a link leaves ahead of a zero-length child that has to wait, if that saves an arrow" {
+  spans = [
+    named(span(1, 9, 10), lane: "a"),
+    span(2, 10, 10, 1),
+    named(span(3, 10, 10), lane: "b"),
+    named(span(4, 10, 20), lane: "b"),
+    named(span(5, 0, 10, 4), lane: "c"),
+    named(span(6, 10, 20), lane: "c"),
+  ]
+
+  expect draw(spans, [link(1, 3), link(6, 2)]).arrows()
+    == ["link 1: 1@10 to 3@10", "link 2: 6@10 to 2@10", "parent 3: 4@10 to 5@10"]
+}
+
 test "a child that ends as its parent starts gets one, if its track is later its grandparent's" {
   picture = draw([span(1, 20, 30), span(2, 10, 40, 1), span(4, 5, 10, 2), span(3, 0, 10)])
   expect picture.arrows() == ["parent 1: 1@29 to 2@31", "parent 2: 2@10 to 4@10"]
