@@ -25,7 +25,7 @@ None.
 - Any other span that can't go inside a parent takes its lane's lowest idle track.
 - At one instant, spans end, then zero-length spans come and go, and then spans begin, except where a parent has to surround its child or a cause has to begin before its effect ends. Siblings that still tie go as listed, except that a cause moves ahead of an effect that it begins with, if they share a lane or have no length. Between zero-length siblings, a link between their descendants at that instant counts too.
 - A parent's begin and end go around its child's even on another track of its lane. If links leave no way to keep that order and every child inside, some move to other tracks. Tangled links get no search, so with several at one instant it isn't always the fewest.
-- If an effect ends at the very instant that its cause starts, the arrow may need both to be open at once. They, and their ancestors that share that begin or end, then count as overlapping, and so do tied siblings that begin ahead of them. Every other span of their lane that has some length and ends at that instant ends first, unless links tangle.
+- If an effect ends at the very instant that its cause starts, the arrow may need both to be open at once. They, and their ancestors that share that begin or end, then count as overlapping, and so do tied siblings that begin ahead of them. If the two share a lane, its spans that have some length, and that no link within it holds open, end before them, however they're listed.
 - A link to another lane doesn't make its cause overlap a span that ends in its own lane at that instant, unless links tangle.
 - A span never has its own start or end to itself, so an arrow's end isn't moved there to get clear of a child. Moving one end clear doesn't move the other.
 - A link that's given twice makes two arrows, and a span may be linked to itself.

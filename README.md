@@ -70,7 +70,7 @@ spans: [
 
 - **Defaults.** A span that names no process has its parent's, or "main" if it has no parent. One that names no lane has its parent's if the two are in the same process, and otherwise "main".
 - **Names** are any text but the empty one, and are compared exactly. A lane belongs to its process, so "io" in two processes is two lanes.
-- **Each lane has its own tracks.** A child in another lane than its parent's is placed there as if it had no parent, and takes no room from its siblings. It still records its parent's id. A link may join any two spans.
+- **Each lane has its own tracks.** A child in another lane than its parent's is placed there as if it had no parent, and takes no room from its siblings. It still records its parent's id. A link may join any two spans. One that joins two lanes costs neither a track, unless it tangles with others.
 - **Order.** Processes go by their earliest span's start, and so do the lanes within one. Ties go by the names' UTF-8 bytes. Processes are numbered from 1, and threads from 1 through the whole trace, so a lane's tracks are adjacent.
 - **Labels** are metadata events, before all others: a name and a sort index for each process and each track. A lane's tracks are "name", "name #2" and so on. There are none if no span names a process or a lane, and spelling out "main" counts as naming one.
 
@@ -92,7 +92,7 @@ In the first example, that adds an arrow from the request to the upload. The que
 - **Ids.** Links keep theirs. Parent arrows take the next ones, in the order that their children are listed.
 - **The switch only adds arrows.** Every span keeps its track, and every link keeps its arrow. Where a child ends on another track as its parent starts, that instant's events on different tracks may change places in the text, so that both are open at once.
 
-With a million spans and links, a parent arrow for every span adds about half a second and 170 MB. If any child ends on another track just as its parent starts, they add up to four seconds and 450 MB.
+With a million spans and links, a parent arrow for every span adds about half a second and 170 MB. If any child ends on another track just as its parent starts, they add up to five seconds and 550 MB.
 
 ## What's proved, and what isn't
 
@@ -118,8 +118,8 @@ Only tested:
 - **That the switch for parent arrows changes nothing else,** so that every span keeps its track.
 - **Whether a child gets a parent arrow if it ends just as its parent starts,** and so that only a tangle costs one. That includes a zero-length child at its parent's start, which is common with a coarse clock.
 - **Numbers and labels:** the order of processes and lanes, that a lane's tracks are adjacent, and that the text gives each track its process's number and the right labels.
-- **Which of its lane's tracks** a span takes when it isn't inside its parent, and so how many tracks a lane has.
+- **Which of its lane's tracks** a span takes when it isn't inside its parent, and so how many tracks a lane has. That includes that a lone link between two lanes costs neither a track.
 - **Just when an arrow leaves and arrives,** within its spans. So it's only tested that a viewer that goes by time alone attaches every arrow, where all begins and ends are at least 2 µs apart.
 - **The order of siblings that tie:** that one which ends as another begins makes room for it, and that links don't take that room needlessly, unless they tangle.
 
-The tests read the text back with a small viewer of their own, and compare it with slow models, on generated recordings that are full of ties. Those have processes and lanes or none, negative times, open spans, spans that outlast the stop, and every reason to be refused. test/large.stet writes a million spans in seven shapes, with no names and in 100,000 lanes, and in three with parent arrows. Output with no names has been tried by hand in the importer of Chrome's viewer, and not in Perfetto. Output with processes and labels, or with parent arrows, hasn't been tried in either.
+The tests read the text back with a small viewer of their own, and compare it with slow models, on generated recordings that are full of ties. Where a parent arrow is missing, they search every order of that instant for room. The recordings have processes and lanes or none, negative times, open spans, spans that outlast the stop, and every reason to be refused. test/large.stet writes a million spans in seven shapes, with no names and in 100,000 lanes, and in three with parent arrows. Output with and without lanes and parent arrows has been tried by hand in the importer of Chrome's viewer, and not in Perfetto.
