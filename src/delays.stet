@@ -146,8 +146,6 @@ fn in_order(events: [Event], levels: [Int], tangled: Set<Size>) -> List<Size> {
       source < at and every i in 0..j { sources[i] < source }
     }
 
-    invariant every i in 0..at { sources.has(i) == not is_among(events[i].kind, tangled) }
-
     if not is_among(event.kind, tangled) { sources.push(at) }
   }
 

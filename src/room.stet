@@ -24,8 +24,6 @@ pub fn Room.new(forest: Forest, preferred: [Mark]) -> Room {
   var families = List.filled(times.size, Family {})
   var standings = List.filled(times.size, Standing.in_line)
   for mark in reverse preferred {
-    invariant every family in families { family.is_among(times.size) }
-
     if mark.side is :end { continue }
     parent = home_of(mark.span, forest) else continue
     if families[parent].waiting.last() is some(next)

@@ -18,7 +18,6 @@ pub fn rows_of(order: Order, places: [Place], forest: Forest) -> List<List<Inter
 
   var found = List.filled(places.size, List<Interval>())
   for position, mark in order.marks {
-    invariant found.size == places.size
     invariant every rows in found {
       are_apart(rows) and every row in rows {
         every later in order.marks[position..] { row.start <= later.time(forest.times) }

@@ -187,7 +187,6 @@ fn is_stuck(
   required = waits.successors(node)
   if 0 < edges_done < required.size { return false }
   for other in required {
-    prove waits.has_edge(node, other)
     if not placed.is_done[other] and progress[other] is not :unseen { return true }
   }
 

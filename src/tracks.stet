@@ -50,7 +50,6 @@ pub fn assign(order: Order, forest: Forest) -> (List<Place>, List<Size>) {
       if extent.begin < position { tracks.lanes.get(places[i].track) == forest.lanes[i] }
     }
 
-    invariant tracks.idle.size == forest.directory.lane_count()
     invariant every track, top in tracks.innermost { is_top(top, track, position, extents, places) }
     invariant is_stacked(extents, places, position)
 

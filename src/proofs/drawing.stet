@@ -320,22 +320,7 @@ proof fn drawing_avoids_children(events: [Event], order: Order, places: [Place],
     every micros: Int {
       has_child_at(micros, span, events) == is_taken(micros, span, places, forest)
     }
-  } by {
-    children_are_as_placed(micros, span, events, places, forest)
   }
-}
-
-proof fn children_are_as_placed(
-  micros: Int,
-  span: Size,
-  events: [Event],
-  places: [Place],
-  forest: Forest,
-) {
-  require places.size == forest.times.size, is_stacked_as_placed(events, places, forest)
-  require every event in events { is_on_time(event, forest.times) }
-  require every child in 0..places.size { appears_once(child, events) }
-  claim has_child_at(micros, span, events) == is_taken(micros, span, places, forest)
 }
 
 // A child that fits is inside its parent as it starts, or else a sibling is.
