@@ -41,6 +41,12 @@ test "it arrives after a child that only begins as the cause ends, and any that 
   expect arrow_times(spans + [span(4, 80, 90, 1)], 3, 1) == (49, 91)
 }
 
+test "a head moves to the microsecond before its span's end, but never onto that end" {
+  (child_end, arrives) = each((98, 99), (99, 50))
+  spans = [span(1, 0, 100), span(2, 50, child_end, 1), named(span(3, 10, 50), lane: "io")]
+  expect arrow_times(spans, 3, 1) == (49, arrives)
+}
+
 test "an end stays at its own span's start or end, even if a child is there too" {
   spans = [span(1, 0, 40), span(2, 20, 40, 1), span(3, 50, 90), span(4, 50, 70, 3)]
   expect arrow_times(spans, 1, 3) == (40, 50)
@@ -57,6 +63,13 @@ test "it can join a parent and its child, zero-length spans, open spans, or a sp
   expect arrow_times([span(1, 0, 9), span(2, 3, 5, 1)], 2, 1) == (4, 6)
   expect arrow_times([span(1, 4, 4), span(2, 4, 4)], each(1, 2), each(1, 2)) == (4, 4)
   expect arrow_times([span(1, 0, none), span(2, 4, none)], 1, 2) == (3, 4)
+}
+
+test "a link that's given twice makes two arrows, and a span may be linked to itself" {
+  links = [link(1, 2), link(1, 2), link(1, 1)]
+  picture = view(timeline.to_json(Recording { spans: [span(1, 0, 10), span(2, 20, 30)], links }))
+  expect picture.threads_of([1, 2]) == [1, 1]
+  expect picture.arrows() == ["link 1: 1@9 to 2@21", "link 2: 1@9 to 2@21", "link 3: 1@1 to 1@1"]
 }
 
 fn expect_joined_by_time(spans: [Span], cause: Int, effect: Int) {

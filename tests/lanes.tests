@@ -94,6 +94,16 @@ test "a recording that only spells out main is labelled" {
   expect draw([given, span(2, 1, 2)]).rows() == ["1 main | 1 main | 1 2"]
 }
 
+test "a lane's name may be the same as the label of another's second track" {
+  spans = [
+    named(span(1, 0, 10), lane: "io"),
+    named(span(2, 5, 15), lane: "io"),
+    named(span(3, 7, 9), lane: "io #2"),
+  ]
+
+  expect draw(spans).rows() == ["1 main | 1 io | 1", "1 main | 2 io #2 | 2", "1 main | 3 io #2 | 3"]
+}
+
 test "a link to their parent doesn't reorder children that begin with it in another lane" {
   spans = [span(1, 0, 9), named(span(2, 0, 5, 1), lane: "z"), named(span(3, 0, 7, 1), lane: "z")]
   expect draw(spans, [link(3, 1)]).rows()
@@ -121,7 +131,7 @@ test "nor overlap a late child that ends as it starts" {
 
 test "within a lane, a link only makes its cause overlap its effect" {
   picture = draw([span(4, 10, 20), span(1, 10, 20), span(3, 20, 30, 1)], [link(3, 4)])
-  expect [4, 1, 3].map(id => picture.bar(id).track) == [1, 2, 2]
+  expect picture.threads_of([4, 1, 3]) == [1, 2, 2]
 }
 
 test "that's so among siblings too, and where the effect holds no track" {
@@ -130,6 +140,12 @@ test "that's so among siblings too, and where the effect holds no track" {
 
   spans = [span(9, 0, 99), span(4, 10, 20, 9), span(1, 20, 20), span(3, 20, 30)]
   expect draw(spans, [link(3, 4)]).bars.all((_, bar) => bar.track <= 2)
+}
+
+// README.md gives this as a limit: two tracks would do.
+test "a lone link within a lane can take a needless track" {
+  spans = [span(1, 20, 20), span(2, 20, 30, 1), span(3, 10, 20)]
+  expect draw(spans, [link(2, 3)]).threads_of([1, 2, 3]) == [2, 3, 1]
 }
 
 test "a link across lanes doesn't begin a span ahead of a zero-length child that needs a track" {

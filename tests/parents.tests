@@ -9,14 +9,6 @@ fn draw(spans: [Span], links: [Link] = []) -> Picture {
   draw_with_parents(Recording { spans, links })
 }
 
-// A line for each arrow, in the order of their ids. "1@9" is span 1 at 9us.
-fn Picture.arrows(self) -> List<Text> {
-  @tails.keys().sorted().map(id => {
-    (tail, head) = (@tails[id], @heads[id])
-    "{@arrow_names[id]} {id}: {tail.span}@{tail.time} to {head.span}@{head.time}"
-  })
-}
-
 fn overlapping() -> List<Span> { [span(1, 0, 100), span(2, 10, 60, 1), span(3, 20, 70, 1)] }
 
 test "a child on another track gets an arrow, and one that's inside its parent doesn't" {
@@ -74,6 +66,28 @@ test "it leaves before a whole row of them, if the parent has an earlier microse
   row: List<Span> = [span(1, 0, 100), span(2, start, end, 1), span(3, 30, 50, 1)]
   expect draw(row + [named(span(4, 50, 60, 1), lane: "io")]).arrows()
     == ["parent 1: 1@{leaves} to 4@51"]
+}
+
+test "a tail moves to the microsecond after its span's start, but never onto that start" {
+  (start, leaves) = each((2, 1), (1, 50))
+  spans = [span(1, 0, 100), span(2, start, 50, 1), named(span(3, 50, 60, 1), lane: "io")]
+  expect draw(spans).arrows() == ["parent 1: 1@{leaves} to 3@51"]
+}
+
+test "negative times are kept, and a parent arrow is drawn among them as anywhere else" {
+  picture = draw([span(1, -20, -10), span(2, -5, 0, 1)])
+  expect picture.threads_of([1, 2]) == [1, 1]
+  expect picture.steps.map(step => step.time) == [-20, -10, -5, 0]
+  expect picture.arrows() == ["parent 1: 1@-11 to 2@-4"]
+}
+
+test "a child that ends after the stop outlasts its open parent, and so gets an arrow" {
+  spans = [span(1, 0, none), span(2, 5, 30, 1)]
+  picture = draw_with_parents(Recording { spans, stopped_at: 20us })
+  expect picture.threads_of([1, 2]) == [1, 2]
+  expect picture.bar(1).end == 20 and picture.bar(1).args.unfinished
+  expect picture.bar(2).end == 30 and not picture.bar(2).args.unfinished
+  expect picture.arrows() == ["parent 1: 1@4 to 2@6"]
 }
 
 test "one reaches a zero-length child between its begin and its end" {
@@ -138,7 +152,7 @@ test "a link back to a parent takes no arrow from its other children" {
   arrows: List<Text> = ["link 1: 3@10 to 1@10", "parent 2: 1@10 to 2@10", "parent 3: 1@10 to 3@10"]
   picture = draw([named(span(1, 10, 50), lane: "ui")] + calls + [span(4, 10, 30, 1)], [link(3, 1)])
   expect picture.arrows() == arrows
-  expect [1, 2, 3, 4].map(id => picture.bar(id).track) == [2, 1, 1, 2]
+  expect picture.threads_of([1, 2, 3, 4]) == [2, 1, 1, 2]
   expect picture.bar(4).inside == 1
   expect draw(calls + [named(span(1, 10, 10), lane: "ui")], [link(3, 1)]).arrows() == arrows
 }
@@ -158,7 +172,7 @@ test "a call back to the first lane gets one from a grandchild, even if it's lis
   ])
 
   expect picture.arrows() == ["parent 1: 3@10 to 4@10", "parent 2: 1@10 to 2@10"]
-  expect [1, 2, 3, 4].map(id => picture.bar(id).track) == [2, 1, 1, 2]
+  expect picture.threads_of([1, 2, 3, 4]) == [2, 1, 1, 2]
   expect picture.bar(3).inside == 2 and picture.bars.keys().filter(id => id is 1 | 4) == [4, 1]
 }
 
@@ -179,19 +193,19 @@ test "a link leaves ahead of a zero-length child that has to wait, if that saves
 test "a child that ends as its parent starts gets one, if its track is later its grandparent's" {
   picture = draw([span(1, 20, 30), span(2, 10, 40, 1), span(4, 5, 10, 2), span(3, 0, 10)])
   expect picture.arrows() == ["parent 1: 1@29 to 2@31", "parent 2: 2@10 to 4@10"]
-  expect [1, 2, 3, 4].map(id => picture.bar(id).track) == [2, 1, 1, 2]
+  expect picture.threads_of([1, 2, 3, 4]) == [2, 1, 1, 2]
 }
 
 test "so does one whose grandparent has no length" {
   picture = draw([span(1, 20, 20), span(2, 10, 20, 1), span(3, 0, 10, 2), span(4, 10, 20)])
   expect picture.arrows() == ["parent 1: 1@20 to 2@20", "parent 2: 2@10 to 3@10"]
-  expect [1, 2, 3, 4].map(id => picture.bar(id).track) == [1, 2, 1, 1]
+  expect picture.threads_of([1, 2, 3, 4]) == [1, 2, 1, 1]
 }
 
 test "so does one whose parent fits in the grandparent, but has lost that place to a sibling" {
   picture = draw([span(1, 10, 30), span(2, 10, 30, 1), span(3, 10, 20, 1), span(4, 0, 10, 3)])
   expect picture.arrows() == ["parent 1: 1@10 to 3@11", "parent 2: 3@10 to 4@10"]
-  expect [1, 2, 3, 4].map(id => picture.bar(id).track) == [1, 1, 2, 1]
+  expect picture.threads_of([1, 2, 3, 4]) == [1, 1, 2, 1]
 }
 
 test "arrows that would each have to wait for the other are left out, and take no ids" {
@@ -215,4 +229,12 @@ test "an arrow that needs no wait is kept, even if it's in a tangle" {
   ]
 
   expect draw(spans).arrows() == ["parent 1: 3@10 to 4@10"]
+}
+
+test "in a tangle, every child whose track would have to wait for its parent loses its arrow" {
+  calls = [2, 3, 4].map(id => named(span(id, 10, 10, 1), lane: "io"))
+  call_back = named(span(5, 10, 10, 4), lane: "ui")
+  picture = draw([named(span(1, 10, 20), lane: "ui")] + calls + [call_back])
+  expect picture.threads_of([1, 2, 3, 4, 5]) == [2, 1, 1, 1, 2]
+  expect picture.arrows() == ["parent 1: 1@10 to 4@10", "parent 2: 4@10 to 5@10"]
 }

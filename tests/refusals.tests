@@ -1,7 +1,7 @@
 // Compares refusals with the list in README.md, on recordings that are damaged at random.
 
 import random { Rng }
-import timeline { Problem, Recording }
+import timeline { Link, Problem, Recording, Span }
 import ../src/samples { link, named, span }
 import ./drawn { drawn_end, random_recording, with_names }
 import ./rules { draw_and_check }
@@ -110,6 +110,23 @@ test "the damage reaches every kind of refusal" {
   }
 
   expect seen == [true; 8]
+}
+
+fn refusal_text(spans: [Span], links: [Link] = [], stopped_at: Duration? = none) -> Text? {
+  check_outcome(Recording { spans, links, stopped_at }).map(problem => "{problem}")
+}
+
+test "each refusal says what's wrong, and with which span" {
+  expect refusal_text([span(1, 0, 1), span(1, 2, 3)]) == "more than one span has the id 1"
+  expect refusal_text([span(1, 5, 4)]) == "span 1 ends before it starts"
+  expect refusal_text([span(1, 5, none)], stopped_at: 4us)
+    == "span 1 is open, but starts after the recording stopped"
+  expect refusal_text([span(1, 0, 1, 7)]) == "span 1's parent, 7, isn't in the recording"
+  expect refusal_text([span(1, 0, 1, 1)]) == "span 1 is its own ancestor"
+  expect refusal_text([span(1, 0, 1)], [link(1, 7)])
+    == "a link names span 7, which isn't in the recording"
+  expect refusal_text([span(1, 5, 9), span(2, 0, 4)], [link(1, 2)])
+    == "span 2 ends before its cause, 1, starts"
 }
 
 test "an empty name for a lane or a process is refused, with its span's id" {

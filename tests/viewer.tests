@@ -61,6 +61,16 @@ pub data Picture {
 
 pub fn Picture.bar(self, id: Int) -> Bar { @bars.get(id) else panic("a span is missing") }
 
+pub fn Picture.threads_of(self, ids: [Int]) -> List<Int> { ids.map(id => @bar(id).track) }
+
+// A line for each arrow, in the order of their ids. "1@9" is span 1 at 9us.
+pub fn Picture.arrows(self) -> List<Text> {
+  @tails.keys().sorted().map(id => {
+    (tail, head) = (@tails[id], @heads[id])
+    "{@arrow_names[id]} {id}: {tail.span}@{tail.time} to {head.span}@{head.time}"
+  })
+}
+
 pub fn view(text: Str) -> Picture {
   // Labels are only understood before all other events.
   lines = text.lines()
