@@ -4,54 +4,54 @@ part proofs/ancestry
 
 pub data Cycle { span: Size }
 
-type Visit = unseen | on_path | counted
+type Status = unseen | on_path | counted
 
 pub fn count_ancestors(parents: [Size?]) -> List<Int> fails Cycle {
   proved require are_in_range(parents)
   claim if succeeds { are_depths(result, parents) }
   claim if fails Cycle { span } { is_own_ancestor(span, parents) }
 
-  var depths = List.filled(parents.size, 0), visits = List.filled(parents.size, Visit.unseen)
+  var depths = List.filled(parents.size, 0), statuses = List.filled(parents.size, Status.unseen)
   var path = List<Size>()
   for start in 0..parents.size {
-    invariant path.is_empty() and depths.size == visits.size == parents.size
-    invariant every span, visit in visits {
-      visit != :on_path and (span >= start or visit == :counted)
+    invariant path.is_empty() and depths.size == statuses.size == parents.size
+    invariant every span, status in statuses {
+      status != :on_path and (span >= start or status == :counted)
     }
 
-    invariant are_counted(visits, depths, parents)
+    invariant are_counted(statuses, depths, parents)
 
     var next: Size? = start
-    while next is some(span) and visits[span] != :counted {
-      invariant visits.size == parents.size and is_path(path, visits, parents)
+    while next is some(span) and statuses[span] != :counted {
+      invariant statuses.size == parents.size and is_path(path, statuses, parents)
       invariant next == if path.last() is some(last) { parents[last] } else { some(start) }
-      invariant every i in 0..start { visits[i] == :counted }
+      invariant every i in 0..start { statuses[i] == :counted }
       invariant path.is_empty() or path[0] == start
-      invariant are_counted(visits, depths, parents)
-      decreases visits.count(visit => visit == :unseen)
+      invariant are_counted(statuses, depths, parents)
+      decreases statuses.count(status => status == :unseen)
 
-      if visits[span] == :on_path {
-        proof path_closes(path, visits, parents, span)
+      if statuses[span] == :on_path {
+        proof path_closes(path, statuses, parents, span)
         fail Cycle { span }
       }
 
-      visits[span] = :on_path
+      statuses[span] = :on_path
       path.push(span)
       next = parents[span]
     }
 
     while path.pop() is some(span) {
-      invariant depths.size == visits.size == parents.size and is_path(path, visits, parents)
+      invariant depths.size == statuses.size == parents.size and is_path(path, statuses, parents)
       invariant if path.last() is some(last) and parents[last] is some(parent) {
-        visits[parent] == :counted
+        statuses[parent] == :counted
       }
 
-      invariant every i in 0..start { visits[i] == :counted }
-      invariant visits[start] == :counted or (path.size > 0 and path[0] == start)
-      invariant are_counted(visits, depths, parents)
+      invariant every i in 0..start { statuses[i] == :counted }
+      invariant statuses[start] == :counted or (path.size > 0 and path[0] == start)
+      invariant are_counted(statuses, depths, parents)
 
       depths[span] = if parents[span] is some(parent) { depths[parent] + 1 } else { 0 }
-      visits[span] = :counted
+      statuses[span] = :counted
     }
   }
 

@@ -10,9 +10,10 @@ pub fn jumps_of(forest: Forest) -> List<Size> {
   claim are_jumps(result, forest)
 
   depths = forest.depths
-  var jumps: List<Size> = List.filled_by(depths.size, span => forest.parents[span] else span)
+  var jumps: List<Size> =
+    List.filled_by(depths.size, span => forest.parents_in_lane[span] else span)
   for span in parents_first(forest.depths) {
-    parent = forest.parents[span] else continue
+    parent = forest.parents_in_lane[span] else continue
     (near, far) = (jumps[parent], jumps[jumps[parent]])
     if depths[parent] - depths[near] == depths[near] - depths[far] { jumps[span] = far }
   }
@@ -25,21 +26,29 @@ pub fn jumps_of(forest: Forest) -> List<Size> {
 pub fn siblings_above(first: Size, second: Size, jumps: [Size], forest: Forest) -> (Size, Size) {
   proved require are_jumps(jumps, forest), max(first, second) < jumps.size
   claim max(result.0, result.1) < jumps.size
-  claim forest.parents[result.0] == forest.parents[result.1]
+  claim forest.parents_in_lane[result.0] == forest.parents_in_lane[result.1]
 
   depths = forest.depths
   var a = first, b = second
-  while forest.parents[a] != forest.parents[b] {
+  while forest.parents_in_lane[a] != forest.parents_in_lane[b] {
     decreases depths[a] + depths[b]
 
     if depths[a] > depths[b] {
-      a = if depths[jumps[a]] >= depths[b] { jumps[a] } else { forest.parents[a] else never }
+      a = if depths[jumps[a]] >= depths[b] {
+        jumps[a]
+      } else {
+        forest.parents_in_lane[a] else never
+      }
     } else if depths[b] > depths[a] {
-      b = if depths[jumps[b]] >= depths[a] { jumps[b] } else { forest.parents[b] else never }
+      b = if depths[jumps[b]] >= depths[a] {
+        jumps[b]
+      } else {
+        forest.parents_in_lane[b] else never
+      }
     } else if jumps[a] != jumps[b] {
       (a, b) = (jumps[a], jumps[b])
     } else {
-      (a, b) = (forest.parents[a] else never, forest.parents[b] else never)
+      (a, b) = (forest.parents_in_lane[a] else never, forest.parents_in_lane[b] else never)
     }
   }
 
@@ -55,7 +64,7 @@ pub fn reaches_of(forest: Forest) -> List<Reach> {
 
   var reaches = forest.depths.map(depth => Reach { begin: depth, end: depth })
   for span in parents_first(forest.depths) {
-    parent = forest.parents[span] else continue
+    parent = forest.parents_in_lane[span] else continue
     (outer, inner) = (forest.times[parent], forest.times[span])
     if inner.start == outer.start { reaches[span].begin = reaches[parent].begin }
     if inner.end == outer.end { reaches[span].end = reaches[parent].end }

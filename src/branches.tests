@@ -5,7 +5,7 @@ import ./samples { span }
 // A span's ancestors from the top down, and then the span itself.
 fn line_of(index: Size, forest: Forest) -> List<Size> {
   var line: List<Size> = [index]
-  while forest.parents[line[0]] is some(parent) { line.insert(0, parent) }
+  while forest.parents_in_lane[line[0]] is some(parent) { line.insert(0, parent) }
   line
 }
 

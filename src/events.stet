@@ -73,7 +73,7 @@ pub fn lay_out(forest: Forest) -> Layout {
   }
 
   // A child has at most one parent arrow, and has it if it's due.
-  claim every child in 0..forest.times.size { is_paired(child, result.events) }
+  claim every child in 0..forest.times.size { has_at_most_one_parent_arrow(child, result.events) }
   claim has_parent_tails_first(result.events)
   claim every at, event in result.events {
     if event.kind is :begin(child) {
@@ -91,7 +91,7 @@ pub fn lay_out(forest: Forest) -> Layout {
     sorted_events(strays, Set(), order, places, forest)
   }
 
-  proof drawing_avoids_children(events, given_order, given_places, forest)
+  proof viewer_finds_same_children(events, given_order, given_places, forest)
   Layout { events, track_lanes, directory: forest.directory }
 }
 
@@ -104,8 +104,10 @@ fn sorted_events(
   take places: List<Place>,
   forest: Forest,
 ) -> List<Event> {
-  proved require is_placed(order, places, forest), are_strays(strays, order, places, forest)
-  claim is_drawing(result, order, places, forest) and are_early_heads_tied(result, order, forest)
+  proved require are_tracks_settled(order, places, forest),
+    are_strays(strays, order, places, forest)
+  claim reads_as_placed(result, order, places, forest)
+    and are_early_heads_tied(result, order, forest)
 
   routes = arrows.route(forest.links, crowded, forest, order, places)
   var events = span_events(order, places, forest)
@@ -120,7 +122,7 @@ fn sorted_events(
 
   // The sort is stable, so a tail stays ahead of a head that shares its slot and its time.
   events.sort_with((a, b) => sort_key(a, crowded) < sort_key(b, crowded))
-  proof sorting_makes_drawing(
+  proof sorting_keeps_places(
     events, plain, extra, crowded, given_routes, given_order, given_places, forest,
   )
   events
@@ -140,14 +142,15 @@ fn delayed_events(
   track_count: Size,
   forest: Forest,
 ) -> List<Event> {
-  proved require is_placed(order, places, forest), are_strays(strays, order, places, forest)
+  proved require are_tracks_settled(order, places, forest),
+    are_strays(strays, order, places, forest)
   proved require every place in places { place.track < track_count }
-  claim is_drawing(result, order, places, forest) and has_parent_tails_first(result)
+  claim reads_as_placed(result, order, places, forest) and has_parent_tails_first(result)
 
   spec (given_order, given_places) = (order, places)
   var parent_tracks = find_parent_tracks(Set(), places, forest)
   var events = sorted_events(strays, Set(), order, places, forest)
-  proof drawing_has_no_repeats(events, order, places, forest)
+  proof nothing_repeats(events, order, places, forest)
   var plan = delays.plan(events, parent_tracks, track_count)
 
   if not plan.tangled.is_empty() {
@@ -156,12 +159,12 @@ fn delayed_events(
     _ = (take events, take plan)
     parent_tracks = find_parent_tracks(crowded, places, forest)
     events = sorted_events(strays, crowded, order, places, forest)
-    proof drawing_has_no_repeats(events, given_order, given_places, forest)
+    proof nothing_repeats(events, given_order, given_places, forest)
     plan = delays.plan(events, parent_tracks, track_count)
   }
 
   delayed = delays.put_tails_first(events, plan, proof_only(parent_tracks))
-  proof delays_keep_drawing(delayed, events, parent_tracks, given_order, given_places, forest)
+  proof delays_keep_places(delayed, events, parent_tracks, given_order, given_places, forest)
   delayed
 }
 
@@ -182,7 +185,7 @@ fn find_parent_tracks(crowded: Set<Duration>, places: [Place], forest: Forest) -
   claim are_parent_tracks(result, places, forest)
 
   List.filled_by(places.size, child => {
-    parent = try forest.parents[child]
+    parent = try forest.parents_in_lane[child]
     if crowded.has(forest.times[child].start) { none } else { places[parent].track }
   })
 }
@@ -222,7 +225,8 @@ fn parent_events(
   places: [Place],
   forest: Forest,
 ) -> List<Event> {
-  proved require is_placed(order, places, forest), are_strays(strays, order, places, forest)
+  proved require are_tracks_settled(order, places, forest),
+    are_strays(strays, order, places, forest)
   claim are_parent_events(result, order, places, forest)
 
   if strays.is_empty() { return [] }
@@ -344,7 +348,7 @@ pub spec fn has_parent_arrow(child: Size, events: [Event]) -> Bool {
 }
 
 // Whether a child has one parent arrow's two events, or none.
-pub spec fn is_paired(child: Size, events: [Event]) -> Bool {
+pub spec fn has_at_most_one_parent_arrow(child: Size, events: [Event]) -> Bool {
   events.count(event => event.kind == :parent_tail(child))
     == events.count(event => event.kind == :parent_head(child))
     <= 1
@@ -380,7 +384,8 @@ spec fn ends_as_parent_starts(child: Size, forest: Forest) -> Bool {
 // Whether an event does what it's meant to, given the span that's innermost on its track.
 spec fn is_in_place(event: Event, top: Size?, forest: Forest) -> Bool {
   match event.kind {
-    :begin(span) => span < forest.parents.size and (top is none or top == forest.parents[span])
+    :begin(span) =>
+      span < forest.parents_in_lane.size and (top is none or top == forest.parents_in_lane[span])
     :end(span) => top == span
     :tail(link) => link < forest.links.size and top == forest.links[link].cause
     :head(link) => link < forest.links.size and top == forest.links[link].effect
@@ -391,7 +396,7 @@ spec fn is_in_place(event: Event, top: Size?, forest: Forest) -> Bool {
 
 spec fn is_within(child: Size, parent: Size, forest: Forest) -> Bool {
   child < forest.times.size
-    and forest.parents[child] == parent
+    and forest.parents_in_lane[child] == parent
     and forest.times[parent].start <= forest.times[child].start
     and forest.times[child].end <= forest.times[parent].end
 }

@@ -15,11 +15,12 @@ pub fn Interval.is_instant(self) -> Bool { @start == @end }
 // A link between two indexes.
 pub data Edge { cause: Size, effect: Size }
 
-// The first four lists have an item for each span. A span whose parent is in another lane has no
-// parent here, so it has no part in that parent's track, or in the order of its siblings there.
+// The first four lists have an item for each span. `parents_in_lane` has none for a span whose
+// parent is in another lane, so it has no part in that parent's track, or in the order of its
+// siblings there. `depths` counts only those parents too.
 pub type Forest {
   pub readonly times: List<Interval>,
-  pub readonly parents: List<Size?>,
+  pub readonly parents_in_lane: List<Size?>,
   pub readonly depths: List<Int>,
   pub readonly lanes: List<Size>,
   pub readonly links: List<Edge>,
@@ -27,10 +28,11 @@ pub type Forest {
   // This is empty unless the recording asks for parent arrows.
   arrow_parents: List<Size?>,
 }
-  claim @times.size == @parents.size == @lanes.size and are_depths(@depths, @parents)
+  claim @times.size == @parents_in_lane.size == @lanes.size
+    and are_depths(@depths, @parents_in_lane)
   claim every lane in @lanes { lane < @directory.lane_count() }
   claim every span, lane in @lanes {
-    if @parents[span] is some(parent) { @lanes[parent] == lane }
+    if @parents_in_lane[span] is some(parent) { @lanes[parent] == lane }
   }
   claim every link in @links { runs_forward(link, @times) }
   claim every child, parent in @arrow_parents {
@@ -66,7 +68,7 @@ pub fn Forest.of(recording: Recording) -> Forest fails Problem {
   }
 
   if directory.lane_count() > 1 { cut_between_lanes(edit parents, edit depths, lanes) }
-  Forest { times, parents, depths, lanes, links, directory, arrow_parents }
+  Forest { times, parents_in_lane: parents, depths, lanes, links, directory, arrow_parents }
 }
 
 // The parent, in any lane, that's to have an arrow to a child if the child isn't drawn inside it.
@@ -200,7 +202,7 @@ pub spec fn Forest.stands_for(self, recording: Recording) -> Bool {
   has_unique_ids(recording.spans)
     and has_given_times(@times, recording)
     and has_given_homes(@lanes, @directory, recording.spans)
-    and has_parents_in_lanes(@parents, @lanes, recording.spans)
+    and has_parents_in_lanes(@parents_in_lane, @lanes, recording.spans)
     and has_given_links(@links, recording)
     and has_arrow_parents(self, recording)
 }

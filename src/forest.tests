@@ -6,14 +6,14 @@ fn forest_of(spans: [Span], links: [Link] = [], stopped_at: Duration? = none) ->
 
 test "ids become indexes, even if a child is listed before its parent" {
   forest = forest_of([span(30, 2, 3, 20), span(-10, 0, 9), span(20, 1, 4, -10)], [link(20, 30)])
-  expect forest.parents == [some(2), none, some(1)]
+  expect forest.parents_in_lane == [some(2), none, some(1)]
   expect forest.depths == [2, 0, 1]
   expect forest.links == [Edge { cause: 2, effect: 0 }]
 }
 
 test "a span whose parent is in another lane has none, but keeps its own children" {
   forest = forest_of([span(1, 0, 9), named(span(2, 1, 8, 1), lane: "io"), span(3, 2, 7, 2)])
-  expect forest.parents == [none, none, some(1)] and forest.depths == [0, 0, 1]
+  expect forest.parents_in_lane == [none, none, some(1)] and forest.depths == [0, 0, 1]
 }
 
 test "a parent in any lane may have an arrow, unless it has a link or starts too late" {

@@ -21,7 +21,7 @@ pub data Extent { begin: Size, end: Size }
 
 pub type Order { pub readonly marks: List<Mark>, pub readonly extents: List<Extent> }
   // Each span begins once, and then ends once.
-  claim is_paired(@marks, @extents)
+  claim extents_match_marks(@marks, @extents)
 
 pub fn Order.of(forest: Forest) -> Order {
   claim result.extents.size == forest.times.size
@@ -64,7 +64,8 @@ spec fn Extent.position(self, side: Side) -> Size {
   if side is :begin { @begin } else { @end }
 }
 
-spec fn is_paired(marks: [Mark], extents: [Extent]) -> Bool {
+// Whether each extent has the positions of its span's two marks, and there are no other marks.
+spec fn extents_match_marks(marks: [Mark], extents: [Extent]) -> Bool {
   has_both_marks = every span, extent in extents {
     extent.begin < extent.end < marks.size
       and marks[extent.begin] == Mark { span, side: :begin }
@@ -100,7 +101,7 @@ pub spec fn has_room_for_arrows(extents: [Extent], links: [Edge]) -> Bool {
 // Whether a parent begins before its child, and ends after it, wherever their times allow.
 pub spec fn surrounds_children(extents: [Extent], forest: Forest) -> Bool {
   extents.size == forest.times.size and every child, times in forest.times {
-    if forest.parents[child] is some(parent) {
+    if forest.parents_in_lane[child] is some(parent) {
       (times.start < forest.times[parent].start or extents[parent].begin < extents[child].begin)
         and (forest.times[parent].end < times.end or extents[child].end < extents[parent].end)
     }

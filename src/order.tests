@@ -46,7 +46,7 @@ test "the rules reject marks that are lost, repeated or out of order" {
   end = Mark { span: 0, side: :end }
   wrong: List<List<Mark>> = [[], [begin], [end], [end, begin], [begin, begin, end]]
   extent = Extent { begin: each(0, 1), end: each(0, 1, 2) }
-  claim every marks in wrong { not is_paired(marks, [extent]) }
+  claim every marks in wrong { not extents_match_marks(marks, [extent]) }
 
   claim not is_in_time_order([end, begin], Forest.of(Recording { spans: [span(1, 0, 1)] }))
   in_turn = [Extent { begin: 0, end: 1 }, Extent { begin: 2, end: 3 }]

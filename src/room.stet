@@ -25,7 +25,7 @@ pub fn Room.new(forest: Forest, preferred: [Mark]) -> Room {
   var standings = List.filled(times.size, Standing.in_line)
   for mark in reverse preferred {
     if mark.side is :end { continue }
-    parent = home_of(mark.span, forest) else continue
+    parent = parent_it_fits_in(mark.span, forest) else continue
     if families[parent].waiting.last() is some(next)
         and times[next].start == times[mark.span].start
         and not times[mark.span].is_instant() {
@@ -45,7 +45,7 @@ pub fn Room.awaited_by(self, mark: Mark, forest: Forest) -> Mark? {
   claim if result is some(other) { other.span < forest.times.size }
 
   if mark.side is :end { return none }
-  family = @families[try home_of(mark.span, forest)]
+  family = @families[try parent_it_fits_in(mark.span, forest)]
   if family.inside is some(sibling) {
     if @standings[mark.span] is :runner_up { none } else { Mark { span: sibling, side: :end } }
   } else {
@@ -58,7 +58,7 @@ pub fn Room.needs_track(self, span: Size, forest: Forest) -> Bool {
   proved require @span_count() == forest.times.size, span < forest.times.size
 
   if @standings[span] is :ended { return false }
-  parent = home_of(span, forest) else return true
+  parent = parent_it_fits_in(span, forest) else return true
   inside = @families[parent].inside
   if @standings[span] is :begun { return inside != span }
   inside is some(sibling) and forest.times[span].start < forest.times[sibling].end
@@ -70,7 +70,7 @@ pub fn Room.pass(edit self, mark: Mark, forest: Forest) {
   claim @span_count() == forest.times.size
 
   @standings[mark.span] = if mark.side is :begin { :begun } else { :ended }
-  parent = home_of(mark.span, forest) else return
+  parent = parent_it_fits_in(mark.span, forest) else return
   edit family = @families[parent]
   match mark.side {
     :begin => {
@@ -91,10 +91,10 @@ spec fn Family.is_among(self, span_count: Int) -> Bool {
 }
 
 // A span's parent, if its times are within that parent's.
-fn home_of(span: Size, forest: Forest) -> Size? {
+fn parent_it_fits_in(span: Size, forest: Forest) -> Size? {
   proved require span < forest.times.size
 
-  parent = try forest.parents[span]
+  parent = try forest.parents_in_lane[span]
   (outer, inner) = (forest.times[parent], forest.times[span])
   if outer.start <= inner.start and inner.end <= outer.end { parent } else { none }
 }

@@ -4,7 +4,7 @@
 
 import ./events {
   Event, appears_once, has_one_arrow, has_parent_arrow, has_parent_tails_first, has_tails_first,
-  is_paired,
+  has_at_most_one_parent_arrow,
 }
 import ./meaning { Home, has_link, home_of, is_drawn_end }
 import ./recording { Recording, Span }
@@ -43,7 +43,7 @@ pub spec fn arrows_join_their_spans(events: [Event], recording: Recording) -> Bo
 
 // No child has two, and each leaves the child's parent and then reaches the child.
 pub spec fn parent_arrows_join_their_spans(events: [Event], spans: [Span]) -> Bool {
-  (every child in 0..spans.size { is_paired(child, events) })
+  (every child in 0..spans.size { has_at_most_one_parent_arrow(child, events) })
     and has_parent_tails_first(events)
     and every at, event in events {
       top = innermost(event.track, events, at)

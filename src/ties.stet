@@ -283,7 +283,7 @@ fn held_open(forest: Forest) -> List<Bool> {
       decreases is_held.count(held => not held)
 
       is_held[span] = true
-      next = forest.parents[span]
+      next = forest.parents_in_lane[span]
     }
   }
 
@@ -314,7 +314,7 @@ fn tied_siblings(link: Edge, jumps: [Size], reaches: [Reach], forest: Forest) ->
   claim if result is some((first, second)) { max(first, second) < jumps.size }
 
   (cause, effect) = (forest.times[link.cause], forest.times[link.effect])
-  if forest.parents[link.cause] == forest.parents[link.effect] {
+  if forest.parents_in_lane[link.cause] == forest.parents_in_lane[link.effect] {
     are_tied = cause.start == effect.start and cause.is_instant() == effect.is_instant()
 
     // In different lanes, spans that have some length don't compete for a track.
@@ -344,7 +344,7 @@ fn required_waits(forest: Forest) -> List<Wait> {
     add_if_tied(edit waits, forest, begin(span), end(span))
   }
 
-  for child, maybe_parent in forest.parents {
+  for child, maybe_parent in forest.parents_in_lane {
     invariant are_required(waits, forest) and has_waits(waits, forest, forest.times.size, child, 0)
 
     parent = maybe_parent else continue
@@ -373,7 +373,7 @@ fn sibling_turns(forest: Forest, preferred: [Mark], pulls: Set<(Size, Duration)>
   for mark in preferred {
     lane = forest.lanes[mark.span]
     var latest: Mark? = none
-    if forest.parents[mark.span] is some(parent) {
+    if forest.parents_in_lane[mark.span] is some(parent) {
       latest = replace(edit latest_under[parent], mark)
     } else if pulls.has((lane, mark.time(forest.times))) {
       latest = replace(edit latest_in[lane], mark)
@@ -431,8 +431,8 @@ pub spec fn must_wait(later: Mark, earlier: Mark, forest: Forest) -> Bool {
     and earlier.span < forest.times.size
     and time_of(later, forest) == time_of(earlier, forest)
     and match (earlier.side, later.side) {
-      (:begin, :begin) => forest.parents[later.span] == earlier.span
-      (:end, :end) => forest.parents[earlier.span] == later.span
+      (:begin, :begin) => forest.parents_in_lane[later.span] == earlier.span
+      (:end, :end) => forest.parents_in_lane[earlier.span] == later.span
       (:begin, :end) => earlier.span == later.span
         or any link in forest.links { link.cause == earlier.span and link.effect == later.span }
       (:end, :begin) => false

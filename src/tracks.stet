@@ -20,7 +20,7 @@ type Tracks { innermost: List<Size?> = [], lanes: List<Size> = [], idle: List<He
 
 // Returns each span's place, and each track's lane.
 pub fn assign(order: Order, forest: Forest) -> (List<Place>, List<Size>) {
-  require forest.parents.size == order.extents.size
+  require forest.parents_in_lane.size == order.extents.size
   claim result.0.size == order.extents.size
   claim is_stacked(order.extents, result.0, order.marks.size)
 
@@ -37,10 +37,10 @@ pub fn assign(order: Order, forest: Forest) -> (List<Place>, List<Size>) {
 
   // A span is only ever directly inside its own parent.
   claim every span, place in result.0 {
-    place.inside is none or place.inside == forest.parents[span]
+    place.inside is none or place.inside == forest.parents_in_lane[span]
   }
 
-  claim keeps_children(order.extents, forest.parents, result.0, order.marks.size)
+  claim keeps_children(order.extents, forest.parents_in_lane, result.0, order.marks.size)
 
   extents = order.extents
   var places = List.filled(extents.size, Place { track: 0, inside: none })
@@ -56,8 +56,13 @@ pub fn assign(order: Order, forest: Forest) -> (List<Place>, List<Size>) {
     span = mark.span
     match mark.side {
       :begin => {
-        place = place_with_parent(span, forest.parents[span], extents, places, tracks.innermost)
-          else Place { track: tracks.lowest_idle(forest.lanes[span]), inside: none }
+        place = place_with_parent(
+          span,
+          forest.parents_in_lane[span],
+          extents,
+          places,
+          tracks.innermost,
+        ) else Place { track: tracks.lowest_idle(forest.lanes[span]), inside: none }
         places[span] = place
         tracks.innermost[place.track] = span
       }
@@ -66,7 +71,7 @@ pub fn assign(order: Order, forest: Forest) -> (List<Place>, List<Size>) {
   }
 
   // This is quicker to prove before the tracks are renumbered.
-  prove keeps_children(extents, forest.parents, places, order.marks.size)
+  prove keeps_children(extents, forest.parents_in_lane, places, order.marks.size)
 
   (numbers, track_lanes) = group_by_lane(tracks.lanes, forest.directory)
   (places.map(place => Place { ..place, track: numbers[place.track] }), track_lanes)

@@ -3,15 +3,17 @@ part of events
 // What `lay_out` claims has to hold once the events are sorted, and again if tracks are then
 // delayed.
 
-// What the earlier stages have settled.
-spec fn is_placed(order: Order, places: [Place], forest: Forest) -> Bool {
+// Of the stages before any event is made: whether the order and the places are as those claim.
+spec fn are_tracks_settled(order: Order, places: [Place], forest: Forest) -> Bool {
   order.extents.size == places.size == forest.times.size
     and is_in_time_order(order.marks, forest)
     and has_room_for_arrows(order.extents, forest.links)
     and surrounds_children(order.extents, forest)
     and is_stacked(order.extents, places, order.marks.size)
-    and keeps_children(order.extents, forest.parents, places, order.marks.size)
-    and every span, place in places { place.inside is none or place.inside == forest.parents[span] }
+    and keeps_children(order.extents, forest.parents_in_lane, places, order.marks.size)
+    and every span, place in places {
+      place.inside is none or place.inside == forest.parents_in_lane[span]
+    }
 }
 
 spec fn are_strays(strays: [Edge], order: Order, places: [Place], forest: Forest) -> Bool {
@@ -66,7 +68,8 @@ spec fn are_parent_events(events: [Event], order: Order, places: [Place], forest
     and has_no_repeats(events)
     and has_parent_tails_first(events)
     and (every event in events {
-      event.kind is :parent_tail(_) | :parent_head(_) and is_sound(event, order, places, forest)
+      event.kind is :parent_tail(_) | :parent_head(_)
+        and fits_its_slot(event, order, places, forest)
     })
     and (every child in 0..places.size {
       is_due = stray_edge(child, order, places, forest) is not none
@@ -105,12 +108,13 @@ proof fn routes_make_parent_events(
   claim are_parent_events(tails + heads, order, places, forest)
 }
 
-// All that's claimed of the events, except that parent arrows have their tails first.
-spec fn is_drawing(events: [Event], order: Order, places: [Place], forest: Forest) -> Bool {
+// Of sorted or delayed events: whether a viewer finds each span and arrow where it was placed.
+// That's all that `lay_out` claims of them, except that parent arrows have their tails first.
+spec fn reads_as_placed(events: [Event], order: Order, places: [Place], forest: Forest) -> Bool {
   order.extents.size == places.size == forest.times.size
     and has_each_once(events, order, places, forest)
     and has_tails_first(events)
-    and (every event in events { is_sound(event, order, places, forest) })
+    and (every event in events { fits_its_slot(event, order, places, forest) })
     and (every j, later in events {
       every i in 0..j { events[i].time <= later.time }
     })
@@ -123,7 +127,7 @@ spec fn has_each_once(events: [Event], order: Order, places: [Place], forest: Fo
     and (every link in 0..forest.links.size { has_one_arrow(link, events) })
     and every span in 0..forest.times.size {
       appears_once(span, events)
-        and is_paired(span, events)
+        and has_at_most_one_parent_arrow(span, events)
         and if has_parent_arrow(span, events) {
           stray_edge(span, order, places, forest) is not none
         } else {
@@ -144,7 +148,7 @@ spec fn keeps_children_in(events: [Event], places: [Place], forest: Forest) -> B
   places.size == forest.times.size and every at, event in events {
     if event.kind is :begin(child)
         and child < places.size
-        and forest.parents[child] is some(parent)
+        and forest.parents_in_lane[child] is some(parent)
         and is_within(child, parent, forest) {
       is_taken(forest.times[child].start.micros(), parent, places, forest)
         and (stays_unless_blocked(parent, places[parent].track, events, at)
@@ -153,7 +157,7 @@ spec fn keeps_children_in(events: [Event], places: [Place], forest: Forest) -> B
   }
 }
 
-proof fn sorting_makes_drawing(
+proof fn sorting_keeps_places(
   events: [Event],
   plain: [Event],
   added: [Event],
@@ -163,18 +167,20 @@ proof fn sorting_makes_drawing(
   places: [Place],
   forest: Forest,
 ) {
-  require is_placed(order, places, forest), are_plain_events(plain, routes, order, places, forest)
+  require are_tracks_settled(order, places, forest),
+    are_plain_events(plain, routes, order, places, forest)
   require are_parent_events(added, order, places, forest)
   require keeps_ties(events, plain + added, (a, b) => sort_key(a, crowded) < sort_key(b, crowded))
   require every j, later in events {
     every i in 0..j { sort_key(events[i], crowded) <= sort_key(later, crowded) }
   }
 
-  claim is_drawing(events, order, places, forest) and are_early_heads_tied(events, order, forest)
+  claim reads_as_placed(events, order, places, forest)
+    and are_early_heads_tied(events, order, forest)
 
-  sorting_makes_layout(events, plain + added, crowded, routes, order, places, forest)
+  sorting_replays_marks(events, plain + added, crowded, routes, order, places, forest)
   prove is_stacked_as_placed(events, places, forest) by {
-    layout_is_stacked(events, order, places, forest)
+    replay_is_stacked(events, order, places, forest)
   }
 
   prove has_each_once(events, order, places, forest) by {
@@ -183,11 +189,11 @@ proof fn sorting_makes_drawing(
 
   children_stay(events, order, places, forest)
   prove every child, times in forest.times {
-    if forest.parents[child] is some(parent) and is_within(child, parent, forest) {
+    if forest.parents_in_lane[child] is some(parent) and is_within(child, parent, forest) {
       is_taken(times.start.micros(), parent, places, forest)
     }
   } by {
-    if forest.parents[child] is some(parent) and is_within(child, parent, forest) {
+    if forest.parents_in_lane[child] is some(parent) and is_within(child, parent, forest) {
       start_is_taken(child, parent, order, places, forest)
     }
   }
@@ -218,8 +224,8 @@ proof fn sorting_keeps_counts(
   }
 }
 
-proof fn layout_is_stacked(events: [Event], order: Order, places: [Place], forest: Forest) {
-  require is_placed(order, places, forest), is_layout(events, order, places, forest)
+proof fn replay_is_stacked(events: [Event], order: Order, places: [Place], forest: Forest) {
+  require are_tracks_settled(order, places, forest), replays_marks(events, order, places, forest)
   claim every at, event in events {
     top = innermost(event.track, events, at)
     is_in_place(event, top, forest)
@@ -229,18 +235,18 @@ proof fn layout_is_stacked(events: [Event], order: Order, places: [Place], fores
   }
 }
 
-proof fn drawing_has_no_repeats(events: [Event], order: Order, places: [Place], forest: Forest) {
-  require is_drawing(events, order, places, forest)
+proof fn nothing_repeats(events: [Event], order: Order, places: [Place], forest: Forest) {
+  require reads_as_placed(events, order, places, forest)
   claim every j, later in events {
     every i in 0..j { events[i].kind != later.kind }
   } by {
     if events[i].kind == later.kind {
       repeat_counts_twice(events, i, j, later.kind)
-      prove is_sound(later, order, places, forest)
+      prove fits_its_slot(later, order, places, forest)
       match later.kind {
         :begin(span) | :end(span) => prove appears_once(span, events)
         :tail(link) | :head(link) => prove has_one_arrow(link, events)
-        :parent_tail(child) | :parent_head(child) => prove is_paired(child, events)
+        :parent_tail(child) | :parent_head(child) => prove has_at_most_one_parent_arrow(child, events)
       }
     }
   }
@@ -259,10 +265,11 @@ proof fn kinds_count_once(events: [Event]) {
 }
 
 spec fn are_parent_tracks(tracks: [Size?], places: [Place], forest: Forest) -> Bool {
-  tracks.size == places.size == forest.times.size and every child, parent in forest.parents {
-    tracks[child] == (if parent is some(span) { some(places[span].track) } else { none })
-      or (tracks[child] is none and may_need_delays(forest.times[child].start, forest))
-  }
+  tracks.size == places.size == forest.times.size
+    and every child, parent in forest.parents_in_lane {
+      tracks[child] == (if parent is some(span) { some(places[span].track) } else { none })
+        or (tracks[child] is none and may_need_delays(forest.times[child].start, forest))
+    }
 }
 
 proof fn tangles_are_tied(
@@ -273,12 +280,12 @@ proof fn tangles_are_tied(
   places: [Place],
   forest: Forest,
 ) {
-  require is_placed(order, places, forest), are_early_heads_tied(events, order, forest)
+  require are_tracks_settled(order, places, forest), are_early_heads_tied(events, order, forest)
   require is_plan(plan, events, parent_tracks)
   claim every child in plan.tangled { ends_as_parent_starts(child, forest) }
 }
 
-proof fn delays_keep_drawing(
+proof fn delays_keep_places(
   delayed: [Event],
   events: [Event],
   parent_tracks: [Size?],
@@ -286,10 +293,11 @@ proof fn delays_keep_drawing(
   places: [Place],
   forest: Forest,
 ) {
-  require is_drawing(events, order, places, forest), are_early_heads_tied(events, order, forest)
+  require reads_as_placed(events, order, places, forest),
+    are_early_heads_tied(events, order, forest)
   require are_delayed(delayed, events, parent_tracks), has_no_repeats(events)
   require are_parent_tracks(parent_tracks, places, forest)
-  claim is_drawing(delayed, order, places, forest)
+  claim reads_as_placed(delayed, order, places, forest)
 
   prove has_each_once(delayed, order, places, forest) by {
     kinds_count_once(events)
@@ -298,16 +306,21 @@ proof fn delays_keep_drawing(
       has_kind(delayed, kind) == (has_kind(events, kind) and not is_left_out(kind, delayed, events))
     }
 
-    prove every child in 0..places.size { is_paired(child, delayed) } by {
-      prove is_paired(child, events)
+    prove every child in 0..places.size { has_at_most_one_parent_arrow(child, delayed) } by {
+      prove has_at_most_one_parent_arrow(child, events)
       prove has_kind(events, :parent_tail(child)) == has_kind(events, :parent_head(child))
       prove has_kind(delayed, :parent_tail(child)) == has_kind(delayed, :parent_head(child))
     }
   }
 }
 
-proof fn drawing_avoids_children(events: [Event], order: Order, places: [Place], forest: Forest) {
-  require is_drawing(events, order, places, forest)
+proof fn viewer_finds_same_children(
+  events: [Event],
+  order: Order,
+  places: [Place],
+  forest: Forest,
+) {
+  require reads_as_placed(events, order, places, forest)
   claim arrows_avoid_children(events)
   claim every span: Size {
     every micros: Int {
@@ -325,7 +338,7 @@ proof fn drawing_avoids_children(events: [Event], order: Order, places: [Place],
 
 // A child that fits is inside its parent as it starts, or else a sibling is.
 proof fn start_is_taken(child: Size, parent: Size, order: Order, places: [Place], forest: Forest) {
-  require is_placed(order, places, forest), is_within(child, parent, forest)
+  require are_tracks_settled(order, places, forest), is_within(child, parent, forest)
   claim is_taken(forest.times[child].start.micros(), parent, places, forest)
 
   passed = order.extents[child].begin
@@ -348,7 +361,7 @@ proof fn open_span_takes(
   places: [Place],
   forest: Forest,
 ) {
-  require is_placed(order, places, forest), 0 <= inner < places.size, outer < places.size
+  require are_tracks_settled(order, places, forest), 0 <= inner < places.size, outer < places.size
   require places[outer].track == places[inner].track
   require is_open(order.extents[outer], passed), is_open(order.extents[inner], passed)
   require order.extents[outer].begin < order.extents[inner].begin

@@ -43,7 +43,8 @@ spec fn is_arrow_end(
     and avoids_children(event.time, direction, span, places, forest)
 }
 
-spec fn is_sound(event: Event, order: Order, places: [Place], forest: Forest) -> Bool {
+// Of one event, wherever it's listed: whether its time and track are right for its slot.
+spec fn fits_its_slot(event: Event, order: Order, places: [Place], forest: Forest) -> Bool {
   match event.kind {
     :begin(_) | :end(_) => is_mark(event, marks_before(event.slot), order, places, forest)
     :tail(link) => link < forest.links.size
@@ -74,7 +75,7 @@ spec fn is_gathered(
   forest: Forest,
 ) -> Bool {
   every at, event in events {
-    is_sound(event, order, places, forest) and match event.kind {
+    fits_its_slot(event, order, places, forest) and match event.kind {
       :begin(_) | :end(_) => at < order.marks.size and event.slot == at * 2 + 1
       :tail(link) => at == order.marks.size + 2 * link
         and link < routes.size
@@ -87,9 +88,10 @@ spec fn is_gathered(
   }
 }
 
-// Whether the events are sorted by slot, and pass each mark exactly once.
-spec fn is_layout(events: [Event], order: Order, places: [Place], forest: Forest) -> Bool {
-  (every event in events { is_sound(event, order, places, forest) })
+// Of sorted events: whether they go by slot, and pass each mark exactly once. Delays don't keep
+// this.
+spec fn replays_marks(events: [Event], order: Order, places: [Place], forest: Forest) -> Bool {
+  (every event in events { fits_its_slot(event, order, places, forest) })
     and (every j, later in events {
       every i in 0..j { events[i].slot <= later.slot }
     })
@@ -100,7 +102,7 @@ spec fn marks_passed(events: [Event], at: Int) -> Int {
   if 0 < at <= events.size { marks_after(events[at - 1].slot) } else { 0 }
 }
 
-proof fn sorting_makes_layout(
+proof fn sorting_replays_marks(
   events: [Event],
   unsorted: [Event],
   crowded: Set<Duration>,
@@ -116,9 +118,9 @@ proof fn sorting_makes_layout(
     every i in 0..j { sort_key(events[i], crowded) <= sort_key(later, crowded) }
   }
 
-  claim is_layout(events, order, places, forest) and has_tails_first(events)
+  claim replays_marks(events, order, places, forest) and has_tails_first(events)
 
-  prove every event in events { is_sound(event, order, places, forest) }
+  prove every event in events { fits_its_slot(event, order, places, forest) }
 
   // If the sorted events skipped a mark, its event would have no place among them.
   prove every at, event in events { marks_before(event.slot) == marks_passed(events, at) } by {
@@ -150,7 +152,7 @@ proof fn viewer_keeps_step(
   places: [Place],
   forest: Forest,
 ) {
-  require is_layout(events, order, places, forest),
+  require replays_marks(events, order, places, forest),
     is_stacked(order.extents, places, order.marks.size)
   require 0 <= at <= events.size
   decreases at
@@ -169,7 +171,7 @@ proof fn stack_is_whole(
   places: [Place],
   forest: Forest,
 ) {
-  require is_layout(events, order, places, forest),
+  require replays_marks(events, order, places, forest),
     is_stacked(order.extents, places, order.marks.size)
   require 0 <= at <= events.size, span < places.size
   decreases at
@@ -184,21 +186,21 @@ proof fn stack_is_whole(
 }
 
 proof fn children_stay(events: [Event], order: Order, places: [Place], forest: Forest) {
-  require is_layout(events, order, places, forest),
+  require replays_marks(events, order, places, forest),
     is_stacked(order.extents, places, order.marks.size)
   require surrounds_children(order.extents, forest)
-  require keeps_children(order.extents, forest.parents, places, order.marks.size)
+  require keeps_children(order.extents, forest.parents_in_lane, places, order.marks.size)
   claim every at, event in events {
     if event.kind is :begin(child)
         and child < places.size
-        and forest.parents[child] is some(parent)
+        and forest.parents_in_lane[child] is some(parent)
         and is_within(child, parent, forest) {
       stays_unless_blocked(parent, places[parent].track, events, at)
     }
   } by {
     if event.kind is :begin(child)
         and child < places.size
-        and forest.parents[child] is some(parent) {
+        and forest.parents_in_lane[child] is some(parent) {
       stack_is_whole(parent, at, events, order, places, forest)
       viewer_keeps_step(places[parent].track, at, events, order, places, forest)
     }

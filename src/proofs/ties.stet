@@ -42,7 +42,7 @@ spec fn has_waits(waits: [Wait], forest: Forest, spans: Int, children: Int, link
   (every span, _ in forest.times {
     if span < spans { has_if_tied(waits, forest, begin(span), end(span)) }
   })
-    and (every child, maybe_parent in forest.parents {
+    and (every child, maybe_parent in forest.parents_in_lane {
       if child < children and maybe_parent is some(parent) {
         has_if_tied(waits, forest, begin(parent), begin(child))
           and has_if_tied(waits, forest, end(child), end(parent))
