@@ -7,7 +7,7 @@
 import ./forest { Edge, Forest, Interval, runs_forward }
 import ./order { Extent, Order, is_in_time_order }
 import ./rows { are_apart, is_in_row, is_taken, row_at, rows_of }
-import ./ties { time_of }
+import ./marks { time_of }
 import ./tracks { Place, is_innermost, is_open, is_stacked }
 
 // Just before or just after the mark at a position.

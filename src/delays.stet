@@ -8,8 +8,8 @@
 part proofs/delays
 
 import ./events { Event, Kind, has_parent_tails_first, has_tails_first }
-import ./ties { Wait, levels_of }
 import ./viewing { open_spans }
+import ./wait_graph { Wait, levels_of }
 
 // `levels` has an item for each event. `tangled` has the children whose parent arrows can't be
 // drawn, because the tail in turn has to wait for the head.

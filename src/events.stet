@@ -12,7 +12,7 @@ import ./meaning { Home }
 import ./order { Order, has_room_for_arrows, is_in_time_order, surrounds_children }
 import ./rows { is_taken }
 import ./rules { arrows_avoid_children }
-import ./ties { time_of }
+import ./marks { time_of }
 import ./tracks { Place, is_innermost, is_open, is_stacked, is_top, keeps_children }
 import ./viewing { has_child_at, innermost, open_spans, stays_unless_blocked }
 

@@ -1,20 +1,9 @@
 // Puts every span's begin and end in one sequence. That settles all ties, so later stages compare
 // positions in it and not times, and a zero-length span is like any other to them.
 
-import ./forest { Edge, Forest, Interval }
+import ./forest { Edge, Forest }
+import ./marks { Mark, Side, time_of }
 import ./ties
-
-pub type Side = begin | end
-pub data Mark { span: Size, side: Side }
-
-pub fn Mark.time(self, times: [Interval]) -> Duration {
-  require @span < times.size
-
-  match @side {
-    :begin => times[@span].start
-    :end => times[@span].end
-  }
-}
 
 // The positions of a span's two marks.
 pub data Extent { begin: Size, end: Size }
@@ -84,9 +73,7 @@ spec fn extents_match_marks(marks: [Mark], extents: [Extent]) -> Bool {
 
 pub spec fn is_in_time_order(marks: [Mark], forest: Forest) -> Bool {
   every j, later in marks {
-    every i in 0..j {
-      ties.time_of(marks[i], forest) <= ties.time_of(later, forest)
-    }
+    every i in 0..j { time_of(marks[i], forest) <= time_of(later, forest) }
   }
 }
 

@@ -2,7 +2,7 @@
 // would have freed a track for it, so this says which of those it should wait for.
 
 import ./forest { Forest }
-import ./order { Mark }
+import ./marks { Mark }
 import ./room { Room }
 
 // A lane's spans, in the order that they'd prefer to end. The first few are out of the way.

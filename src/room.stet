@@ -2,7 +2,7 @@
 // wait for if it's to get in. Only children whose times fit are counted.
 
 import ./forest { Forest }
-import ./order { Mark }
+import ./marks { Mark }
 
 // `waiting` has the children that are yet to begin, with the next one last. It may also have some
 // that began out of turn, and those are dropped when they come up.

@@ -1,57 +1,9 @@
-// The graph package has searches like these two, but its claims say too little about them to prove
-// that ties always come out in a valid order.
+// Puts a graph's nodes after those that they lead to. The graph package has such a search, but its
+// claims say too little to prove that ties always come out in a valid order.
 
 part proofs/search
 
 import graph { Graph }
-
-const unreached = Int.max_value()
-
-// Numbers the strongly connected components, by Kosaraju's algorithm. Nodes have the same level if
-// they're on a cycle together, which is only tested. So is that levels rise with the nodes'
-// numbers, except where an edge leads to a higher number.
-pub fn levels(graph: Graph) -> List<Int> {
-  proved require every from in 0..graph.node_count {
-    every to: u32 {
-      if graph.has_edge(from, to) { to < graph.node_count }
-    }
-  }
-
-  claim result.size == graph.node_count
-  claim every from in 0..graph.node_count { leads_no_higher(from, graph, result) }
-
-  nodes: List<Int> = List.filled_by(graph.node_count, node => graph.node_count - 1 - node)
-  starts = graph.reversed().postorder(nodes).reversed()
-
-  var levels = List.filled(graph.node_count, unreached), pending = List<u32>()
-  for level, start in starts {
-    invariant levels.size == graph.node_count and pending.is_empty()
-    invariant every given in levels { given < level or given == unreached }
-    invariant every from in 0..graph.node_count { leads_no_higher(from, graph, levels) }
-
-    if levels[start] != unreached { continue }
-    levels[start] = level
-    pending.push(start)
-    while pending.pop() is some(from) {
-      invariant is_spreading(level, pending, graph, levels)
-      decreases nodes_left(pending, levels)
-
-      spec left = nodes_left(pending, levels)
-      for at, to in graph.successors(from) {
-        invariant is_spreading(level, pending + [from], graph, levels)
-        invariant every i in 0..at { levels[graph.successors(from)[i]] <= level }
-        invariant nodes_left(pending, levels) == left
-
-        if levels[to] == unreached {
-          levels[to] = level
-          pending.push(to)
-        }
-      }
-    }
-  }
-
-  levels
-}
 
 // A proof's reason that a graph has no cycle: each edge leads to a lower height at the same time.
 pub data Rank { time: Duration, height: (Int, Int, Int) }
@@ -98,12 +50,6 @@ pub spec fn Search.has_reached(self, time: Duration, graph: Graph, ranks: [Rank]
   @path.is_empty()
     and is_progress(@order, @is_done, graph, ranks)
     and every earlier in @order { ranks[earlier].time <= time }
-}
-
-pub spec fn leads_no_higher(from: Int, graph: Graph, levels: [Int]) -> Bool {
-  0 <= from < levels.size and every to: u32 {
-    if to < levels.size and graph.has_edge(from, to) { levels[to] <= levels[from] }
-  }
 }
 
 pub spec fn is_ranked(graph: Graph, ranks: [Rank]) -> Bool {

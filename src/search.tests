@@ -4,20 +4,6 @@ fn graph_of(edges: [(Node, Node)]) -> Graph {
   Graph.from_edges(7, edges.map(((from, to)) => (Int(from), Int(to)))) else panic("nodes fit")
 }
 
-test "nodes share a level exactly when each reaches the other" (edges: List<(Node, Node)>) {
-  graph = graph_of(edges)
-  found = levels(graph)
-  for a in 0..7 {
-    for b in 0..7 {
-      expect (found[a] == found[b]) == (graph.reached([a])[b] and graph.reached([b])[a])
-    }
-  }
-}
-
-test "levels keep the nodes' order where edges only lead back" (edges: List<(Node, Node)>) {
-  expect levels(graph_of(edges.filter(((from, to)) => to < from))).is_sorted()
-}
-
 test "the order is the graph package's" (edges: List<(Node, Node)>, first: List<Node>) {
   graph = graph_of(edges.filter(((from, to)) => to < from))
   starts = first.map(node => Int(node)) + List.filled_by(7, node => 6 - node)

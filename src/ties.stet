@@ -8,13 +8,11 @@ part proofs/ties
 import graph { Graph }
 import ./branches { Reach }
 import ./forest { Edge, Forest }
-import ./order { Mark }
+import ./marks { Mark, begin, end, from_node, has_every_mark, mark_at, time_of, to_node }
 import ./queues { Queues }
 import ./room { Room }
 import ./search { Rank, Search, Visit, is_ranked }
-
-// Two marks or events, as nodes of a graph. The first has to come after the second.
-pub type Wait = (Int, Int)
+import ./wait_graph { Wait, graph_of, levels_of }
 
 // What the search needs to tell which marks should wait, though they don't have to.
 data Lookout { room: Room, queues: Queues, pulls: Set<(Size, Duration)> }
@@ -224,14 +222,6 @@ fn queued(node: u32, start: u32, edit lookout: Lookout, forest: Forest) -> u32? 
   if other.time(forest.times) == time { u32(to_node(other)) } else { none }
 }
 
-pub fn levels_of(node_count: Size, waits: [Wait]) -> List<Int> {
-  proved require every wait in waits { 0 <= wait.0 < node_count and 0 <= wait.1 < node_count }
-  claim result.size == node_count
-  claim every wait in waits { result[wait.1] <= result[wait.0] }
-
-  search.levels(graph_of(node_count, waits))
-}
-
 // At each instant, ends come first so that their tracks can be reused, and the last of them are
 // those that wait for a cause. Zero-length spans are next, before a longer span can take their
 // place.
@@ -406,24 +396,6 @@ fn add_if_tied(edit waits: List<Wait>, forest: Forest, earlier: Mark, later: Mar
   }
 }
 
-fn graph_of(node_count: Size, edges: [(Int, Int)]) -> Graph {
-  proved require every edge in edges { 0 <= edge.0 < node_count and 0 <= edge.1 < node_count }
-
-  if max(node_count, edges.size) > 1 << 30 { panic("a graph holds at most 2^30 nodes or waits") }
-  Graph.from_edges(node_count, edges) else never
-}
-
-fn begin(span: Size) -> Mark { Mark { span, side: :begin } }
-fn end(span: Size) -> Mark { Mark { span, side: :end } }
-
-fn to_node(mark: Mark) -> Int {
-  mark.span * 2 + if mark.side is :begin { 0 } else { 1 }
-}
-
-fn from_node(node: u32) -> Mark {
-  if node % 2 == 0 { begin(node / 2) } else { end(node / 2) }
-}
-
 // Whether one mark has to come after another: an end after its own begin and its causes' begins,
 // and a parent's marks around its child's, where their times allow.
 pub spec fn must_wait(later: Mark, earlier: Mark, forest: Forest) -> Bool {
@@ -437,14 +409,4 @@ pub spec fn must_wait(later: Mark, earlier: Mark, forest: Forest) -> Bool {
         or any link in forest.links { link.cause == earlier.span and link.effect == later.span }
       (:end, :begin) => false
     }
-}
-
-pub spec fn time_of(mark: Mark, forest: Forest) -> Duration {
-  times = forest.times.get(mark.span) else return 0s
-  if mark.side is :begin { times.start } else { times.end }
-}
-
-pub spec fn has_every_mark(marks: [Mark], forest: Forest) -> Bool {
-  (every mark in marks { mark.span < forest.times.size })
-    and every span in 0..forest.times.size { marks.has(begin(span)) and marks.has(end(span)) }
 }

@@ -1,14 +1,5 @@
 part of search
 
-spec fn is_spreading(level: Int, pending: [u32], graph: Graph, levels: [Int]) -> Bool {
-  levels.size == graph.node_count
-    and (every given in levels { given <= level or given == unreached })
-    and (every node in pending { node < levels.size and levels[node] == level })
-    and every from in 0..graph.node_count {
-      pending.has(u32(from)) or leads_no_higher(from, graph, levels)
-    }
-}
-
 spec fn is_progress(order: [u32], is_done: [Bool], graph: Graph, ranks: [Rank]) -> Bool {
   is_done.size == graph.node_count == ranks.size
     and is_in_order(order, graph, ranks)
@@ -41,10 +32,6 @@ spec fn is_descent(
         if k < visit.edges_done { to < is_done.size and is_done[to] }
       }
     }
-}
-
-spec fn nodes_left(pending: [u32], levels: [Int]) -> Int {
-  pending.size + levels.count(level => level == unreached)
 }
 
 // The height at the end of the path, as one number that's never negative.

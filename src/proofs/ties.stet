@@ -1,9 +1,5 @@
 part of ties
 
-spec fn mark_at(node: Int) -> Mark {
-  Mark { span: Size.of(node / 2) else 0, side: if node % 2 == 0 { :begin } else { :end } }
-}
-
 // Within a level, only required waits are left. They lead from ends to deeper ends, then to begins,
 // and then to shallower begins.
 spec fn rank(node: Int, levels: [Int], forest: Forest) -> Rank {
