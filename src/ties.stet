@@ -6,13 +6,16 @@
 part proofs/ties
 
 import graph { Graph }
-import ./branches { Reach }
-import ./forest { Edge, Forest }
+import ./forest { Forest }
 import ./marks { Mark, begin, end, from_node, has_every_mark, mark_at, time_of, to_node }
-import ./queues { Queues }
-import ./room { Room }
-import ./search { Rank, Search, Visit, is_ranked }
-import ./wait_graph { Wait, graph_of, levels_of }
+import ./ties/preferred { preferred_order }
+import ./ties/queues { Queues }
+import ./ties/room { Room }
+import ./ties/search { Rank, Search, Visit, is_ranked }
+import ./ties/waits {
+  is_listed, is_tied, must_wait, pulls_across_lanes, required_waits, sibling_turns,
+}
+import ./wait_graph { graph_of, levels_of }
 
 // What the search needs to tell which marks should wait, though they don't have to.
 data Lookout { room: Room, queues: Queues, pulls: Set<(Size, Duration)> }
@@ -220,193 +223,4 @@ fn queued(node: u32, start: u32, edit lookout: Lookout, forest: Forest) -> u32? 
 
   other = try lookout.queues.awaited_by(mark, lookout.room, forest)
   if other.time(forest.times) == time { u32(to_node(other)) } else { none }
-}
-
-// At each instant, ends come first so that their tracks can be reused, and the last of them are
-// those that wait for a cause. Zero-length spans are next, before a longer span can take their
-// place.
-fn preferred_order(forest: Forest) -> List<Mark> {
-  claim has_every_mark(result, forest)
-  claim every j, later in result {
-    every i in 0..j { time_of(result[i], forest) <= time_of(later, forest) }
-  }
-
-  var spans = causes_first(forest)
-  spans.sort_by_int(span => forest.depths[span])
-  lasting = spans.filter(span => not forest.times[span].is_instant())
-  instant = spans.filter(span => forest.times[span].is_instant())
-
-  spec pairs = instant.flat_map(span => [begin(span), end(span)])
-  is_held = held_open(forest)
-  var ending = copy lasting
-  ending.sort_by_int(span => Int(is_held[span]))
-  var marks = ending.map(end)
-  marks.append(instant.flat_map(span => [begin(span), end(span)]))
-  marks.append(lasting.map(begin))
-  prove every span in 0..forest.times.size { marks.has(begin(span)) and marks.has(end(span)) } by {
-    prove spans.has(span)
-    if forest.times[span].is_instant() {
-      prove instant.has(span)
-      prove pairs.has(begin(span)) and pairs.has(end(span))
-    } else {
-      prove lasting.has(span) and ending.has(span)
-      prove ending.map(end).has(end(span)) and lasting.map(begin).has(begin(span))
-    }
-  }
-
-  marks.sort_by_int(mark => mark.time(forest.times).micros())
-  marks
-}
-
-// For each span, whether it can't end until a cause in its own lane has begun. That goes for an
-// effect that ends as its cause starts, and for the ancestors that share its end.
-fn held_open(forest: Forest) -> List<Bool> {
-  claim result.size == forest.times.size
-
-  var is_held = List.filled(forest.times.size, false)
-  for link in forest.links {
-    if forest.lanes[link.cause] != forest.lanes[link.effect] { continue }
-
-    time = forest.times[link.cause].start
-    var next: Size? = link.effect
-    while next is some(span) and forest.times[span].end == time and not is_held[span] {
-      decreases is_held.count(held => not held)
-
-      is_held[span] = true
-      next = forest.parents_in_lane[span]
-    }
-  }
-
-  is_held
-}
-
-// The spans as they're listed, except that a cause moves ahead of a sibling that it ties with.
-fn causes_first(forest: Forest) -> List<Size> {
-  claim every span in result { span < forest.times.size }
-  claim every span in 0..forest.times.size { result.has(span) }
-
-  (jumps, reaches) = (branches.jumps_of(forest), branches.reaches_of(forest))
-  var causes = List<(Int, Int)>()
-  for link in forest.links {
-    if tied_siblings(link, jumps, reaches, forest) is some((cause, effect)) {
-      causes.push((effect, cause))
-    }
-  }
-
-  spans: List<Int> = List.filled_by(forest.times.size, span => span)
-  graph_of(spans.size, causes).postorder(spans).map(span => Size(span))
-}
-
-// The two siblings that a link puts in order, if they begin at the same instant and phase.
-fn tied_siblings(link: Edge, jumps: [Size], reaches: [Reach], forest: Forest) -> (Size, Size)? {
-  proved require branches.are_jumps(jumps, forest)
-  proved require max(link.cause, link.effect) < jumps.size == reaches.size
-  claim if result is some((first, second)) { max(first, second) < jumps.size }
-
-  (cause, effect) = (forest.times[link.cause], forest.times[link.effect])
-  if forest.parents_in_lane[link.cause] == forest.parents_in_lane[link.effect] {
-    are_tied = cause.start == effect.start and cause.is_instant() == effect.is_instant()
-
-    // In different lanes, spans that have some length don't compete for a track.
-    are_apart = not cause.is_instant() and forest.lanes[link.cause] != forest.lanes[link.effect]
-    return if are_tied and not are_apart { (link.cause, link.effect) } else { none }
-  }
-
-  // Zero-length siblings can only take turns if the one around the cause goes first.
-  if cause.start != effect.end { return none }
-  (first, second) = branches.siblings_above(link.cause, link.effect, jumps, forest)
-  surround_link = reaches[link.cause].begin <= forest.depths[first]
-    and reaches[link.effect].end <= forest.depths[second]
-  are_instants = forest.times[first].is_instant() and forest.times[second].is_instant()
-  if surround_link and are_instants { (first, second) } else { none }
-}
-
-// These can always be met: a begin waits only for an ancestor's begin, and the only ends that an
-// end waits for are its descendants'.
-fn required_waits(forest: Forest) -> List<Wait> {
-  claim are_required(result, forest)
-  claim has_waits(result, forest, forest.times.size, forest.times.size, forest.links.size)
-
-  var waits = List<Wait>()
-  for span in 0..forest.times.size {
-    invariant are_required(waits, forest) and has_waits(waits, forest, span, 0, 0)
-
-    add_if_tied(edit waits, forest, begin(span), end(span))
-  }
-
-  for child, maybe_parent in forest.parents_in_lane {
-    invariant are_required(waits, forest) and has_waits(waits, forest, forest.times.size, child, 0)
-
-    parent = maybe_parent else continue
-    add_if_tied(edit waits, forest, begin(parent), begin(child))
-    add_if_tied(edit waits, forest, end(child), end(parent))
-  }
-
-  // An arrow has to start inside its cause before it can finish inside its effect.
-  for link in forest.links {
-    add_if_tied(edit waits, forest, begin(link.cause), end(link.effect))
-  }
-
-  waits
-}
-
-// Keeps the marks of a span's children in their preferred order, even if one is pulled forward. So
-// too for a lane's outermost spans, where it's another lane that pulls, or one could begin before
-// the last had ended, and take a track that the lane doesn't need.
-fn sibling_turns(forest: Forest, preferred: [Mark], pulls: Set<(Size, Duration)>) -> List<Wait> {
-  proved require has_every_mark(preferred, forest)
-  claim every wait in result { is_tied(wait, forest) }
-
-  var waits = List<Wait>()
-  var latest_under: List<Mark?> = List.filled(forest.times.size, none)
-  var latest_in: List<Mark?> = List.filled(forest.directory.lane_count(), none)
-  for mark in preferred {
-    lane = forest.lanes[mark.span]
-    var latest: Mark? = none
-    if forest.parents_in_lane[mark.span] is some(parent) {
-      latest = replace(edit latest_under[parent], mark)
-    } else if pulls.has((lane, mark.time(forest.times))) {
-      latest = replace(edit latest_in[lane], mark)
-    }
-
-    if latest is some(previous) { add_if_tied(edit waits, forest, previous, mark) }
-  }
-
-  waits
-}
-
-// The lanes and instants at which a cause has to begin before an effect in another lane can end.
-fn pulls_across_lanes(forest: Forest) -> Set<(Size, Duration)> {
-  var pulls = Set<(Size, Duration)>()
-  for link in forest.links {
-    (lane, start) = (forest.lanes[link.cause], forest.times[link.cause].start)
-    if lane != forest.lanes[link.effect] and start == forest.times[link.effect].end {
-      pulls.add((lane, start))
-    }
-  }
-
-  pulls
-}
-
-fn add_if_tied(edit waits: List<Wait>, forest: Forest, earlier: Mark, later: Mark) {
-  proved require earlier.span < forest.times.size, later.span < forest.times.size
-
-  if earlier.time(forest.times) == later.time(forest.times) {
-    waits.push((to_node(later), to_node(earlier)))
-  }
-}
-
-// Whether one mark has to come after another: an end after its own begin and its causes' begins,
-// and a parent's marks around its child's, where their times allow.
-pub spec fn must_wait(later: Mark, earlier: Mark, forest: Forest) -> Bool {
-  later.span < forest.times.size
-    and earlier.span < forest.times.size
-    and time_of(later, forest) == time_of(earlier, forest)
-    and match (earlier.side, later.side) {
-      (:begin, :begin) => forest.parents_in_lane[later.span] == earlier.span
-      (:end, :end) => forest.parents_in_lane[earlier.span] == later.span
-      (:begin, :end) => earlier.span == later.span
-        or any link in forest.links { link.cause == earlier.span and link.effect == later.span }
-      (:end, :begin) => false
-    }
 }

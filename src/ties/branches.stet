@@ -1,8 +1,8 @@
 // Finds where two spans' lines of ancestors part, in a number of steps that's logarithmic in their
 // depth. Climbing one parent at a time would be quadratic for many links between deep spans.
 
-import ./ancestry { parents_first }
-import ./forest { Forest }
+import ../ancestry { parents_first }
+import ../forest { Forest }
 
 // For each span, an ancestor to skip to, or itself if it has none. These are Myers's skew-binary
 // jump pointers, so spans of the same depth skip equally far.

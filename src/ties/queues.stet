@@ -1,8 +1,8 @@
 // Keeps a link from costing a lane a track. A link may pull a begin forward, ahead of ends that
 // would have freed a track for it, so this says which of those it should wait for.
 
-import ./forest { Forest }
-import ./marks { Mark }
+import ../forest { Forest }
+import ../marks { Mark }
 import ./room { Room }
 
 // A lane's spans, in the order that they'd prefer to end. The first few are out of the way.

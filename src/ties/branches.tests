@@ -1,6 +1,6 @@
 import random
-import ./recording { Recording }
-import ./samples { span }
+import ../recording { Recording }
+import ../samples { span }
 
 // A span's ancestors from the top down, and then the span itself.
 fn line_of(index: Size, forest: Forest) -> List<Size> {

@@ -1,8 +1,8 @@
 // Follows which child is inside each parent as marks are put in order, to say what a child should
 // wait for if it's to get in. Only children whose times fit are counted.
 
-import ./forest { Forest }
-import ./marks { Mark }
+import ../forest { Forest }
+import ../marks { Mark }
 
 // `waiting` has the children that are yet to begin, with the next one last. It may also have some
 // that began out of turn, and those are dropped when they come up.
