@@ -8,17 +8,15 @@ part proofs/ties
 import graph { Graph }
 import ./forest { Forest }
 import ./marks { Mark, begin, end, from_node, has_every_mark, mark_at, time_of, to_node }
+import ./ties/link_costs { Queues, outermost_turns, pulls_across_lanes }
 import ./ties/preferred { preferred_order }
-import ./ties/queues { Queues }
 import ./ties/room { Room }
 import ./ties/search { Rank, Search, Visit, is_ranked }
-import ./ties/waits {
-  is_listed, is_tied, must_wait, pulls_across_lanes, required_waits, sibling_turns,
-}
+import ./ties/waits { is_listed, is_tied, must_wait, required_waits, sibling_turns }
 import ./wait_graph { graph_of, levels_of }
 
 // What the search needs to tell which marks should wait, though they don't have to.
-data Lookout { room: Room, queues: Queues, pulls: Set<(Size, Duration)> }
+data Lookout { room: Room, queues: Queues }
 
 // A node that's only been visited in a trial may be visited once more, outside any.
 type Progress = unseen | tried | seen
@@ -40,7 +38,7 @@ pub fn sorted_marks(forest: Forest) -> List<Mark> {
   // Siblings all take turns if they can. Where links would make that deadlock, they only wait as
   // they must to get inside their parent, which the search works out as it goes.
   pulls = pulls_across_lanes(forest)
-  var turns = sibling_turns(forest, preferred, pulls)
+  var turns = sibling_turns(forest, preferred) + outermost_turns(forest, preferred, pulls)
   levels = levels_of(node_count, turns + required)
   turns.retain(((later, earlier)) => levels[later] != levels[earlier])
 
@@ -57,8 +55,7 @@ pub fn sorted_marks(forest: Forest) -> List<Mark> {
 
   lookout = Lookout {
     room: Room.new(forest, preferred),
-    queues: Queues.new(forest, preferred),
-    pulls,
+    queues: Queues.new(forest, preferred, pulls),
   }
 
   nodes = put_in_order(waits, starts, lookout, forest, proof_only(ranks))
@@ -208,19 +205,13 @@ fn awaited(node: u32, room: Room, forest: Forest) -> u32? {
   if other.time(forest.times) == mark.time(forest.times) { u32(to_node(other)) } else { none }
 }
 
-// The end that a node should wait for to reuse a track, if a link may have pulled it forward. Only
-// links make an end, as `start`, wait for a span that needs a track.
+// The end that a node should wait for to reuse a track, if that's at the same instant.
 fn queued(node: u32, start: u32, edit lookout: Lookout, forest: Forest) -> u32? {
   proved require lookout.is_for(forest), node < forest.times.size * 2 <= 1 << 30
   claim lookout.is_for(forest)
   claim if result is some(other) { is_tied((node, other), forest) }
 
   mark = from_node(node)
-  time = mark.time(forest.times)
-  if from_node(start).side is :begin and not lookout.pulls.has((forest.lanes[mark.span], time)) {
-    return none
-  }
-
-  other = try lookout.queues.awaited_by(mark, lookout.room, forest)
-  if other.time(forest.times) == time { u32(to_node(other)) } else { none }
+  other = try lookout.queues.wait_for_free_track(mark, from_node(start), lookout.room, forest)
+  if other.time(forest.times) == mark.time(forest.times) { u32(to_node(other)) } else { none }
 }

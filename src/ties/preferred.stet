@@ -4,6 +4,7 @@ import ../forest { Edge, Forest }
 import ../marks { Mark, begin, end, has_every_mark, time_of }
 import ../wait_graph { graph_of }
 import ./branches { Reach }
+import ./link_costs { held_open }
 
 // At each instant, ends come first so that their tracks can be reused, and the last of them are
 // those that wait for a cause. Zero-length spans are next, before a longer span can take their
@@ -39,28 +40,6 @@ pub fn preferred_order(forest: Forest) -> List<Mark> {
 
   marks.sort_by_int(mark => mark.time(forest.times).micros())
   marks
-}
-
-// For each span, whether it can't end until a cause in its own lane has begun. That goes for an
-// effect that ends as its cause starts, and for the ancestors that share its end.
-fn held_open(forest: Forest) -> List<Bool> {
-  claim result.size == forest.times.size
-
-  var is_held = List.filled(forest.times.size, false)
-  for link in forest.links {
-    if forest.lanes[link.cause] != forest.lanes[link.effect] { continue }
-
-    time = forest.times[link.cause].start
-    var next: Size? = link.effect
-    while next is some(span) and forest.times[span].end == time and not is_held[span] {
-      decreases is_held.count(held => not held)
-
-      is_held[span] = true
-      next = forest.parents_in_lane[span]
-    }
-  }
-
-  is_held
 }
 
 // The spans as they're listed, except that a cause moves ahead of a sibling that it ties with.

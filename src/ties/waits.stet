@@ -36,49 +36,23 @@ pub fn required_waits(forest: Forest) -> List<Wait> {
   waits
 }
 
-// Keeps the marks of a span's children in their preferred order, even if one is pulled forward. So
-// too for a lane's outermost spans, where it's another lane that pulls, or one could begin before
-// the last had ended, and take a track that the lane doesn't need.
-pub fn sibling_turns(
-  forest: Forest,
-  preferred: [Mark],
-  pulls: Set<(Size, Duration)>,
-) -> List<Wait> {
+// Keeps the marks of a span's children in their preferred order, even if one is pulled forward.
+pub fn sibling_turns(forest: Forest, preferred: [Mark]) -> List<Wait> {
   proved require has_every_mark(preferred, forest)
   claim every wait in result { is_tied(wait, forest) }
 
-  var waits = List<Wait>()
-  var latest_under: List<Mark?> = List.filled(forest.times.size, none)
-  var latest_in: List<Mark?> = List.filled(forest.directory.lane_count(), none)
+  var waits = List<Wait>(), latest: List<Mark?> = List.filled(forest.times.size, none)
   for mark in preferred {
-    lane = forest.lanes[mark.span]
-    var latest: Mark? = none
-    if forest.parents_in_lane[mark.span] is some(parent) {
-      latest = replace(edit latest_under[parent], mark)
-    } else if pulls.has((lane, mark.time(forest.times))) {
-      latest = replace(edit latest_in[lane], mark)
+    parent = forest.parents_in_lane[mark.span] else continue
+    if replace(edit latest[parent], mark) is some(previous) {
+      add_if_tied(edit waits, forest, previous, mark)
     }
-
-    if latest is some(previous) { add_if_tied(edit waits, forest, previous, mark) }
   }
 
   waits
 }
 
-// The lanes and instants at which a cause has to begin before an effect in another lane can end.
-pub fn pulls_across_lanes(forest: Forest) -> Set<(Size, Duration)> {
-  var pulls = Set<(Size, Duration)>()
-  for link in forest.links {
-    (lane, start) = (forest.lanes[link.cause], forest.times[link.cause].start)
-    if lane != forest.lanes[link.effect] and start == forest.times[link.effect].end {
-      pulls.add((lane, start))
-    }
-  }
-
-  pulls
-}
-
-fn add_if_tied(edit waits: List<Wait>, forest: Forest, earlier: Mark, later: Mark) {
+pub fn add_if_tied(edit waits: List<Wait>, forest: Forest, earlier: Mark, later: Mark) {
   proved require earlier.span < forest.times.size, later.span < forest.times.size
 
   if earlier.time(forest.times) == later.time(forest.times) {
