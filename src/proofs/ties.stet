@@ -10,12 +10,3 @@ spec fn rank(node: Int, levels: [Int], forest: Forest) -> Rank {
     height: if mark.side is :begin { (level, 0, depth) } else { (level, 1, -depth) },
   }
 }
-
-spec fn has_mark_times(ranks: [Rank], forest: Forest) -> Bool {
-  ranks.size == forest.times.size * 2
-    and every node, given in ranks { given.time == time_of(mark_at(node), forest) }
-}
-
-spec fn Lookout.is_for(self, forest: Forest) -> Bool {
-  @room.span_count() == forest.times.size and @queues.is_for(forest)
-}

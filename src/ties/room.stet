@@ -40,7 +40,7 @@ pub fn Room.new(forest: Forest, preferred: [Mark]) -> Room {
 
 // The mark that should come before this one. A child waits for the sibling that's inside to end,
 // unless it wouldn't get in anyway, and never takes a free place ahead of its turn.
-pub fn Room.awaited_by(self, mark: Mark, forest: Forest) -> Mark? {
+pub fn Room.wait_for_place_in_parent(self, mark: Mark, forest: Forest) -> Mark? {
   proved require @span_count() == forest.times.size, mark.span < forest.times.size
   claim if result is some(other) { other.span < forest.times.size }
 
