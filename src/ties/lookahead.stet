@@ -88,26 +88,25 @@ pub fn put_in_order(
 
 // The move that the graph calls for. There's none once all of a node's edges have been followed.
 fn required_move(visit: Visit, trail: Trail, waits: Graph, is_done: [Bool]) -> Move? {
-  proved require visit.node < waits.node_count == is_done.size, trail.node_count() == is_done.size
-  proved require every to in waits.successors(visit.node) { to < is_done.size }
+  proved require can_look_up(visit.node, trail, waits, is_done)
 
   if is_done[visit.node] { return :leave }
-
-  required = waits.successors(visit.node)
-  if trail.is_in_trial() and is_stuck(required, visit.edges_done, trail, is_done) {
-    return :call_off_trial
-  }
-
-  :follow_edge(try required.get(visit.edges_done))
+  if trail.is_in_trial() and is_stuck(visit, trail, waits, is_done) { return :call_off_trial }
+  :follow_edge(try waits.successors(visit.node).get(visit.edges_done))
 }
 
 // Whether a node has to wait for one that a trial can't enter. It only looks before the node's
 // edges are followed and after, since looking at each step would be quadratic.
-fn is_stuck(required: [u32], edges_done: Size, trail: Trail, is_done: [Bool]) -> Bool {
-  proved require trail.node_count() == is_done.size, every node in required { node < is_done.size }
+fn is_stuck(visit: Visit, trail: Trail, waits: Graph, is_done: [Bool]) -> Bool {
+  proved require can_look_up(visit.node, trail, waits, is_done)
 
-  if 0 < edges_done < required.size { return false }
-  required.any(node => not is_done[node] and not trail.is_unseen(node))
+  required = waits.successors(visit.node)
+  if 0 < visit.edges_done < required.size { return false }
+  for node in required {
+    if not is_done[node] and not trail.is_unseen(node) { return true }
+  }
+
+  false
 }
 
 // The move for a mark that could go next, but might do better to wait.
@@ -145,4 +144,11 @@ fn tied_node(wanted: Mark?, mark: Mark, forest: Forest) -> u32? {
 spec fn has_mark_times(ranks: [Rank], forest: Forest) -> Bool {
   ranks.size == forest.times.size * 2
     and every node, given in ranks { given.time == time_of(mark_at(node), forest) }
+}
+
+// Whether a node, and each that it waits for, is in range.
+spec fn can_look_up(node: u32, trail: Trail, waits: Graph, is_done: [Bool]) -> Bool {
+  node < waits.node_count == is_done.size and trail.node_count() == is_done.size and every to: u32 {
+    if waits.has_edge(node, to) { to < is_done.size }
+  }
 }
