@@ -2,15 +2,14 @@
 
 part proofs/events, proofs/drawing
 
-import ./arrows {
-  Arrow, Direction, Point, avoids_children, is_attached, is_between_marks, mark_slot,
-}
+import ./arrows { Arrow, avoids_children, is_attached, is_between_marks }
 import ./delays { Plan, are_delayed, has_kind, has_no_repeats, is_left_out, is_plan }
 import ./forest { Edge, Forest, Interval }
 import ./lanes { Directory }
 import ./meaning { Home }
 import ./order { Order, has_room_for_arrows, is_in_time_order, surrounds_children }
-import ./rows { is_taken }
+import ./points { Direction, Point, mark_slot }
+import ./surfaces { is_taken }
 import ./rules { arrows_avoid_children }
 import ./marks { time_of }
 import ./tracks { Place, is_innermost, is_open, is_stacked, is_top, keeps_children }
