@@ -6,9 +6,9 @@ pub module
 // A panic would end the program that is being traced.
 must only panic explicitly
 
-import ./src/events
 import ./src/forest { Forest }
 import ./src/lanes
+import ./src/layout { Layout, lay_out }
 import ./src/meaning { has_problem }
 import ./src/recording as input
 import ./src/rules
@@ -33,7 +33,7 @@ pub fn write<E>(recording: Recording, emit: fn(Str) fails E) fails Problem | E {
 }
 
 // The tracks and events that both calls write, in order. Turning them into text is only tested.
-fn layout_of(recording: Recording) -> events.Layout fails Problem {
+fn layout_of(recording: Recording) -> Layout fails Problem {
   claim terminates
 
   // A recording is refused exactly when it has a problem, and for one that it has.
@@ -67,5 +67,5 @@ fn layout_of(recording: Recording) -> events.Layout fails Problem {
 
   forest = Forest.of(recording)
   proof lanes.homes_differ(forest.directory)
-  events.lay_out(forest)
+  lay_out(forest)
 }

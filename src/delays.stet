@@ -7,7 +7,8 @@
 
 part proofs/delays
 
-import ./events { Event, Kind, has_parent_tails_first, has_tails_first }
+import ./events { Event, Kind, head_for }
+import ./occurrences { has_kind, has_no_repeats, has_parent_tails_first, has_tails_first }
 import ./viewing { open_spans }
 import ./wait_graph { Wait, levels_of }
 
@@ -54,14 +55,6 @@ fn find_tails(events: [Event]) -> Map<Kind, Size> {
   }
 
   tails
-}
-
-fn head_for(kind: Kind) -> Kind? {
-  match kind {
-    :tail(link) => :head(link)
-    :parent_tail(child) => :parent_head(child)
-    :begin(_) | :end(_) | :head(_) | :parent_head(_) => none
-  }
 }
 
 // Returns a level for each event, which is no lower than those of the events that it waits for. So
@@ -164,16 +157,6 @@ fn is_among(kind: Kind, children: Set<Size>) -> Bool {
 pub spec fn is_plan(plan: Plan, events: [Event], parent_tracks: [Size?]) -> Bool {
   are_levels(plan.levels, events, parent_tracks)
     and are_tangled(plan.tangled, events, plan.levels, events.size)
-}
-
-pub spec fn has_kind(events: [Event], kind: Kind) -> Bool {
-  any event in events { event.kind == kind }
-}
-
-pub spec fn has_no_repeats(events: [Event]) -> Bool {
-  every j, later in events {
-    every i in 0..j { events[i].kind != later.kind }
-  }
 }
 
 // Whether the events are in time order, and the only heads that are early are parent arrows',

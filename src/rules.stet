@@ -2,11 +2,12 @@
 // use the caller's own ids and times, and nothing that the layout works out. `homes` has the names
 // of each track's process and lane.
 
-import ./events {
-  Event, appears_once, has_one_arrow, has_parent_arrow, has_parent_tails_first, has_tails_first,
+import ./events { Event }
+import ./meaning { Home, has_link, home_of, is_drawn_end }
+import ./occurrences {
+  appears_once, has_one_arrow, has_parent_arrow, has_parent_tails_first, has_tails_first,
   has_at_most_one_parent_arrow,
 }
-import ./meaning { Home, has_link, home_of, is_drawn_end }
 import ./recording { Recording, Span }
 import ./viewing { has_child_at, innermost, stays_unless_blocked }
 

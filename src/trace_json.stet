@@ -1,7 +1,8 @@
 // Writes events in the JSON Trace Event Format, one on each line.
 
 import json
-import ./events { Event, Layout }
+import ./events { Event }
+import ./layout { Layout }
 import ./recording { Recording, Span }
 
 const chunk_size = 64 * 1024

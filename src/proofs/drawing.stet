@@ -1,4 +1,4 @@
-part of events
+part of layout
 
 // What `lay_out` claims has to hold once the events are sorted, and again if tracks are then
 // delayed.
@@ -14,25 +14,6 @@ spec fn are_tracks_settled(order: Order, places: [Place], forest: Forest) -> Boo
     and every span, place in places {
       place.inside is none or place.inside == forest.parents_in_lane[span]
     }
-}
-
-spec fn are_strays(strays: [Edge], order: Order, places: [Place], forest: Forest) -> Bool {
-  order.extents.size == places.size == forest.times.size
-    and (every j, edge in strays {
-      edge.effect < places.size
-        and stray_edge(edge.effect, order, places, forest) == edge
-        and every i in 0..j { strays[i].effect < edge.effect }
-    })
-    and every child in 0..places.size {
-      if stray_edge(child, order, places, forest) is some(edge) { strays.has(edge) }
-    }
-}
-
-// Whether a child ends before the parent that its arrow is to leave has begun.
-spec fn ends_early(child: Size, order: Order, forest: Forest) -> Bool {
-  order.extents.size == forest.times.size
-    and forest.arrow_parent(child) is some(parent)
-    and order.extents[child].end < order.extents[parent].begin
 }
 
 // Whether a parent arrow's head is only before its tail if its child ends early, at the same

@@ -1,4 +1,4 @@
-part of events
+part of layout
 
 // The earlier stages reason about positions among the marks. This shows that sorting by slot
 // replays those marks one by one, so that a viewer's stacks are the ones that the stages had in
