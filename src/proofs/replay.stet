@@ -1,133 +1,8 @@
-part of layout
+part of sorting
 
 // The earlier stages reason about positions among the marks. This shows that sorting by slot
 // replays those marks one by one, so that a viewer's stacks are the ones that the stages had in
 // mind.
-
-// How many marks have passed just before a slot, and just after it.
-spec fn marks_before(slot: Int) -> Int { slot / 2 }
-spec fn marks_after(slot: Int) -> Int { (slot + 1) / 2 }
-
-spec fn is_mark(
-  event: Event,
-  position: Int,
-  order: Order,
-  places: [Place],
-  forest: Forest,
-) -> Bool {
-  0 <= position < order.marks.size
-    and order.marks[position].span < places.size
-    and event.slot == position * 2 + 1
-    and event.time == time_of(order.marks[position], forest)
-    and event.track == places[order.marks[position].span].track
-    and match event.kind {
-      :begin(span) => order.marks[position].side is :begin and order.marks[position].span == span
-      :end(span) => order.marks[position].side is :end and order.marks[position].span == span
-      :tail(_) | :head(_) | :parent_tail(_) | :parent_head(_) => false
-    }
-}
-
-spec fn is_arrow_end(
-  event: Event,
-  span: Size,
-  order: Order,
-  places: [Place],
-  forest: Forest,
-) -> Bool {
-  direction: Direction = if event.kind is :tail(_) | :parent_tail(_) { :earlier } else { :later }
-  event.slot >= 0
-    and event.slot % 2 == 0
-    and is_between_marks(event.time, marks_before(event.slot), order, forest)
-    and is_innermost(span, marks_before(event.slot), order.extents, places)
-    and event.track == places[span].track
-    and avoids_children(event.time, direction, span, places, forest)
-}
-
-// Of one event, wherever it's listed: whether its time and track are right for its slot.
-spec fn fits_its_slot(event: Event, order: Order, places: [Place], forest: Forest) -> Bool {
-  match event.kind {
-    :begin(_) | :end(_) => is_mark(event, marks_before(event.slot), order, places, forest)
-    :tail(link) => link < forest.links.size
-      and is_arrow_end(event, forest.links[link].cause, order, places, forest)
-    :head(link) => link < forest.links.size
-      and is_arrow_end(event, forest.links[link].effect, order, places, forest)
-    :parent_tail(child) => forest.arrow_parent(child) is some(parent)
-      and is_arrow_end(event, parent, order, places, forest)
-    :parent_head(child) =>
-      forest.arrow_parent(child) is not none and is_arrow_end(event, child, order, places, forest)
-  }
-}
-
-spec fn are_routes(routes: [Arrow], order: Order, places: [Place], forest: Forest) -> Bool {
-  routes.size == forest.links.size and every index, link in forest.links {
-    is_attached(routes[index], link, order, places, forest)
-      and routes[index].tail.key() <= routes[index].head.key()
-  }
-}
-
-// Whether these are the marks' events in order, and then a tail and a head for each link so far.
-// Any parent arrows' events are after them all.
-spec fn is_gathered(
-  events: [Event],
-  routes: [Arrow],
-  order: Order,
-  places: [Place],
-  forest: Forest,
-) -> Bool {
-  every at, event in events {
-    fits_its_slot(event, order, places, forest) and match event.kind {
-      :begin(_) | :end(_) => at < order.marks.size and event.slot == at * 2 + 1
-      :tail(link) => at == order.marks.size + 2 * link
-        and link < routes.size
-        and (event.slot, event.time) == routes[link].tail.key()
-      :head(link) => at == order.marks.size + 2 * link + 1
-        and link < routes.size
-        and (event.slot, event.time) == routes[link].head.key()
-      :parent_tail(_) | :parent_head(_) => at >= order.marks.size + 2 * routes.size
-    }
-  }
-}
-
-// Of sorted events: whether they go by slot, and pass each mark exactly once. Delays don't keep
-// this.
-spec fn replays_marks(events: [Event], order: Order, places: [Place], forest: Forest) -> Bool {
-  (every event in events { fits_its_slot(event, order, places, forest) })
-    and (every j, later in events {
-      every i in 0..j { events[i].slot <= later.slot }
-    })
-    and every at, event in events { marks_before(event.slot) == marks_passed(events, at) }
-}
-
-spec fn marks_passed(events: [Event], at: Int) -> Int {
-  if 0 < at <= events.size { marks_after(events[at - 1].slot) } else { 0 }
-}
-
-proof fn sorting_replays_marks(
-  events: [Event],
-  unsorted: [Event],
-  crowded: Set<Duration>,
-  routes: [Arrow],
-  order: Order,
-  places: [Place],
-  forest: Forest,
-) {
-  require are_routes(routes, order, places, forest)
-  require unsorted.size >= order.marks.size, is_gathered(unsorted, routes, order, places, forest)
-  require keeps_ties(events, unsorted, (a, b) => sort_key(a, crowded) < sort_key(b, crowded))
-  require every j, later in events {
-    every i in 0..j { sort_key(events[i], crowded) <= sort_key(later, crowded) }
-  }
-
-  claim replays_marks(events, order, places, forest) and has_tails_first(events)
-
-  prove every event in events { fits_its_slot(event, order, places, forest) }
-
-  // If the sorted events skipped a mark, its event would have no place among them.
-  prove every at, event in events { marks_before(event.slot) == marks_passed(events, at) } by {
-    passed = marks_passed(events, at)
-    if passed < marks_before(event.slot) { prove events.has(unsorted[passed]) }
-  }
-}
 
 // Whether each span of a stack is directly inside the one before, and the last is innermost.
 spec fn is_stack(stack: [Size], track: Int, passed: Int, order: Order, places: [Place]) -> Bool {
@@ -204,5 +79,53 @@ proof fn children_stay(events: [Event], order: Order, places: [Place], forest: F
       stack_is_whole(parent, at, events, order, places, forest)
       viewer_keeps_step(places[parent].track, at, events, order, places, forest)
     }
+  }
+}
+
+proof fn replay_is_stacked(events: [Event], order: Order, places: [Place], forest: Forest) {
+  require are_tracks_settled(order, places, forest), replays_marks(events, order, places, forest)
+  claim every at, event in events {
+    top = innermost(event.track, events, at)
+    is_in_place(event, top, forest)
+      and if event.kind is :begin(span) { span < places.size and places[span].inside == top }
+  } by {
+    viewer_keeps_step(event.track, at, events, order, places, forest)
+  }
+}
+
+// A child that fits is inside its parent as it starts, or else a sibling is.
+proof fn start_is_taken(child: Size, parent: Size, order: Order, places: [Place], forest: Forest) {
+  require are_tracks_settled(order, places, forest), is_within(child, parent, forest)
+  claim is_taken(forest.times[child].start.micros(), parent, places, forest)
+
+  passed = order.extents[child].begin
+  prove every other, extent in order.extents {
+    if places[other].track == places[parent].track
+        and is_open(extent, passed)
+        and order.extents[parent].begin < extent.begin {
+      is_taken(forest.times[child].start.micros(), parent, places, forest)
+    }
+  } by {
+    open_span_takes(other, parent, passed, order, places, forest)
+  }
+}
+
+proof fn open_span_takes(
+  inner: Int,
+  outer: Size,
+  passed: Int,
+  order: Order,
+  places: [Place],
+  forest: Forest,
+) {
+  require are_tracks_settled(order, places, forest), 0 <= inner < places.size, outer < places.size
+  require places[outer].track == places[inner].track
+  require is_open(order.extents[outer], passed), is_open(order.extents[inner], passed)
+  require order.extents[outer].begin < order.extents[inner].begin
+  decreases order.extents[inner].begin
+  claim is_taken(time_of(order.marks[passed], forest).micros(), outer, places, forest)
+
+  if places[inner].inside is some(middle) and middle != outer {
+    open_span_takes(middle, outer, passed, order, places, forest)
   }
 }
