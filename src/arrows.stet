@@ -16,15 +16,8 @@ import ./tracks { Place, is_innermost, is_stacked }
 
 pub data Arrow { tail: Point, head: Point }
 
-// Returns an arrow for each edge. An arrow that lies within one of the `crowded` instants is
-// stretched.
-pub fn route(
-  edges: [Edge],
-  crowded: Set<Duration>,
-  forest: Forest,
-  order: Order,
-  places: [Place],
-) -> List<Arrow> {
+// Returns an arrow for each edge.
+pub fn route(edges: [Edge], order: Order, places: [Place], forest: Forest) -> List<Arrow> {
   proved require is_stacked(order.extents, places, order.marks.size)
   proved require order.extents.size == forest.times.size, is_in_time_order(order.marks, forest)
   proved require every edge in edges { runs_forward(edge, forest.times) }
@@ -33,12 +26,7 @@ pub fn route(
 
   surfaces = Surfaces.of(order, places, forest)
   edges.map(edge => {
-    (cause, effect) = (surfaces.get(edge.cause), surfaces.get(edge.effect))
-    var arrow = arrow_between(cause, effect)
-    if arrow.tail.time == arrow.head.time and crowded.has(arrow.tail.time) {
-      arrow = stretched(arrow, cause, effect)
-    }
-
+    arrow = arrow_between(surfaces.get(edge.cause), surfaces.get(edge.effect))
     proof joined_is_attached(arrow, edge, surfaces, order, places, forest)
     arrow
   })
@@ -46,7 +34,7 @@ pub fn route(
 
 // If the effect has ended by the time that its cause begins, the head is before the tail, and the
 // caller has to put that right.
-fn arrow_between(cause: Surface, effect: Surface) -> Arrow {
+pub fn arrow_between(cause: Surface, effect: Surface) -> Arrow {
   proved require cause.clock == effect.clock, cause.start() <= effect.end()
   claim joins(result, cause, effect)
 
@@ -96,16 +84,4 @@ fn choose_anchors(cause: Surface, effect: Surface) -> (Anchor, Anchor) {
 
   // They start together, or the effect doesn't outlast the cause.
   (after(from.begin), effect.earliest_after(max(from.begin, to.begin)))
-}
-
-// The same arrow, with its tail as early in its instant as it can be and its head as late. It then
-// holds its two tracks up the least.
-fn stretched(arrow: Arrow, cause: Surface, effect: Surface) -> Arrow {
-  proved require joins(arrow, cause, effect)
-  claim joins(result, cause, effect)
-
-  Arrow {
-    tail: cause.through_instant(arrow.tail, :earlier),
-    head: effect.through_instant(arrow.head, :later),
-  }
 }

@@ -12,9 +12,9 @@ import ./occurrences { has_kind, has_no_repeats, has_parent_tails_first, has_tai
 import ./viewing { open_spans }
 import ./wait_graph { Wait, levels_of }
 
-// `levels` has an item for each event. `tangled` has the children whose parent arrows can't be
-// drawn, because the tail in turn has to wait for the head.
-pub data Plan { levels: List<Int>, tangled: Set<Size> }
+// `levels` has an item for each event. `blocked` has the children whose parent arrows can't be
+// drawn with the events as they are, because the tail in turn has to wait for the head.
+pub data Plan { levels: List<Int>, blocked: Set<Size> }
 
 // Works out which events have to wait. `parent_tracks` has an item for each span.
 pub fn plan(events: [Event], parent_tracks: [Size?], track_count: Size) -> Plan {
@@ -23,11 +23,11 @@ pub fn plan(events: [Event], parent_tracks: [Size?], track_count: Size) -> Plan 
 
   tails = find_tails(events)
   levels = find_levels(events, tails, parent_tracks, track_count)
-  tangled = find_tangled(events, tails, levels)
-  Plan { levels, tangled }
+  blocked = find_blocked(events, tails, levels)
+  Plan { levels, blocked }
 }
 
-// Returns the events with each head after its tail, and without the tangled arrows.
+// Returns the events with each head after its tail, and without the blocked arrows.
 pub fn put_tails_first(
   events: [Event],
   plan: Plan,
@@ -36,9 +36,9 @@ pub fn put_tails_first(
   proved require is_plan(plan, events, parent_tracks), can_be_delayed(events)
   claim are_delayed(result, events, parent_tracks)
 
-  sources = in_order(events, plan.levels, plan.tangled)
+  sources = in_order(events, plan.levels, plan.blocked)
   delayed = sources.map(at => events[at])
-  proof sorting_delays(delayed, sources, events, plan.levels, plan.tangled, parent_tracks)
+  proof sorting_delays(delayed, sources, events, plan.levels, plan.blocked, parent_tracks)
   delayed
 }
 
@@ -109,29 +109,29 @@ fn take_turn(edit waits: List<Wait>, edit latest: List<Size?>, track: Size, at: 
 }
 
 // The children whose arrows' heads are before their tails, and on a cycle with them.
-fn find_tangled(events: [Event], tails: Map<Kind, Size>, levels: [Int]) -> Set<Size> {
+fn find_blocked(events: [Event], tails: Map<Kind, Size>, levels: [Int]) -> Set<Size> {
   proved require are_tails(tails, events, events.size), levels.size == events.size
-  claim are_tangled(result, events, levels, events.size)
+  claim are_blocked(result, events, levels, events.size)
 
-  var tangled = Set<Size>()
+  var blocked = Set<Size>()
   for at, event in events {
-    invariant are_tangled(tangled, events, levels, at)
+    invariant are_blocked(blocked, events, levels, at)
 
     if event.kind is :parent_head(child)
         and tails.get(event.kind) is some(tail)
         and at < tail
         and levels[at] == levels[tail] {
-      tangled.add(child)
+      blocked.add(child)
     }
   }
 
-  tangled
+  blocked
 }
 
 // Returns the positions of the events that are kept, in their new order.
-fn in_order(events: [Event], levels: [Int], tangled: Set<Size>) -> List<Size> {
+fn in_order(events: [Event], levels: [Int], blocked: Set<Size>) -> List<Size> {
   proved require levels.size == events.size
-  claim are_sources(result, events, levels, tangled)
+  claim are_sources(result, events, levels, blocked)
 
   var sources = List<Size>()
   for at, event in events {
@@ -139,7 +139,7 @@ fn in_order(events: [Event], levels: [Int], tangled: Set<Size>) -> List<Size> {
       source < at and every i in 0..j { sources[i] < source }
     }
 
-    if not is_among(event.kind, tangled) { sources.push(at) }
+    if not is_among(event.kind, blocked) { sources.push(at) }
   }
 
   sources.sort_by_int(at => levels[at])
@@ -156,7 +156,7 @@ fn is_among(kind: Kind, children: Set<Size>) -> Bool {
 
 pub spec fn is_plan(plan: Plan, events: [Event], parent_tracks: [Size?]) -> Bool {
   are_levels(plan.levels, events, parent_tracks)
-    and are_tangled(plan.tangled, events, plan.levels, events.size)
+    and are_blocked(plan.blocked, events, plan.levels, events.size)
 }
 
 // Whether the events are in time order, and the only heads that are early are parent arrows',

@@ -2,23 +2,20 @@
 
 part proofs/layout
 
-import ./delays { Plan, are_delayed, is_left_out, is_plan }
-import ./events { Event, Kind }
-import ./forest { Edge, Forest, Interval }
+import ./events { Event }
+import ./forest { Forest, Interval }
 import ./lanes { Directory }
 import ./meaning { Home }
 import ./occurrences {
-  appears_once, has_at_most_one_parent_arrow, has_kind, has_no_repeats, has_one_arrow,
-  has_parent_arrow, has_parent_tails_first, has_tails_first,
+  appears_once, has_at_most_one_parent_arrow, has_one_arrow, has_parent_arrow,
+  has_parent_tails_first, has_tails_first,
 }
 import ./order { Order }
-import ./proofs/placement {
-  are_early_heads_tied, are_tracks_settled, ends_as_parent_starts, has_each_once, is_in_place,
-  is_within, kinds_count_once, may_need_delays, nothing_repeats, reads_as_placed,
-}
+import ./proofs/placement { is_in_place, is_within, may_need_delays, reads_as_placed }
 import ./rules { arrows_avoid_children }
+import ./second_try { delayed_events }
 import ./sorting { sorted_events }
-import ./strays { are_strays, find_strays, is_backward }
+import ./strays { find_strays, is_backward }
 import ./surfaces { is_taken }
 import ./tracks { Place }
 import ./viewing { has_child_at, innermost, stays_unless_blocked }
@@ -84,68 +81,11 @@ pub fn lay_out(forest: Forest) -> Layout {
   events = if strays.any(edge => is_backward(edge, order)) {
     delayed_events(strays, order, places, track_lanes.size, forest)
   } else {
-    sorted_events(strays, Set(), order, places, forest)
+    sorted_events(strays, order, places, forest)
   }
 
   proof viewer_finds_same_children(events, given_order, given_places, forest)
   Layout { events, track_lanes, directory: forest.directory }
-}
-
-// Returns the events with every tail before its head. Most instants only need a track to wait.
-// Where that would cost an arrow, the instant is tried again with all the room that it has.
-fn delayed_events(
-  strays: [Edge],
-  take order: Order,
-  take places: List<Place>,
-  track_count: Size,
-  forest: Forest,
-) -> List<Event> {
-  proved require are_tracks_settled(order, places, forest),
-    are_strays(strays, order, places, forest)
-  proved require every place in places { place.track < track_count }
-  claim reads_as_placed(result, order, places, forest) and has_parent_tails_first(result)
-
-  spec (given_order, given_places) = (order, places)
-  var parent_tracks = find_parent_tracks(Set(), places, forest)
-  var events = sorted_events(strays, Set(), order, places, forest)
-  proof nothing_repeats(events, order, places, forest)
-  var plan = delays.plan(events, parent_tracks, track_count)
-
-  if not plan.tangled.is_empty() {
-    proof tangles_are_tied(plan, events, parent_tracks, order, places, forest)
-    crowded = tangled_instants(plan.tangled, forest)
-    _ = (take events, take plan)
-    parent_tracks = find_parent_tracks(crowded, places, forest)
-    events = sorted_events(strays, crowded, order, places, forest)
-    proof nothing_repeats(events, given_order, given_places, forest)
-    plan = delays.plan(events, parent_tracks, track_count)
-  }
-
-  delayed = delays.put_tails_first(events, plan, proof_only(parent_tracks))
-  proof delays_keep_places(delayed, events, parent_tracks, given_order, given_places, forest)
-  delayed
-}
-
-fn tangled_instants(children: Set<Size>, forest: Forest) -> Set<Duration> {
-  proved require every child in children { ends_as_parent_starts(child, forest) }
-  claim every time in result { may_need_delays(time, forest) }
-
-  var instants = Set<Duration>()
-  for child in children { _ = instants.add(forest.times[child].end) }
-  instants
-}
-
-// The track on which each child's begin keeps its turn. It has none at a `crowded` instant, since
-// no viewer shows that order, and keeping it could cost an arrow.
-fn find_parent_tracks(crowded: Set<Duration>, places: [Place], forest: Forest) -> List<Size?> {
-  proved require places.size == forest.times.size
-  proved require every time in crowded { may_need_delays(time, forest) }
-  claim are_parent_tracks(result, places, forest)
-
-  List.filled_by(places.size, child => {
-    parent = try forest.parents_in_lane[child]
-    if crowded.has(forest.times[child].start) { none } else { places[parent].track }
-  })
 }
 
 // The names that each track is written with.

@@ -23,10 +23,9 @@ import ./tracks { Place, is_open, is_stacked, is_top, keeps_children }
 import ./viewing { innermost, open_spans, stays_unless_blocked }
 
 // Returns all the events, sorted. A parent arrow's head may be before its tail, if the two share an
-// instant. At the `crowded` instants, arrows leave as early and arrive as late as they can.
+// instant.
 pub fn sorted_events(
   strays: [Edge],
-  crowded: Set<Duration>,
   take order: Order,
   take places: List<Place>,
   forest: Forest,
@@ -37,11 +36,8 @@ pub fn sorted_events(
     and are_early_heads_tied(result, order, forest)
 
   edges = forest.links + strays
-  routes = arrows.route(edges, crowded, forest, order, places)
+  routes = arrows.route(edges, order, places, forest)
   var events = gather(edges, routes, order, places, forest)
-  if not crowded.is_empty() {
-    put_last(edit events, event => event.kind is :head(_) and crowded.has(event.time))
-  }
 
   // The sort takes the most memory, so all that it doesn't need is freed first.
   spec (gathered, given_order, given_places) = (events, order, places)

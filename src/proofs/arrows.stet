@@ -50,7 +50,7 @@ pub spec fn is_between_marks(time: Duration, passed: Int, order: Order, forest: 
 
 // Whether an arrow's ends are on two surfaces and clear of their children, with the tail first if
 // the two spans are ever open in that order.
-spec fn joins(arrow: Arrow, cause: Surface, effect: Surface) -> Bool {
+pub spec fn joins(arrow: Arrow, cause: Surface, effect: Surface) -> Bool {
   cause.has(arrow.tail)
     and effect.has(arrow.head)
     and cause.is_clear(arrow.tail.time, :earlier)
@@ -62,7 +62,7 @@ spec fn joins(arrow: Arrow, cause: Surface, effect: Surface) -> Bool {
     }
 }
 
-proof fn joined_is_attached(
+pub proof fn joined_is_attached(
   arrow: Arrow,
   edge: Edge,
   surfaces: Surfaces,

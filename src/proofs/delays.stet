@@ -64,9 +64,9 @@ spec fn are_levels(levels: [Int], events: [Event], parent_tracks: [Size?]) -> Bo
   }
 }
 
-spec fn are_tangled(tangled: Set<Size>, events: [Event], levels: [Int], done: Int) -> Bool {
+spec fn are_blocked(blocked: Set<Size>, events: [Event], levels: [Int], done: Int) -> Bool {
   done <= events.size == levels.size and every child: Size {
-    tangled.has(child) == any i in 0..done {
+    blocked.has(child) == any i in 0..done {
       events[i].kind == :parent_head(child) and any j in i + 1..events.size {
         events[j].kind == :parent_tail(child) and levels[i] == levels[j]
       }
@@ -74,10 +74,10 @@ spec fn are_tangled(tangled: Set<Size>, events: [Event], levels: [Int], done: In
   }
 }
 
-spec fn are_sources(sources: [Size], events: [Event], levels: [Int], tangled: Set<Size>) -> Bool {
+spec fn are_sources(sources: [Size], events: [Event], levels: [Int], blocked: Set<Size>) -> Bool {
   levels.size == events.size
     and (every at in sources { at < events.size })
-    and (every at, event in events { sources.has(at) == not is_among(event.kind, tangled) })
+    and (every at, event in events { sources.has(at) == not is_among(event.kind, blocked) })
     and every j, b in sources {
       every a in sources[..j] {
         (events[a].time, levels[a], a) < (events[b].time, levels[b], b)
@@ -146,12 +146,12 @@ proof fn sorting_delays(
   sources: [Size],
   events: [Event],
   levels: [Int],
-  tangled: Set<Size>,
+  blocked: Set<Size>,
   parent_tracks: [Size?],
 ) {
   require can_be_delayed(events), are_levels(levels, events, parent_tracks)
-  require are_tangled(tangled, events, levels, events.size),
-    are_sources(sources, events, levels, tangled)
+  require are_blocked(blocked, events, levels, events.size),
+    are_sources(sources, events, levels, blocked)
   require delayed.size == sources.size,
     every at, source in sources { delayed[at] == events[source] }
   claim are_delayed(delayed, events, parent_tracks)
