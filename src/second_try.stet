@@ -25,7 +25,7 @@ import ./proofs/placement {
   may_need_delays, nothing_repeats, reads_as_placed,
 }
 import ./sorting {
-  are_edges, are_routes, gather, is_before, put_last, sorted_events, sorting_keeps_places,
+  are_edges, are_routes, gather, is_before, put_heads_last, sorted_events, sorting_keeps_places,
 }
 import ./strays { are_strays }
 import ./surfaces { Surface, Surfaces }
@@ -116,7 +116,7 @@ fn retried_events(
   spec (given_order, given_places) = (order, places)
   _ = (take edges, take routes, take order, take places)
 
-  put_last(edit events, event => event.kind is :head(_) and retried.has(event.time))
+  put_heads_last(edit events, event => event.kind is :head(_) and retried.has(event.time))
   spec gathered = events
   events.sort_with(is_before)
   proof sorting_keeps_places(events, gathered, given_order, given_places, forest)

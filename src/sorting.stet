@@ -9,7 +9,10 @@ import ./arrows { Arrow, is_attached }
 import ./events { Event, Kind, head_for }
 import ./forest { Edge, Forest, runs_forward }
 import ./marks { time_of }
-import ./occurrences { has_kind, has_no_repeats, has_tails_first }
+import ./occurrences {
+  appears_once, has_at_most_one_parent_arrow, has_kind, has_no_repeats, has_one_arrow,
+  has_tails_first,
+}
 import ./order { Order, surrounds_children }
 import ./points { Point, mark_slot }
 import ./proofs/placement {
@@ -63,6 +66,7 @@ pub fn gather(
   claim are_gathered(result, order, places, forest)
 
   var events = span_events(order, places, forest)
+  proof marks_have_both_kinds(events, order, places, forest)
   for index, edge in edges {
     invariant are_fit_to_sort(events, order, places, forest)
     invariant has_kinds_so_far(events, edges, index, forest)
@@ -74,14 +78,19 @@ pub fn gather(
 
   // A parent arrow's head may have to wait, and then it mustn't hold up a tail in its slot.
   if edges.size > forest.links.size {
-    put_last(edit events, event => event.kind is :parent_head(_))
+    put_heads_last(edit events, event => event.kind is :parent_head(_))
   }
 
   events
 }
 
-// Moves some events after the rest, so that the sort puts them last among those that they tie with.
-pub fn put_last(edit events: List<Event>, goes_last: pure fn(Event) -> Bool) {
+// Moves some heads after all other events, so that the sort puts them last among their ties.
+pub fn put_heads_last(edit events: List<Event>, goes_last: pure fn(Event) -> Bool) {
+  proved require has_no_repeats(events), lists_tails_first(events)
+  proved require every event in events { not goes_last(event) or head_for(event.kind) is none }
+  claim has_no_repeats(events) and lists_tails_first(events)
+  claim every event: Event { events.has(event) == (old events).has(event) }
+
   last = events.filter(goes_last)
   events.retain(event => not goes_last(event))
   events.append(last)

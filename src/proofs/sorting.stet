@@ -43,12 +43,19 @@ pub spec fn are_gathered(events: [Event], order: Order, places: [Place], forest:
 // Whether each event fits its slot and is there once, and each head is listed after its tail.
 spec fn are_fit_to_sort(events: [Event], order: Order, places: [Place], forest: Forest) -> Bool {
   has_no_repeats(events)
+    and lists_tails_first(events)
     and (every event in events { fits_its_slot(event, order, places, forest) })
-    and every j, head in events {
-      every i, tail in events {
-        if head_for(tail.kind) == head.kind { i < j and is_forward(tail, head, order, forest) }
+    and every tail in events {
+      every head in events {
+        if head_for(tail.kind) == head.kind { is_forward(tail, head, order, forest) }
       }
     }
+}
+
+spec fn lists_tails_first(events: [Event]) -> Bool {
+  every j, later in events {
+    every i in 0..j { head_for(later.kind) != events[i].kind }
+  }
 }
 
 // Whether a head doesn't sort before its tail, unless it's of a child that ends early.
@@ -78,6 +85,19 @@ spec fn has_kinds_so_far(events: [Event], edges: [Edge], done: Int, forest: Fore
       :tail(link) | :head(link) => link < min(done, forest.links.size)
       :parent_tail(child) | :parent_head(child) => has_stray(child, edges, done, forest)
     }
+  }
+}
+
+proof fn marks_have_both_kinds(events: [Event], order: Order, places: [Place], forest: Forest) {
+  require events.size == order.marks.size, order.extents.size == forest.times.size
+  require every position, event in events { is_mark(event, position, order, places, forest) }
+  claim every span: Size {
+    if span < forest.times.size {
+      has_kind(events, :begin(span)) and has_kind(events, :end(span))
+    }
+  } by {
+    extent = order.extents[span]
+    prove events[extent.begin].kind == :begin(span) and events[extent.end].kind == :end(span)
   }
 }
 
@@ -124,6 +144,17 @@ proof fn due_kinds_count_once(events: [Event], order: Order, places: [Place], fo
   claim has_each_once(events, order, places, forest)
 
   kinds_count_once(events)
+  prove every link in 0..forest.links.size { has_one_arrow(link, events) } by {
+    prove has_kind(events, :tail(link)) and has_kind(events, :head(link))
+  }
+
+  prove every span in 0..places.size { appears_once(span, events) } by {
+    prove has_kind(events, :begin(span)) and has_kind(events, :end(span))
+  }
+
+  prove every child in 0..places.size { has_at_most_one_parent_arrow(child, events) } by {
+    prove has_kind(events, :parent_tail(child)) == has_kind(events, :parent_head(child))
+  }
 }
 
 proof fn sorted_events_replay(events: [Event], order: Order, places: [Place], forest: Forest) {
