@@ -1,4 +1,4 @@
-// Lays out a recording in which some parent arrow's head comes before its tail.
+// Finishes the events of a recording in which some parent arrow's head comes before its tail.
 //
 // Most such instants only need a track to wait, which src/delays.stet sees to. Where that would
 // leave an arrow out, the instant gets a second try, which differs in three ways:
@@ -25,7 +25,8 @@ import ./proofs/placement {
   may_need_delays, nothing_repeats, reads_as_placed,
 }
 import ./sorting {
-  are_edges, are_routes, gather, is_before, put_heads_last, sorted_events, sorting_keeps_places,
+  are_edges, are_routes, gather, is_before, is_relisting, lists_tails_first, sorted_events,
+  sorting_keeps_places,
 }
 import ./strays { are_strays }
 import ./surfaces { Surface, Surfaces }
@@ -116,7 +117,7 @@ fn retried_events(
   spec (given_order, given_places) = (order, places)
   _ = (take edges, take routes, take order, take places)
 
-  put_heads_last(edit events, event => event.kind is :head(_) and retried.has(event.time))
+  put_link_heads_last(edit events, retried)
   spec gathered = events
   events.sort_with(is_before)
   proof sorting_keeps_places(events, gathered, given_order, given_places, forest)
@@ -157,4 +158,17 @@ fn stretched(arrow: Arrow, cause: Surface, effect: Surface) -> Arrow {
     tail: cause.through_instant(arrow.tail, :earlier),
     head: effect.through_instant(arrow.head, :later),
   }
+}
+
+fn put_link_heads_last(edit events: List<Event>, retried: Set<Duration>) {
+  proved require has_no_repeats(events), lists_tails_first(events)
+  claim is_relisting(events, old events)
+
+  heads = events.filter(event => is_retried_head(event, retried))
+  events.retain(event => not is_retried_head(event, retried))
+  events.append(heads)
+}
+
+fn is_retried_head(event: Event, retried: Set<Duration>) -> Bool {
+  event.kind is :head(_) and retried.has(event.time)
 }

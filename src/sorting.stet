@@ -76,24 +76,18 @@ pub fn gather(
     events.push(arrow_event(head, places[edge.effect].track, routes[index].head))
   }
 
-  // A parent arrow's head may have to wait, and then it mustn't hold up a tail in its slot.
-  if edges.size > forest.links.size {
-    put_heads_last(edit events, event => event.kind is :parent_head(_))
-  }
-
+  if edges.size > forest.links.size { put_parent_heads_last(edit events) }
   events
 }
 
-// Moves some heads after all other events, so that the sort puts them last among their ties.
-pub fn put_heads_last(edit events: List<Event>, goes_last: pure fn(Event) -> Bool) {
+// A parent arrow's head may have to wait, and then it mustn't hold up a tail in its slot.
+fn put_parent_heads_last(edit events: List<Event>) {
   proved require has_no_repeats(events), lists_tails_first(events)
-  proved require every event in events { not goes_last(event) or head_for(event.kind) is none }
-  claim has_no_repeats(events) and lists_tails_first(events)
-  claim every event: Event { events.has(event) == (old events).has(event) }
+  claim is_relisting(events, old events)
 
-  last = events.filter(goes_last)
-  events.retain(event => not goes_last(event))
-  events.append(last)
+  heads = events.filter(event => event.kind is :parent_head(_))
+  events.retain(event => event.kind is not :parent_head(_))
+  events.append(heads)
 }
 
 // The kinds of the tail and the head of the edge at an index.

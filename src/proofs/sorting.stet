@@ -52,10 +52,17 @@ spec fn are_fit_to_sort(events: [Event], order: Order, places: [Place], forest: 
     }
 }
 
-spec fn lists_tails_first(events: [Event]) -> Bool {
+pub spec fn lists_tails_first(events: [Event]) -> Bool {
   every j, later in events {
     every i in 0..j { head_for(later.kind) != events[i].kind }
   }
+}
+
+// Whether these are the same events, each once, and with each head still listed after its tail.
+pub spec fn is_relisting(events: [Event], original: [Event]) -> Bool {
+  has_no_repeats(events)
+    and lists_tails_first(events)
+    and every event: Event { events.has(event) == original.has(event) }
 }
 
 // Whether a head doesn't sort before its tail, unless it's of a child that ends early.
