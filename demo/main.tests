@@ -1,5 +1,5 @@
 import system { FakeLog, FakeStdout }
-import ../tests/viewer { view }
+import ../tests/support/viewer { view }
 
 test "the demo's overlapping work is on a second track, and the rest in its own lanes" {
   var stdout = FakeStdout.new()

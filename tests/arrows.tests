@@ -1,6 +1,6 @@
 import timeline { Recording, Span }
 import ../src/samples { link, named, span }
-import ./viewer { view }
+import ./support/viewer { view }
 
 // Draws one arrow, and returns when it leaves its cause and when it reaches its effect.
 fn arrow_times(spans: [Span], cause: Int, effect: Int) -> (Int, Int) {

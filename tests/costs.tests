@@ -1,27 +1,12 @@
 // Checks that a link costs no needless track. That's only at stake where its effect ends as its
 // cause starts, so each test tries all such links.
 
-import random { Rng }
+import random
 import timeline { Link, Recording }
-import ./drawn {
-  Home, home_of, one_busy_instant, parent_in_lane, possible_links, random_recording, with_names,
-}
-import ./rules { draw_and_check }
-import ./viewer { Picture }
-
-// A recording with no links. In a busy one, some spans are cut loose from their parents.
-fn unlinked_recording(edit rng: Rng) -> Recording {
-  if each(false, true) {
-    return with_names(random_recording(edit rng, max_links: 0), edit rng)
-  }
-
-  var spans = one_busy_instant(edit rng).spans
-  for edit given in spans {
-    if rng.below(4) == 0 { given.parent = none }
-  }
-
-  Recording { spans }
-}
+import ./support/checks { draw_and_check }
+import ./support/generators { possible_links, unlinked_recording }
+import ./support/meaning { Home, home_of, parent_in_lane }
+import ./support/viewer { Picture }
 
 fn tied_links(plain: Picture, recording: Recording) -> List<Link> {
   possible_links(recording)

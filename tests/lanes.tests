@@ -2,8 +2,8 @@
 
 import timeline { Link, Recording, Span }
 import ../src/samples { link, named, span }
-import ./rules { draw_and_check }
-import ./viewer { Picture }
+import ./support/checks { draw_and_check }
+import ./support/viewer { Picture }
 
 // A line for each thread: its process, its label and its spans. "2<1" is span 2 inside span 1.
 fn Picture.rows(self) -> List<Text> {

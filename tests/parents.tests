@@ -2,8 +2,8 @@
 
 import timeline { Link, Recording, Span }
 import ../src/samples { link, named, span }
-import ./rules { draw_and_check, draw_with_parents }
-import ./viewer { Picture }
+import ./support/checks { draw_and_check, draw_with_parents }
+import ./support/viewer { Picture }
 
 fn draw(spans: [Span], links: [Link] = []) -> Picture {
   draw_with_parents(Recording { spans, links })

@@ -4,11 +4,10 @@
 import random
 import timeline { Link, Recording, Span }
 import ../src/samples { named, span }
-import ./drawn {
-  drawn_end, home_of, parent_in_lane, plain_or_named, possible_links, random_recording, with_names,
-}
-import ./rules { draw_and_check }
-import ./viewer { Picture, Point, Step }
+import ./support/checks { draw_and_check }
+import ./support/generators { plain_or_named, possible_links, random_recording, with_names }
+import ./support/meaning { drawn_end, home_of, parent_in_lane }
+import ./support/viewer { Picture, Point, Step }
 
 fn Picture.begin_of(self, id: Int) -> Int {
   @steps.find_where(step => step.span == id) else panic("a span has no begin")

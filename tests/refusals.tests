@@ -1,10 +1,10 @@
 // Compares refusals with the list in README.md, on recordings that are damaged at random.
 
-import random { Rng }
 import timeline { Link, Problem, Recording, Span }
 import ../src/samples { link, named, span }
-import ./drawn { drawn_end, random_recording, with_names }
-import ./rules { draw_and_check }
+import ./support/checks { draw_and_check }
+import ./support/generators { damaged_recording }
+import ./support/meaning { drawn_end }
 
 // Every reason that there is to refuse a recording.
 fn problems_of(recording: Recording) -> List<Problem> {
@@ -44,28 +44,6 @@ fn problems_of(recording: Recording) -> List<Problem> {
   problems
 }
 
-// Makes one small change, which may be harmless.
-fn damage(edit recording: Recording, edit rng: Rng) {
-  other = copy recording.spans[rng.below(recording.spans.size)]
-  id = other.id + Int(rng.below(4) == 0)  // No span has the id after another's.
-  time = other.start + (rng.below(3) - 1) * 1us
-  at = rng.below(recording.spans.size)
-  match rng.below(9) {
-    0 => recording.spans[at].id = id
-    1 => recording.spans[at].end = time
-    2 => recording.spans[at].end = none
-    3 | 4 => recording.spans[at].parent = id
-    5 => recording.stopped_at = time
-    6 => recording.links.push(link(id, recording.spans[at].id))
-    7 => recording.links.push(link(recording.spans[at].id, id))
-    else => if rng.below(2) == 0 {
-      recording.spans[at].process = ""
-    } else {
-      recording.spans[at].lane = ""
-    }
-  }
-}
-
 // Returns the refusal, if there was one.
 fn check_outcome(recording: Recording) -> Problem? {
   problems = problems_of(recording)
@@ -78,13 +56,6 @@ fn check_outcome(recording: Recording) -> Problem? {
   expect problems.is_empty()
   _ = draw_and_check(recording)
   none
-}
-
-fn damaged_recording(seed: u32) -> Recording {
-  var rng = random.new(seed), recording = random_recording(edit rng, max_links: 4)
-  if rng.below(2) == 0 { recording = with_names(recording, edit rng) }
-  for _ in 0..=rng.below(3) { damage(edit recording, edit rng) }
-  recording
 }
 
 test "a recording is refused only for a problem that it has, and is otherwise drawn" (seed: u32) {

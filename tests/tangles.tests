@@ -3,9 +3,10 @@
 
 import random
 import timeline { Recording }
-import ./drawn { drawn_end, one_busy_instant, plain_or_named, random_recording }
-import ./rules { draw_with_parents }
-import ./viewer { Picture }
+import ./support/checks { draw_with_parents }
+import ./support/generators { one_busy_instant, plain_or_named, random_recording }
+import ./support/meaning { drawn_end }
+import ./support/viewer { Picture }
 
 // An arrow that has to leave and arrive within one instant.
 data Pending { from: Int, to: Int, has_left: Bool = false }

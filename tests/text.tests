@@ -1,6 +1,6 @@
 import timeline { Recording, Span }
 import ../src/samples { link, named, span }
-import ./viewer { view }
+import ./support/viewer { view }
 
 expect timeline.to_json(Recording { spans: [] }) == "\{\"traceEvents\":[\n]}\n"
 
