@@ -1,18 +1,13 @@
 // Worked examples of parent arrows, as a viewer shows them.
 
-import timeline { Link, Recording, Span }
+import timeline { Recording, Span }
 import ../src/samples { link, named, span }
-import ./support/checks { draw_and_check, draw_with_parents }
-import ./support/viewer { Picture }
-
-fn draw(spans: [Span], links: [Link] = []) -> Picture {
-  draw_with_parents(Recording { spans, links })
-}
+import ./support/checks { draw_and_check, draw_off_and_on, draw_with_parents }
 
 fn overlapping() -> List<Span> { [span(1, 0, 100), span(2, 10, 60, 1), span(3, 20, 70, 1)] }
 
 test "a child on another track gets an arrow, and one that's inside its parent doesn't" {
-  picture = draw(overlapping())
+  picture = draw_off_and_on(overlapping())
   expect picture.bar(2).inside == 1 and picture.bar(3).track == 2
   expect picture.arrows() == ["parent 1: 1@9 to 3@21"]
 }
@@ -22,26 +17,29 @@ test "there are none by default" {
 }
 
 test "a child in another process gets one, and its own child doesn't" {
-  picture =
-    draw([named(span(1, 0, 100), "api"), named(span(2, 10, 60, 1), "db"), span(3, 30, 40, 2)])
+  picture = draw_off_and_on([
+    named(span(1, 0, 100), "api"),
+    named(span(2, 10, 60, 1), "db"),
+    span(3, 30, 40, 2),
+  ])
   expect picture.arrows() == ["parent 1: 1@9 to 2@11"]
   expect picture.bar(1).process == 1 and picture.bar(2).process == 2 and picture.bar(3).inside == 2
 }
 
 test "a child on its parent's track gets one if the parent has ended" {
-  picture = draw([span(1, 0, 10), span(2, 20, 30, 1)])
+  picture = draw_off_and_on([span(1, 0, 10), span(2, 20, 30, 1)])
   expect picture.bar(1).track == 1 and picture.bar(2).track == 1
   expect picture.arrows() == ["parent 1: 1@9 to 2@21"]
 }
 
 test "a child that has a link from its parent gets no other arrow" {
   off = Recording { spans: overlapping(), links: [link(1, 3)] }
-  expect draw(off.spans, off.links).arrows() == ["link 1: 1@9 to 3@21"]
+  expect draw_off_and_on(off.spans, off.links).arrows() == ["link 1: 1@9 to 3@21"]
   expect timeline.to_json(Recording { ..off, parent_arrows: true }) == timeline.to_json(off)
 }
 
 test "a link the other way doesn't count" {
-  expect draw(overlapping(), [link(3, 1)]).arrows()
+  expect draw_off_and_on(overlapping(), [link(3, 1)]).arrows()
     == ["link 1: 3@69 to 1@71", "parent 2: 1@9 to 3@21"]
 }
 
@@ -52,30 +50,30 @@ test "they take the ids after the links', in the order that their children are l
     named(span(2, 10, 20, 1), lane: "a"),
   ]
 
-  expect draw(spans, [link(2, 3)]).arrows()
+  expect draw_off_and_on(spans, [link(2, 3)]).arrows()
     == ["link 1: 2@19 to 3@51", "parent 2: 1@49 to 3@51", "parent 3: 1@9 to 2@11"]
 }
 
 test "one leaves before a sibling that ends as its child starts" {
   spans = [span(1, 0, 100), span(2, 10, 50, 1), named(span(3, 50, 60, 1), lane: "io")]
-  expect draw(spans).arrows() == ["parent 1: 1@9 to 3@51"]
+  expect draw_off_and_on(spans).arrows() == ["parent 1: 1@9 to 3@51"]
 }
 
 test "it leaves before a whole row of them, if the parent has an earlier microsecond to itself" {
   (start, end, leaves) = each((10, 30, 9), (10, 29, 9), (0, 30, 50))
   row: List<Span> = [span(1, 0, 100), span(2, start, end, 1), span(3, 30, 50, 1)]
-  expect draw(row + [named(span(4, 50, 60, 1), lane: "io")]).arrows()
+  expect draw_off_and_on(row + [named(span(4, 50, 60, 1), lane: "io")]).arrows()
     == ["parent 1: 1@{leaves} to 4@51"]
 }
 
 test "a tail moves to the microsecond after its span's start, but never onto that start" {
   (start, leaves) = each((2, 1), (1, 50))
   spans = [span(1, 0, 100), span(2, start, 50, 1), named(span(3, 50, 60, 1), lane: "io")]
-  expect draw(spans).arrows() == ["parent 1: 1@{leaves} to 3@51"]
+  expect draw_off_and_on(spans).arrows() == ["parent 1: 1@{leaves} to 3@51"]
 }
 
 test "negative times are kept, and a parent arrow is drawn among them as anywhere else" {
-  picture = draw([span(1, -20, -10), span(2, -5, 0, 1)])
+  picture = draw_off_and_on([span(1, -20, -10), span(2, -5, 0, 1)])
   expect picture.threads_of([1, 2]) == [1, 1]
   expect picture.steps.map(step => step.time) == [-20, -10, -5, 0]
   expect picture.arrows() == ["parent 1: 1@-11 to 2@-4"]
@@ -91,36 +89,39 @@ test "a child that ends after the stop outlasts its open parent, and so gets an 
 }
 
 test "one reaches a zero-length child between its begin and its end" {
-  expect draw([span(1, 0, 100), named(span(2, 40, 40, 1), lane: "io")]).arrows()
+  expect draw_off_and_on([span(1, 0, 100), named(span(2, 40, 40, 1), lane: "io")]).arrows()
     == ["parent 1: 1@39 to 2@40"]
 }
 
 test "one reaches a child that was running before its parent began" {
-  expect draw([span(1, 10, 20), span(2, 0, 15, 1)]).arrows() == ["parent 1: 1@11 to 2@11"]
-  expect draw([span(1, 10, 20), span(2, 0, 30, 1)]).arrows() == ["parent 1: 1@19 to 2@21"]
+  expect draw_off_and_on([span(1, 10, 20), span(2, 0, 15, 1)]).arrows()
+    == ["parent 1: 1@11 to 2@11"]
+  expect draw_off_and_on([span(1, 10, 20), span(2, 0, 30, 1)]).arrows()
+    == ["parent 1: 1@19 to 2@21"]
 }
 
 test "a child that ends before its parent starts gets none, takes no id and isn't refused" {
   early = named(span(2, 0, 9, 1), lane: each(none, some("io")))
-  expect draw([span(1, 10, 20), early, span(3, 30, 40, 1)]).arrows() == ["parent 1: 1@19 to 3@31"]
+  expect draw_off_and_on([span(1, 10, 20), early, span(3, 30, 40, 1)]).arrows()
+    == ["parent 1: 1@19 to 3@31"]
 }
 
 test "a child that its parent follows on one track gets none, since a link would move one" {
   spans = [span(1, 10, 20), span(2, 0, 10, 1)]
-  picture = draw(spans)
+  picture = draw_off_and_on(spans)
   expect picture.arrows().is_empty() and picture.bar(1).track == 1 and picture.bar(2).track == 1
-  expect draw(spans, [link(1, 2)]).bar(1).track == 2
+  expect draw_off_and_on(spans, [link(1, 2)]).bar(1).track == 2
 }
 
 test "a child in another lane gets one if it ends as its parent starts, whichever is listed first" {
   (start, end) = (each(0, 10), each(10, 20))
   var spans: List<Span> = [span(1, 10, end), named(span(2, start, 10, 1), lane: "io")]
   if each(false, true) { spans.reverse() }
-  expect draw(spans).arrows() == ["parent 1: 1@10 to 2@10"]
+  expect draw_off_and_on(spans).arrows() == ["parent 1: 1@10 to 2@10"]
 }
 
 test "so does one on another track of its parent's lane" {
-  picture = draw([span(1, 0, 30), span(2, 10, 20, 1), span(3, 5, 10, 2)])
+  picture = draw_off_and_on([span(1, 0, 30), span(2, 10, 20, 1), span(3, 5, 10, 2)])
   expect picture.bar(2).inside == 1 and picture.arrows() == ["parent 1: 2@10 to 3@10"]
 }
 
@@ -132,7 +133,7 @@ test "so does a call that comes back to the first lane in that instant" {
   ]
 
   if each(false, true) { spans.reverse() }
-  picture = draw(spans)
+  picture = draw_off_and_on(spans)
   expect picture.heads.size == 2 and picture.thread_labels.size == 2
 }
 
@@ -144,27 +145,31 @@ test "a link keeps its arrow if it leaves from a track that has to wait" {
     named(span(4, 10, 10), lane: "c"),
   ]
 
-  expect draw(spans, [link(3, 4)]).arrows() == ["link 1: 3@10 to 4@10", "parent 2: 1@10 to 2@10"]
+  expect draw_off_and_on(spans, [link(3, 4)]).arrows()
+    == ["link 1: 3@10 to 4@10", "parent 2: 1@10 to 2@10"]
 }
 
 test "a link back to a parent takes no arrow from its other children" {
   calls: List<Span> = [named(span(2, 10, 10, 1), lane: "io"), named(span(3, 10, 10, 1), lane: "io")]
   arrows: List<Text> = ["link 1: 3@10 to 1@10", "parent 2: 1@10 to 2@10", "parent 3: 1@10 to 3@10"]
-  picture = draw([named(span(1, 10, 50), lane: "ui")] + calls + [span(4, 10, 30, 1)], [link(3, 1)])
+  picture = draw_off_and_on([named(span(1, 10, 50), lane: "ui")] + calls + [span(4, 10, 30, 1)], [
+    link(3, 1),
+  ])
   expect picture.arrows() == arrows
   expect picture.threads_of([1, 2, 3, 4]) == [2, 1, 1, 2]
   expect picture.bar(4).inside == 1
-  expect draw(calls + [named(span(1, 10, 10), lane: "ui")], [link(3, 1)]).arrows() == arrows
+  expect draw_off_and_on(calls + [named(span(1, 10, 10), lane: "ui")], [link(3, 1)]).arrows()
+    == arrows
 }
 
 test "nor from any of 200" {
   calls = List.filled_by(200, index => named(span(index + 3, 10, 10, 1), lane: "io"))
   spans = [named(span(1, 10, 50), lane: "ui"), span(2, 10, 30, 1)] + calls
-  expect draw(spans, [link(202, 1)]).heads.size == 201
+  expect draw_off_and_on(spans, [link(202, 1)]).heads.size == 201
 }
 
 test "a call back to the first lane gets one from a grandchild, even if it's listed first" {
-  picture = draw([
+  picture = draw_off_and_on([
     named(span(4, 10, 10, 3), lane: "ui"),
     named(span(1, 10, 10), lane: "ui"),
     named(span(2, 10, 10, 1), lane: "io"),
@@ -186,24 +191,27 @@ test "a link leaves ahead of a zero-length child that has to wait, if that saves
     named(span(6, 10, 20), lane: "c"),
   ]
 
-  expect draw(spans, [link(1, 3), link(6, 2)]).arrows()
+  expect draw_off_and_on(spans, [link(1, 3), link(6, 2)]).arrows()
     == ["link 1: 1@10 to 3@10", "link 2: 6@10 to 2@10", "parent 3: 4@10 to 5@10"]
 }
 
 test "a child that ends as its parent starts gets one, if its track is later its grandparent's" {
-  picture = draw([span(1, 20, 30), span(2, 10, 40, 1), span(4, 5, 10, 2), span(3, 0, 10)])
+  picture =
+    draw_off_and_on([span(1, 20, 30), span(2, 10, 40, 1), span(4, 5, 10, 2), span(3, 0, 10)])
   expect picture.arrows() == ["parent 1: 1@29 to 2@31", "parent 2: 2@10 to 4@10"]
   expect picture.threads_of([1, 2, 3, 4]) == [2, 1, 1, 2]
 }
 
 test "so does one whose grandparent has no length" {
-  picture = draw([span(1, 20, 20), span(2, 10, 20, 1), span(3, 0, 10, 2), span(4, 10, 20)])
+  picture =
+    draw_off_and_on([span(1, 20, 20), span(2, 10, 20, 1), span(3, 0, 10, 2), span(4, 10, 20)])
   expect picture.arrows() == ["parent 1: 1@20 to 2@20", "parent 2: 2@10 to 3@10"]
   expect picture.threads_of([1, 2, 3, 4]) == [1, 2, 1, 1]
 }
 
 test "so does one whose parent fits in the grandparent, but has lost that place to a sibling" {
-  picture = draw([span(1, 10, 30), span(2, 10, 30, 1), span(3, 10, 20, 1), span(4, 0, 10, 3)])
+  picture =
+    draw_off_and_on([span(1, 10, 30), span(2, 10, 30, 1), span(3, 10, 20, 1), span(4, 0, 10, 3)])
   expect picture.arrows() == ["parent 1: 1@10 to 3@11", "parent 2: 3@10 to 4@10"]
   expect picture.threads_of([1, 2, 3, 4]) == [1, 1, 2, 1]
 }
@@ -217,7 +225,7 @@ test "arrows that would each have to wait for the other are left out, and take n
     named(span(5, 0, 10, 1), lane: "c"),
   ]
 
-  expect draw(spans).arrows() == ["parent 1: 1@10 to 5@10"]
+  expect draw_off_and_on(spans).arrows() == ["parent 1: 1@10 to 5@10"]
 }
 
 test "an arrow that needs no wait is kept, even if it's in a tangle" {
@@ -228,13 +236,13 @@ test "an arrow that needs no wait is kept, even if it's in a tangle" {
     named(span(4, 10, 10, 3), lane: "a"),
   ]
 
-  expect draw(spans).arrows() == ["parent 1: 3@10 to 4@10"]
+  expect draw_off_and_on(spans).arrows() == ["parent 1: 3@10 to 4@10"]
 }
 
 test "in a tangle, every child whose track would have to wait for its parent loses its arrow" {
   calls = [2, 3, 4].map(id => named(span(id, 10, 10, 1), lane: "io"))
   call_back = named(span(5, 10, 10, 4), lane: "ui")
-  picture = draw([named(span(1, 10, 20), lane: "ui")] + calls + [call_back])
+  picture = draw_off_and_on([named(span(1, 10, 20), lane: "ui")] + calls + [call_back])
   expect picture.threads_of([1, 2, 3, 4, 5]) == [2, 1, 1, 1, 2]
   expect picture.arrows() == ["parent 1: 1@10 to 4@10", "parent 2: 4@10 to 5@10"]
 }

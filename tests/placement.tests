@@ -9,14 +9,6 @@ import ./support/generators { plain_or_named, possible_links, random_recording, 
 import ./support/meaning { drawn_end, home_of, parent_in_lane }
 import ./support/viewer { Picture, Point, Step }
 
-fn Picture.begin_of(self, id: Int) -> Int {
-  @steps.find_where(step => step.span == id) else panic("a span has no begin")
-}
-
-fn Picture.end_of(self, id: Int) -> Int {
-  @steps.find_last_where(step => step.span == id) else panic("a span has no end")
-}
-
 // The innermost span on a track, just before a step.
 fn Picture.top(self, track: Int, at: Int) -> Int? {
   open = @steps[..at].filter(step => step.is_begin and @end_of(step.span) >= at)
@@ -212,51 +204,4 @@ test "a chain of zero-length siblings goes causes first, and stays in its parent
   picture = draw_and_check(Recording { spans, links })
   expect picture.bars.keys() == [0] + chain
   expect chain.all(id => picture.bar(id).inside == 0)
-}
-
-test "a link between their children doesn't push zero-length siblings out of their parent" {
-  spans = [span(1, 0, 9), span(2, 5, 5, 1), span(3, 5, 5, 1), span(4, 5, 5, 2), span(5, 5, 5, 3)]
-  picture = draw_and_check(Recording { spans, links: [Link { cause: 5, effect: 4 }] })
-  expect picture.bars.all((_, bar) => bar.inside == bar.args.parent)
-}
-
-test "a link to a longer sibling doesn't reorder zero-length ones" {
-  spans = [span(1, 0, 9), span(4, 5, 9, 1), span(2, 5, 5, 1), span(3, 5, 5, 1)]
-  picture = draw_and_check(Recording { spans, links: [Link { cause: 3, effect: 4 }] })
-  expect picture.bars.keys() == [1, 2, 3, 4]
-}
-
-test "a link to a sibling on another track doesn't push a child out, whichever is listed first" {
-  var earlier: List<Span> = [span(2, 0, 5, 1), span(3, 1, 5, 1)]
-  if each(false, true) { earlier.reverse() }
-  spans = earlier + [span(1, 0, 9), span(4, 5, 9, 1)]
-  picture = draw_and_check(Recording { spans, links: [Link { cause: 4, effect: 3 }] })
-  expect picture.bar(2).inside == 1 and picture.bar(4).inside == 1
-}
-
-test "nor does a link from a sibling that has to take another track anyway" {
-  spans = [span(1, 0, 9), span(2, 0, 5, 1), span(3, 5, 9, 1), span(4, 5, 7, 1), span(5, 0, 5)]
-  links = [Link { cause: 3, effect: 5 }, Link { cause: 4, effect: 2 }]
-  expect draw_and_check(Recording { spans, links }).bar(3).inside == 1
-}
-
-test "a link to a descendant that needn't end with its zero-length ancestor doesn't move it" {
-  family: List<Span> = [span(1, 0, 9), span(2, 5, 5, 1), span(3, 5, 5, 1)]
-  spans = family + [span(4, 5, 7, 2), span(5, 5, 5, 4)]
-  picture = draw_and_check(Recording { spans, links: [Link { cause: 3, effect: 5 }] })
-  expect picture.begin_of(2) < picture.begin_of(3)
-}
-
-test "nor does a link from one that needn't begin with its ancestor, or a link to a later time" {
-  family: List<Span> = [span(1, 0, 9), span(6, 8, 8, 1), span(2, 5, 5, 1), span(3, 5, 5, 1)]
-  (start, effect) = each((3, 2), (5, 6))
-  spans = family + [span(4, start, 5, 3), span(5, 5, 5, 4)]
-  picture = draw_and_check(Recording { spans, links: [Link { cause: 5, effect }] })
-  expect picture.begin_of(2) < picture.begin_of(3)
-}
-
-test "a child that outlasts its parent isn't taken for the one that's inside it" {
-  spans = [span(1, 0, 9), span(2, 1, 12, 1), span(3, 4, 5, 1), span(4, 3, 5, 1), span(5, 5, 9, 1)]
-  picture = draw_and_check(Recording { spans, links: [Link { cause: 5, effect: 3 }] })
-  expect picture.bar(4).inside == 1 and picture.bar(5).inside == 1
 }

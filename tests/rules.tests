@@ -3,7 +3,7 @@
 import random
 import timeline { Link, Recording, Span }
 import ../src/samples { link, named, span }
-import ./support/checks { draw_and_check, draw_with_parents }
+import ./support/checks { draw_and_check, draw_off_and_on, draw_with_parents }
 import ./support/generators {
   plain_or_named, possible_links, random_recording, three_threads, with_names, without_ties,
 }
@@ -102,12 +102,15 @@ test "they hold with parent arrows too, wherever the three are put in two lanes"
   }
 }
 
-test "where no times tie, every arrow joins its spans by time alone" (seed: u32) {
+test "where no times tie, every link and parent arrow joins its spans by time alone" (seed: u32) {
   var rng = random.new(seed)
   recording = without_ties(plain_or_named(random_recording(edit rng), edit rng), edit rng)
-  picture = draw_and_check(recording)
-  for point in picture.tails.values() + picture.heads.values() {
-    expect picture.span_by_time(point) == point.span
+
+  // A child with a link from its parent gets no parent arrow, so those are drawn without the links.
+  for picture in [draw_and_check(recording), draw_off_and_on(recording.spans)] {
+    for point in picture.tails.values() + picture.heads.values() {
+      expect picture.span_by_time(point) == point.span
+    }
   }
 }
 
@@ -126,15 +129,6 @@ test "a child that fits leaves its parent only for a sibling that's in the way" 
     if bars.get(id) is some(parent) and is_within(child, parent) and child.inside != id {
       expect bars.any((_, sibling) => sibling.inside == id and is_open_at(sibling, child.start))
     }
-  }
-}
-
-test "where no times tie, every parent arrow joins its spans by time alone" (seed: u32) {
-  var rng = random.new(seed)
-  recording = without_ties(plain_or_named(random_recording(edit rng), edit rng), edit rng)
-  picture = draw_with_parents(Recording { spans: recording.spans })
-  for point in picture.tails.values() + picture.heads.values() {
-    expect picture.span_by_time(point) == point.span
   }
 }
 

@@ -1,11 +1,12 @@
 // Draws a recording, and checks on the picture the rules that hold of every recording.
 
-import timeline { Recording }
+import timeline { Link, Recording, Span }
 import ../../src/samples { link }
 import ./meaning { drawn_end, home_of }
 import ./viewer { Bar, Picture, Step, view }
 
-// The viewer itself checks nesting and the order of times.
+// Returns the picture, once it has the right spans, arrows and labels. The viewer itself checks
+// nesting and the order of times.
 pub fn draw_and_check(recording: Recording) -> Picture {
   picture = view(timeline.to_json(recording))
   expect picture.bars.size == recording.spans.size
@@ -33,6 +34,11 @@ pub fn draw_and_check(recording: Recording) -> Picture {
   }
 
   picture
+}
+
+// `draw_and_check`, for a worked example. Parent arrows are off.
+pub fn draw_spans(spans: [Span], links: [Link] = []) -> Picture {
+  draw_and_check(Recording { spans, links })
 }
 
 // Expects every arrow after the links' to be a parent arrow, with its children in their order.
@@ -93,6 +99,11 @@ pub fn draw_with_parents(recording: Recording) -> Picture {
   }
 
   picture
+}
+
+// `draw_with_parents`, for a worked example. It checks the picture with the switch off and on.
+pub fn draw_off_and_on(spans: [Span], links: [Link] = []) -> Picture {
+  draw_with_parents(Recording { spans, links })
 }
 
 // The begins and ends in order. Where a child ends as its parent starts on another track, one track

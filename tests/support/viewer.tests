@@ -71,6 +71,26 @@ pub fn Picture.arrows(self) -> List<Text> {
   })
 }
 
+// A line for each thread: its process, its label and its spans. "2<1" is span 2 inside span 1.
+pub fn Picture.rows(self) -> List<Text> {
+  @thread_labels.map(((pid, tid), label) => {
+    bars = @bars.values().filter(bar => bar.track == tid).map(bar => {
+      if bar.inside is some(outer) { "{bar.args.id}<{outer}" } else { "{bar.args.id}" }
+    })
+
+    "{pid} {@process_labels[pid]} | {tid} {label} | {bars.join(" ")}"
+  })
+}
+
+// The positions of a span's begin and its end among the steps.
+pub fn Picture.begin_of(self, id: Int) -> Int {
+  @steps.find_where(step => step.span == id) else panic("a span has no begin")
+}
+
+pub fn Picture.end_of(self, id: Int) -> Int {
+  @steps.find_last_where(step => step.span == id) else panic("a span has no end")
+}
+
 pub fn view(text: Str) -> Picture {
   // Labels are only understood before all other events.
   lines = text.lines()
