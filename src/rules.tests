@@ -42,7 +42,7 @@ test "a good sequence keeps every rule" {
   claim spans_are_in_their_lanes(good(), homes(), family().spans)
 }
 
-test "events that are out of order break them" {
+test "events that are out of order break the rules" {
   claim not ends_close_the_innermost(swapped(4, 5))
   claim not arrows_join_their_spans(swapped(1, 2), family())
   claim not arrows_join_their_spans(swapped(3, 4), family())
@@ -50,7 +50,7 @@ test "events that are out of order break them" {
   claim not time_runs_forward(swapped(3, 4))
 }
 
-test "so does an event that's lost, repeated or late" {
+test "an event that's lost, repeated or late breaks the rules" {
   at = each(0..6)
   var lost = good(), repeated = good()
   repeated.insert(at, lost.remove(at))
@@ -75,7 +75,7 @@ fn with_arrow_end(kind: Kind, start: Int, end: Int) -> List<Event> {
   ])
 }
 
-test "so does an arrow's end that shares a child's microsecond, unless it has nowhere to go" {
+test "an arrow's end at a child's microsecond breaks the rules, unless it has nowhere to go" {
   claim not arrows_avoid_children(with_arrow_end(:tail(0), 2, 8))
   claim not arrows_avoid_children(with_arrow_end(:parent_head(0), 1, 7))
   claim arrows_avoid_children(with_arrow_end(:parent_tail(0), 1, 7))
@@ -90,13 +90,13 @@ fn moved() -> List<Event> {
   events
 }
 
-test "so does a child that moves away for no reason" {
+test "a child that moves away for no reason breaks the rules" {
   claim ends_close_the_innermost(moved())
   claim not children_stay_when_they_fit(moved(), homes(), family())
   claim not children_stay_when_they_fit(moved(), homes(), unlinked_family())
 }
 
-test "so does a child on a track of the wrong process or lane" {
+test "a child on a track of the wrong process or lane breaks the rules" {
   claim not spans_are_in_their_lanes(moved(), homes(process: "db"), family().spans)
   claim not spans_are_in_their_lanes(moved(), homes(lane: "io"), family().spans)
 
@@ -133,7 +133,7 @@ test "a parent arrow breaks the rules if it isn't called for, or is missing" {
   claim not strays_have_parent_arrows(moved(), unlinked_family())
 }
 
-test "so does one that's repeated, incomplete, backward or on the wrong span" {
+test "a parent arrow breaks the rules if it's repeated, incomplete, backward or on the wrong span" {
   events = with_parent_arrow(moved())
   var twice = copy events, headless = copy events, backward = copy events
   twice.insert(3, events[3])

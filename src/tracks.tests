@@ -48,7 +48,7 @@ test "a child in another lane never takes its parent's track, even an idle one" 
   expect tracks_of([span(1, 0, 5), in_lane("io", span(2, start, start + 1, 1))]) == [0, 1]
 }
 
-test "nor does it take room from a sibling, even where they tie" {
+test "a child in another lane takes no room from a sibling, even where they tie" {
   (start, end) = each((1, 6), (2, 2), (2, 6), (0, 2))
   expect tracks_of([span(1, 0, 9), in_lane("z", span(2, start, end, 1)), span(3, 2, 6, 1)])
     == [0, 1, 0]

@@ -1,3 +1,5 @@
+// Worked examples of when an arrow leaves its cause and reaches its effect.
+
 import timeline { Recording, Span }
 import ../src/samples { link, named, span }
 import ./support/viewer { view }
@@ -16,26 +18,26 @@ test "an arrow runs from just inside a cause's end to just inside a later effect
   expect arrow_times([span(1, 0, 5), span(2, 5, 9)], 1, 2) == (4, 6)
 }
 
-test "children with the same times as their parents don't capture it" {
+test "children with the same times as their parents don't capture an arrow" {
   spans = [span(1, 0, 3), span(2, 5, 9), span(3, 0, 3, 1), span(4, 5, 9, 2)]
   expect arrow_times(spans, 1, 2) == (3, 5)
 }
 
-test "it leaves a running cause as the effect starts, or before a child that's in the way" {
+test "an arrow leaves a running cause as the effect starts, or before a child that's in the way" {
   expect arrow_times([span(1, 0, 9), span(2, 5, 7), span(3, 1, 2, 1)], 1, 2) == (4, 6)
   expect arrow_times([span(1, 0, 9), span(2, 5, 7), span(3, 3, 8, 1)], 1, 2) == (2, 6)
 }
 
-test "it reaches a waiting effect as the cause ends, or after a child that's in the way" {
+test "an arrow reaches a waiting effect as the cause ends, or after a child that's in the way" {
   expect arrow_times([span(1, 2, 4), span(2, 0, 9)], 1, 2) == (3, 5)
   expect arrow_times([span(1, 2, 4), span(2, 0, 9), span(3, 3, 8, 2)], 1, 2) == (3, 8)
 }
 
-test "it leaves before a child that only ends as the effect starts" {
+test "an arrow leaves before a child that only ends as the effect starts" {
   expect arrow_times([span(1, 0, 100), span(2, 10, 50, 1), span(3, 50, 60, 1)], 1, 3) == (9, 51)
 }
 
-test "it arrives after a child that only begins as the cause ends, and any that follow at once" {
+test "an arrow arrives after a whole row of children that only begins as the cause ends" {
   spans: List<Span> = [span(1, 0, 100), span(2, 50, 80, 1), named(span(3, 10, 50), lane: "io")]
   expect arrow_times(spans, 3, 1) == (49, 81)
   expect arrow_times(spans + [span(4, 80, 90, 1)], 3, 1) == (49, 91)
@@ -47,18 +49,18 @@ test "a head moves to the microsecond before its span's end, but never onto that
   expect arrow_times(spans, 3, 1) == (49, arrives)
 }
 
-test "an end stays at its own span's start or end, even if a child is there too" {
+test "an arrow's end stays at its own span's start or end, even if a child is there too" {
   spans = [span(1, 0, 40), span(2, 20, 40, 1), span(3, 50, 90), span(4, 50, 70, 3)]
   expect arrow_times(spans, 1, 3) == (40, 50)
 }
 
-test "it leaves as the cause starts if they start together, or the effect ends first" {
+test "an arrow leaves as its cause starts, if the effect starts with it or ends first" {
   expect arrow_times([span(2, 0, 9), span(1, 0, 4, 2)], 1, 2) == (1, 5)
   expect arrow_times([span(1, 3, 9), span(2, 0, 3)], 1, 2) == (3, 3)
   expect arrow_times([span(1, 3, 9), span(2, 0, 5)], 1, 2) == (4, 4)
 }
 
-test "it can join a parent and its child, zero-length spans, open spans, or a span to itself" {
+test "an arrow can join a parent and its child, zero-length spans, open spans, or one span twice" {
   expect arrow_times([span(1, 0, 9), span(2, 3, 5, 1)], 1, 2) == (2, 4)
   expect arrow_times([span(1, 0, 9), span(2, 3, 5, 1)], 2, 1) == (4, 6)
   expect arrow_times([span(1, 4, 4), span(2, 4, 4)], each(1, 2), each(1, 2)) == (4, 4)
@@ -78,12 +80,12 @@ fn expect_joined_by_time(spans: [Span], cause: Int, effect: Int) {
   expect picture.span_by_time(picture.heads.values()[0]) == effect
 }
 
-test "a viewer that goes by time alone sees it join a parent and its child" {
+test "a viewer that goes by time alone sees an arrow join a parent and its child" {
   (cause, effect) = each((1, 2), (2, 1))
   expect_joined_by_time([span(1, 0, 90), span(2, 30, 50, 1)], cause, effect)
 }
 
-test "and sees it join spans that follow each other, with or without a gap" {
+test "a viewer that goes by time alone sees an arrow join spans in a row, with or without a gap" {
   expect_joined_by_time([span(1, 3779, 46704), span(2, each(46704, 46804), 46904)], 1, 2)
 }
 

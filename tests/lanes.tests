@@ -93,7 +93,7 @@ test "a lane's name may be the same as the label of another's second track" {
     == ["1 main | 1 io | 1", "1 main | 2 io #2 | 2", "1 main | 3 io #2 | 3"]
 }
 
-test "the example in README.md" {
+test "README.md's example of processes and lanes has the tracks that it shows" {
   spans = [
     named(span(1, 0, 90), "api", "request 7"),
     span(2, 5, 40, 1),

@@ -42,7 +42,7 @@ test "a recording's only link, if it joins two lanes, costs neither a track" (se
   }
 }
 
-test "nor do any number that all go one way between the lanes" (seed: u32) {
+test "links that all go one way between lanes cost no lane a track" (seed: u32) {
   var rng = random.new(seed)
   recording = unlinked_recording(edit rng)
   plain = draw_and_check(recording)

@@ -17,7 +17,9 @@ test "one thread's calls stay in their callers, however they're listed" (seed: u
   expect draw_and_check(recording).bars.all((_, bar) => bar.inside == bar.args.parent)
 }
 
-test "they're written as they happened, if the zero-length ones are listed so" (seed: u32) {
+test "one thread's calls are written as they happened, if zero-length ones are so listed" (
+  seed: u32,
+) {
   var rng = random.new(seed)
   (spans, steps) = one_thread(edit rng)
   var listed = spans.filter(given => given.end == given.start)

@@ -1,4 +1,4 @@
-// Checks the rules in NOTES.md on what a viewer makes of the text.
+// Tries the rules that must always hold on generated recordings, and on every small one.
 
 import random
 import timeline { Link, Recording, Span }
@@ -80,7 +80,7 @@ test "the rules hold for all families of three spans, with each link and with al
   }
 }
 
-test "they hold with parent arrows too, wherever the three are put in two lanes" {
+test "the rules hold with parent arrows for all families of three spans in two lanes" {
   set_time_limit(120s)
   times = [(0, 0), (0, 1), (1, 1), (1, 2)]
   lanes: List<Text> = ["a", each("a", "b"), each("a", "b")]

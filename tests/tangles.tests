@@ -84,7 +84,7 @@ test "if an order of a busy instant has room for all its parent arrows, all are 
   for _ in 0..20 { expect_only_tangles_cost_arrows(one_busy_instant(edit rng)) }
 }
 
-test "so they are in any recording" (seed: u32) {
+test "in any recording, only a tangle costs a child its parent arrow" (seed: u32) {
   var rng = random.new(seed)
   expect_only_tangles_cost_arrows(
     plain_or_named(random_recording(edit rng, max_links: 4), edit rng)

@@ -1,3 +1,5 @@
+// Checks the text itself: its exact lines, its quoting and its chunks.
+
 import timeline { Recording, Span }
 import ../src/samples { link, named, span }
 import ./support/viewer { view }
@@ -45,7 +47,7 @@ test "the text of README.md's first example, which names no process or lane" {
   ]
 }
 
-test "parent arrows add just two lines to that" {
+test "parent arrows add just two lines to README.md's first example" {
   plain = timeline.to_json(first_example())
   text = timeline.to_json(Recording { ..first_example(), parent_arrows: true })
   var lines = text.split('\n').list()

@@ -10,7 +10,7 @@ test "within a lane, a link only makes its cause overlap its effect" {
   expect picture.threads_of([4, 1, 3]) == [1, 2, 2]
 }
 
-test "that's so among siblings too, and where the effect holds no track" {
+test "a link within a lane overlaps nothing else if its effect has a sibling or holds no track" {
   family = [span(9, 0, 99), span(4, 10, 20, 9), span(1, 10, 20, 9), span(3, 20, 30, 1)]
   expect draw_spans(family, [link(3, 4)]).bar(3).track == 2
 
@@ -29,7 +29,7 @@ test "a link within a lane doesn't make spans that have no parent take turns" {
     == 1
 }
 
-test "a link to their parent doesn't reorder children that begin with it in another lane" {
+test "a link to a parent doesn't reorder its children that begin with it in another lane" {
   spans = [span(1, 0, 9), named(span(2, 0, 5, 1), lane: "z"), named(span(3, 0, 7, 1), lane: "z")]
   expect draw_spans(spans, [link(3, 1)]).rows()
     == ["1 main | 1 main | 1", "1 main | 2 z | 2", "1 main | 3 z #2 | 3"]
@@ -41,7 +41,7 @@ test "a link to another lane doesn't make a span overlap the one before it" {
   expect draw_spans(spans, [link(3, 1)]).rows() == ["1 main | 1 main | 1", "1 main | 2 z | 2 3"]
 }
 
-test "nor overlap a late child that ends as it starts" {
+test "a link to another lane doesn't make its cause overlap a late child that ends as it starts" {
   spans = [
     named(span(1, 0, 10), lane: "ui"),
     span(2, 20, 30, 1),
@@ -78,7 +78,7 @@ test "freeing a track for one cause never pushes another out of its parent" {
   expect picture.bar(2).inside == 1 and picture.bar(4).inside == 1
 }
 
-test "nor does it push out a zero-length child of the span that it waits for" {
+test "a cause that waits for a span's track doesn't push out that span's zero-length child" {
   spans = [
     span(1, 0, 5),
     named(span(5, 0, 5), lane: "z"),
@@ -90,7 +90,7 @@ test "nor does it push out a zero-length child of the span that it waits for" {
   expect draw_spans(spans, [link(2, 5), link(4, 3)]).bar(2).inside == 1
 }
 
-test "a link between their children doesn't push zero-length siblings out of their parent" {
+test "zero-length siblings stay in their parent if there's a link between their children" {
   spans = [span(1, 0, 9), span(2, 5, 5, 1), span(3, 5, 5, 1), span(4, 5, 5, 2), span(5, 5, 5, 3)]
   picture = draw_and_check(Recording { spans, links: [Link { cause: 5, effect: 4 }] })
   expect picture.bars.all((_, bar) => bar.inside == bar.args.parent)
@@ -110,7 +110,7 @@ test "a link to a sibling on another track doesn't push a child out, whichever i
   expect picture.bar(2).inside == 1 and picture.bar(4).inside == 1
 }
 
-test "nor does a link from a sibling that has to take another track anyway" {
+test "a link from a sibling that has to take another track anyway doesn't push a child out" {
   spans = [span(1, 0, 9), span(2, 0, 5, 1), span(3, 5, 9, 1), span(4, 5, 7, 1), span(5, 0, 5)]
   links = [Link { cause: 3, effect: 5 }, Link { cause: 4, effect: 2 }]
   expect draw_and_check(Recording { spans, links }).bar(3).inside == 1
@@ -123,7 +123,7 @@ test "a link to a descendant that needn't end with its zero-length ancestor does
   expect picture.begin_of(2) < picture.begin_of(3)
 }
 
-test "nor does a link from one that needn't begin with its ancestor, or a link to a later time" {
+test "a zero-length span isn't moved by a link from an early child's child, or to a later time" {
   family: List<Span> = [span(1, 0, 9), span(6, 8, 8, 1), span(2, 5, 5, 1), span(3, 5, 5, 1)]
   (start, effect) = each((3, 2), (5, 6))
   spans = family + [span(4, start, 5, 3), span(5, 5, 5, 4)]

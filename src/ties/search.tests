@@ -4,7 +4,7 @@ fn graph_of(edges: [(Node, Node)]) -> Graph {
   Graph.from_edges(7, edges.map(((from, to)) => (Int(from), Int(to)))) else panic("nodes fit")
 }
 
-test "the order is the graph package's" (edges: List<(Node, Node)>, first: List<Node>) {
+test "a search gives the graph package's order" (edges: List<(Node, Node)>, first: List<Node>) {
   graph = graph_of(edges.filter(((from, to)) => to < from))
   starts = first.map(node => Int(node)) + List.filled_by(7, node => 6 - node)
   ranks: ProofOnly<List<Rank>> =
