@@ -15,6 +15,8 @@ pub fn count_ancestors(parents: [Size?]) -> List<Int> fails Cycle {
   var path = List<Size>()
   for start in 0..parents.size {
     invariant path.is_empty() and depths.size == statuses.size == parents.size
+
+    // Between climbs, every span that has been reached has its depth.
     invariant every span, status in statuses {
       status != :on_path and (span >= start or status == :counted)
     }

@@ -5,8 +5,8 @@
 import ./events { Event }
 import ./meaning { Home, has_link, home_of, is_drawn_end }
 import ./occurrences {
-  appears_once, has_one_arrow, has_parent_arrow, has_parent_tails_first, has_tails_first,
-  has_at_most_one_parent_arrow,
+  appears_once, has_at_most_one_parent_arrow, has_one_arrow, has_parent_arrow,
+  has_parent_tails_first, has_tails_first,
 }
 import ./recording { Recording, Span }
 import ./viewing { has_child_at, innermost, stays_unless_blocked }

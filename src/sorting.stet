@@ -17,8 +17,7 @@ import ./order { Order, surrounds_children }
 import ./points { Point, mark_slot }
 import ./proofs/placement {
   are_early_heads_tied, are_tracks_settled, fits_its_slot, has_each_once, is_in_place, is_mark,
-  is_stacked_as_placed, is_within, kinds_count_once, marks_before, marks_passed, reads_as_placed,
-  replays_marks,
+  is_stacked_as_placed, is_within, marks_before, marks_passed, reads_as_placed, replays_marks,
 }
 import ./strays { are_strays, ends_early, stray_edge }
 import ./surfaces { is_taken }

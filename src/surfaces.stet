@@ -49,6 +49,7 @@ fn find_covers(order: Order, places: [Place], clock: [Duration]) -> List<List<Co
 
   var covers = List.filled(places.size, List<Cover>())
   for position, mark in order.marks {
+    // Each child is listed as it ends.
     invariant lists_covers(covers, order.extents, places, position)
     invariant every span, extent in order.extents { are_covers(covers[span], extent, clock) }
     invariant every outer, list in covers {

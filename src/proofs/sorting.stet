@@ -102,9 +102,6 @@ proof fn marks_have_both_kinds(events: [Event], order: Order, places: [Place], f
     if span < forest.times.size {
       has_kind(events, :begin(span)) and has_kind(events, :end(span))
     }
-  } by {
-    extent = order.extents[span]
-    prove events[extent.begin].kind == :begin(span) and events[extent.end].kind == :end(span)
   }
 }
 
@@ -150,7 +147,6 @@ proof fn due_kinds_count_once(events: [Event], order: Order, places: [Place], fo
   require has_no_repeats(events), has_due_kinds(events, order, places, forest)
   claim has_each_once(events, order, places, forest)
 
-  kinds_count_once(events)
   prove every link in 0..forest.links.size { has_one_arrow(link, events) } by {
     prove has_kind(events, :tail(link)) and has_kind(events, :head(link))
   }
