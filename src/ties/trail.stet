@@ -44,7 +44,8 @@ pub fn Trail.enter(edit self, node: u32) {
 
 // Counts an edge of the path's last node as done, and enters the node that it leads to if it can.
 pub fn Trail.follow_edge(edit self, to: u32) {
-  proved require to < @node_count(), @path.last() is some(last) and last.edges_done < 1 << 48
+  proved require to < @node_count()
+  require @path.size > 0, @path[@path.size - 1].edges_done < 1 << 48
 
   @path[@path.size - 1].edges_done += 1
   if @can_enter(to) { @enter(to) }
